@@ -1,0 +1,68 @@
+// Learns how often each of 16 symbols comes up. Coding four bits at a time takes a quarter of the
+// steps of a binary coder, and the table is small enough to update with a few vector instructions.
+
+pub const total_bits = 15
+pub const total = 1 << total_bits
+
+// Each symbol always keeps one share of the total. The rest go by what has been seen.
+const learned_total = total - 16
+
+pub type Symbol = Int where 0 <= it < 16
+
+// `below[s]` is the number of learned shares that belong to the symbols before s.
+pub type Odds { below: [u16; 16] = even_shares, seen: u8 = 0 }
+
+const even_shares = [
+  0,
+  2047,
+  4094,
+  6141,
+  8188,
+  10235,
+  12282,
+  14329,
+  16376,
+  18423,
+  20470,
+  22517,
+  24564,
+  26611,
+  28658,
+  u16(30705),
+]
+
+// How much of its past a table keeps at each update, in 65,536ths. It starts out as a plain average
+// of all that it has seen, and ends up following the last few hundred symbols.
+const retention = List.filled_by(256, seen => u16(65536 - 65536 / (seen + 4)))
+
+pub fn Odds.new() -> Odds { Odds {} }
+
+// A symbol owns the shares from its start up to its end.
+pub inline fn Odds.start(self, symbol: Symbol) -> Int { Int(@below[symbol]) + symbol }
+
+pub inline fn Odds.end(self, symbol: Symbol) -> Int {
+  if symbol == 15 { total } else { @start(symbol + 1) }
+}
+
+// Returns the symbol that owns a share.
+pub inline fn Odds.owner(self, share: u16) -> Symbol {
+  var starts_reached = u16(0)
+  for symbol in 0..16 {
+    starts_reached +%= u16(@below[symbol] +% u16(symbol) <= share)
+  }
+
+  Int(starts_reached) - 1
+}
+
+// Scales every symbol's shares down, and gives what that frees to the one that came up.
+pub inline fn Odds.learn(edit self, symbol: Symbol) {
+  kept = retention[@seen]
+  freed = learned_total - scale(learned_total, kept)
+  for other in 0..16 {
+    @below[other] = scale(@below[other], kept) +% (if u16(other) > u16(symbol) { freed } else { 0 })
+  }
+
+  if @seen < 255 { @seen += 1 }
+}
+
+inline fn scale(shares: u16, kept: u16) -> u16 { u16((u32(shares) * u32(kept)) >> 16) }
