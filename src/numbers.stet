@@ -1,0 +1,84 @@
+// Codes numbers as a few symbols each.
+import ./odds { Odds }
+import ./range_coder { Coder, Damaged }
+
+// Learns how large an amount tends to be, such as a duration or a count of bytes. It codes the
+// amount's width in bits, then the four bits after its leading one, and then the rest unpredicted.
+pub type Amounts { widths: [Odds; 5], leading_bits: [Odds; 32] }
+
+// The symbol that says that the width is in a later table.
+const wider = 15
+
+pub fn Amounts.new() -> Amounts {
+  Amounts { widths: [Odds.new(); 5], leading_bits: [Odds.new(); 32] }
+}
+
+pub fn Amounts.code(edit self, edit coder: any Coder, amount: u64) -> u64 {
+  width = @code_width(edit coder, amount.bit_width())
+  if width <= 1 { return u64(width) }
+
+  learned = min(width - 1, 4)
+  var left = width - 1 - learned
+  mask = (u64(1) << learned) - 1
+  leading = u64(coder.symbol(edit @leading_bits[min(width, 31)], Int((amount >> left) & mask)))
+  if leading > mask { fail Damaged {} }
+
+  var coded = mask + 1 + leading
+  while left > 0 {
+    count = min(left, 16)
+    left -= count
+    coded = (coded << count) | coder.bits(count, amount >> left)
+  }
+
+  coded
+}
+
+type Width = Int where 0 <= it <= 64
+
+inline fn Amounts.code_width(edit self, edit coder: any Coder, width: Width) -> Width {
+  var passed = 0
+  for edit odds in @widths {
+    symbol =
+      coder.symbol(edit odds, if coder.is_encoder() { min(width - passed, wider) } else { 0 })
+    passed += symbol
+    if symbol != wider { break }
+  }
+
+  Width.of(passed) else fail Damaged {}
+}
+
+// Returns how far a value is from a guess, as an amount that's small on either side of it: the
+// differences 0, -1, 1, -2… become 0, 1, 2, 3… It wraps, so any value can follow any guess.
+pub fn distance(guess: u64, value: u64) -> u64 {
+  claim at_distance(guess, result) == value by bits
+
+  difference = value -% guess
+  (difference <<% 1) ^ (u64(0) -% (difference >> 63))
+}
+
+pub fn at_distance(guess: u64, distance: u64) -> u64 {
+  guess +% ((distance >> 1) ^ (u64(0) -% (distance & 1)))
+}
+
+type Digits = Int where 1 <= it <= 4
+
+// Learns how often each label comes up, where neighbors have nothing in common, as with ports. It's
+// a tree with a level for each hexadecimal digit.
+pub type Labels { digits: Digits, nodes: List<Odds> }
+
+pub fn Labels.new(digits: Digits) -> Labels {
+  Labels { digits, nodes: List.filled(((1 << (4 * digits)) - 1) / 15, Odds.new()) }
+}
+
+pub fn Labels.code(edit self, edit coder: any Coder, label: u16) -> u16 {
+  require Int(label) >> (4 * @digits) == 0
+
+  var node = 0, coded = u16(0)
+  for place in reverse 0..@digits {
+    digit = coder.symbol(edit @nodes[node], Int((label >> (4 * place)) & 15))
+    node = 16 * node + 1 + digit
+    coded = (coded << 4) | u16(digit)
+  }
+
+  coded
+}
