@@ -1,0 +1,117 @@
+// The packed file. It's the signature, and then blocks, of which the last is empty:
+//
+//   4 bytes   the size of the block's text, at most 1 MiB
+//   4 bytes   the size of its body, which is never more than that
+//   4 bytes   the CRC-32C of all the text so far, so a block can't go missing or change places
+//   the body  the range-coded text, or if the two sizes are equal, the text itself
+//
+// Numbers are little-endian. The model carries over from block to block, but starts afresh after
+// one that's stored as it is, since the decoder learns nothing from that.
+import crc
+import io
+import ./lines { LineModel }
+
+const magic = "FLOWPK"
+const version: u8 = 1
+const header_size = 12
+const max_block_size = 1 << 20
+
+pub table Problem | message: LogLine {
+  not_packed      | "this isn't a packed file"
+  unknown_version | "this file was packed by another version"
+  cut_short       | "the packed file is cut short"
+  damaged         | "the packed file is damaged"
+  trailing_bytes  | "there's more data after the end of the packed file"
+}
+
+// Tests pass a small `block_size`.
+pub fn pack(
+  edit input: io.Reader,
+  add: fn([u8]) fails io.Error,
+  block_size: Size = max_block_size,
+) {
+  require 1 <= block_size <= max_block_size
+
+  add(concat([magic, [version]]))
+  var model = LineModel.new(), checksum = u32(0)
+  loop {
+    _ = input.fill(block_size)
+    text = first_block(input.buffered(), block_size)
+    checksum = crc.crc32c(checksum, text)
+    add(pack_block(edit model, text, checksum))
+    if text.is_empty() { return }
+    input.skip(text.size)
+  }
+}
+
+// Ends a full block after a line, so that no record is split.
+fn first_block(text: [u8], block_size: Size) -> [u8] {
+  require block_size >= 1
+  claim text.starts_with(result) and result.size <= block_size
+
+  // An empty block ends the file, so one that came early would lose the rest.
+  claim result.is_empty() == text.is_empty()
+
+  if text.size < block_size { return text }
+  text[..(text[..block_size].find_last('\n') else block_size - 1) + 1]
+}
+
+fn pack_block(edit model: LineModel, text: [u8], checksum: u32) -> List<u8> {
+  require text.size <= max_block_size
+
+  // Text that can't be predicted only grows by its header.
+  claim result.size <= header_size + text.size
+
+  var body = model.encode(text)
+  if body.size >= text.size {
+    body = copy text
+    model = LineModel.new()
+  }
+
+  var block = List<u8>()
+  block.put_le32(u32(text.size))
+  block.put_le32(u32(body.size))
+  block.put_le32(checksum)
+  block.extend(body)
+  block
+}
+
+// Only passes a block's text to `add` once its checksum has matched.
+pub fn unpack(edit input: io.Reader, add: fn([u8]) fails io.Error) {
+  if input.fill(magic.size) < magic.size or read(edit input, magic.size) != magic.bytes {
+    fail Problem.not_packed
+  }
+
+  if read(edit input, 1)[0] != version { fail Problem.unknown_version }
+
+  var model = LineModel.new(), checksum = u32(0)
+  loop {
+    header = read(edit input, header_size)
+    (text_size, body_size) = (header.load_le32(0), header.load_le32(4))
+    if text_size > max_block_size or body_size > text_size { fail Problem.damaged }
+
+    text = unpack_body(edit model, read(edit input, body_size), text_size)
+    checksum = crc.crc32c(checksum, text)
+    if checksum != header.load_le32(8) { fail Problem.damaged }
+    if text.is_empty() { break }
+    add(text)
+  }
+
+  if input.fill(1) > 0 { fail Problem.trailing_bytes }
+}
+
+fn unpack_body(edit model: LineModel, take body: List<u8>, text_size: Size) -> List<u8> {
+  if body.size == text_size {
+    model = LineModel.new()
+    return body
+  }
+
+  model.decode(body, text_size) catch _ { fail Problem.damaged }
+}
+
+fn read(edit input: io.Reader, size: Size) -> List<u8> {
+  if input.fill(size) < size { fail Problem.cut_short }
+  bytes = copy input.buffered()[..size]
+  input.skip(size)
+  bytes
+}

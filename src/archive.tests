@@ -1,0 +1,81 @@
+import random
+import system { FakeDisk }
+import ./sample { Traffic }
+
+with Fs, Disk, FileInfo, FileControl = FakeDisk.new()
+
+fn reader_of(bytes: [u8]) -> io.Reader {
+  Fs.files["in"] = copy bytes
+  io.reader("in")
+}
+
+fn packed(text: [u8], block_size: Size = max_block_size) -> List<u8> {
+  var input = reader_of(text), output = List<u8>()
+  pack(edit input, piece => output.extend(piece), block_size)
+  output
+}
+
+fn unpacked(file: [u8]) -> List<u8> {
+  var input = reader_of(file), output = List<u8>()
+  unpack(edit input, piece => output.extend(piece))
+  output
+}
+
+fn sample_text(records: Size) -> List<u8> {
+  var traffic = Traffic.new(1), text = List<u8>()
+  for _ in 0..records { traffic.next().write(edit text) }
+  text
+}
+
+test "an empty input is the signature and an empty block" {
+  expect packed([]) == concat(["FLOWPK", [1], [0; 12]])
+  expect unpacked(packed([])).is_empty()
+}
+
+test "text comes back wherever the blocks end" {
+  text = concat(["a heading\n", sample_text(30), "x".repeat(300), "\nno line end"])
+  expect unpacked(packed(text, each(40, 64, 200, 1000, text.size, text.size + 1))) == text
+}
+
+test "a block ends after its last whole line" {
+  expect first_block("a\nb\ncd\n", 5) == "a\nb\n".bytes
+  expect first_block("abcdefg\n", 5) == "abcde".bytes
+}
+
+test "noise is stored as it is, and the records around it come back" {
+  var rng = random.new(1)
+  noise = rng.bytes(2000)
+  expect packed(noise).size == 7 + 12 + 2000 + 12
+
+  text = sample_text(40) + noise + sample_text(40)
+  expect unpacked(packed(text, 500)) == text
+}
+
+test "a file that's cut short anywhere is refused" {
+  file = packed(sample_text(6), 250)
+  for size in 0..6 { expect unpacked(file[..size]) fails Problem.not_packed }
+  for size in 6..file.size { expect unpacked(file[..size]) fails Problem.cut_short }
+}
+
+test "a change to any byte is refused, and nothing wrong is written first" {
+  text = sample_text(6)
+  file = packed(text, 250)
+  for at in 0..file.size {
+    var changed = copy file, output = List<u8>()
+    changed[at] ^= u8(1) << (at % 8)
+    var input = reader_of(changed)
+    expect unpack(edit input, piece => output.extend(piece)) fails Problem(_)
+    expect text.starts_with(output)
+  }
+}
+
+test "blocks can't be dropped, swapped or added" {
+  file = packed("a\nb\n", 2)
+  (signature, a, b, end) = (file[..7], file[7..21], file[21..35], file[35..])
+  expect unpacked(concat([signature, a, b, end])) == "a\nb\n".bytes
+  expect unpacked(concat([signature, b, end])) fails Problem.damaged
+  expect unpacked(concat([signature, a, end])) fails Problem.damaged
+  expect unpacked(concat([signature, b, a, end])) fails Problem.damaged
+  expect unpacked(file + file) fails Problem.trailing_bytes
+  expect unpacked(concat(["FLOWPK", [2], a, b, end])) fails Problem.unknown_version
+}
