@@ -1,11 +1,24 @@
 import cli
 import io
+import ./archive
 import ./sample { Traffic }
 
 // Packs network connection summaries into a few bytes each. A summary is a line of
 // start,end,source,source_port,destination,destination_port,sent,received
 type Command =
+  | pack(Pack)      // pack a log
+  | unpack(Unpack)  // get a log back, exactly as it was
   | sample(Sample)  // make up some records
+
+data Pack {
+  file: cli.FileOrDash?,  // the log, or else standard input
+  out: cli.File?,         // write here instead of to standard output
+}
+
+data Unpack {
+  file: cli.FileOrDash?,  // the packed file, or else standard input
+  out: cli.File?,         // write here instead of to standard output
+}
 
 data Sample {
   records: Size = 1000,  // how many to make
@@ -14,7 +27,34 @@ data Sample {
 }
 
 Command is cli.Cli
+Pack is cli.Cli { file as "FILE", out as "-o --out" }
+Unpack is cli.Cli { file as "FILE", out as "-o --out" }
 Sample is cli.Cli { records as "-n --records", out as "-o --out" }
+
+table Refusal | message: LogLine {
+  same_file   | "the output would replace the input"
+  to_terminal | "packed bytes don't belong on a terminal: use --out, or a pipe"
+}
+
+fn open_input(file: cli.FileOrDash?, out: cli.File?) -> io.Reader {
+  path = file?.path()
+  if path is some(input) and out is some(output) and io.is_same_file(input, output.path()) {
+    fail Refusal.same_file
+  }
+
+  io.reader_or_stdin(path)
+}
+
+fn pack(options: Pack) {
+  if options.out is none and Terminal.is_terminal(:output) { fail Refusal.to_terminal }
+  var input = open_input(options.file, options.out)
+  io.save_or_print(options.out?.path(), add => archive.pack(edit input, add))
+}
+
+fn unpack(options: Unpack) {
+  var input = open_input(options.file, options.out)
+  io.save_or_print(options.out?.path(), add => archive.unpack(edit input, add))
+}
 
 fn write_sample(options: Sample) {
   var traffic = Traffic.new(options.seed), line = List<u8>()
@@ -27,10 +67,22 @@ fn write_sample(options: Sample) {
   })
 }
 
+fn run(command: Command) {
+  match command {
+    :pack(options) => pack(options)
+    :unpack(options) => unpack(options)
+    :sample(options) => write_sample(options)
+  }
+}
+
 fn main() -> u8 {
   command = cli.read<Command>("flowpack") catch e { return cli.report(e) }
-  match command {
-    :sample(options) => write_sample(options) catch e { return io.report(2, "flowpack: {e}") }
+  run(command) catch e {
+    return match e {
+      archive.Problem(problem) => io.report(1, "flowpack: {problem.message}")
+      Refusal(refusal) => io.report(2, "flowpack: {refusal.message}")
+      io.Error(error) => io.report(2, "flowpack: {error}")
+    }
   }
 
   0
