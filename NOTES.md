@@ -7,7 +7,8 @@
 - **What makes a record a reply?** Here it's only that its addresses and ports are those of a
   waiting request, swapped. Times and byte counts play no part, and "oldest" means first in the
   input. Every other record is a request, even a reply whose request was forgotten.
-- **How large is the table?** A request waits until 16,384 later requests have come.
+- **How large is the table?** It holds 16,384 waiting requests. Only when it's full does a new
+  request push out the oldest, so there's no time limit on a reply.
 
 ## What must always hold
 1. Every record comes back exactly, and in its original order. So does any other line.

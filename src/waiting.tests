@@ -1,0 +1,93 @@
+import addr { Endpoint }
+import random
+
+// Each record has its own start, which tells it apart from others on the same flow.
+fn record_between(from: Int, to: Int, start: Int) -> Record {
+  flow = Flow {
+    source: Endpoint { address: :v4(u32(from / 2)), port: u16(from % 2) },
+    destination: Endpoint { address: :v4(u32(to / 2)), port: u16(to % 2) },
+  }
+
+  Record { start: u64(start), end: 0, flow, sent: 0, received: 0, line_end: :lf }
+}
+
+// Returns the start of the request that each record was paired with.
+fn pairings(records: [Record], capacity: Capacity) -> List<u64?> {
+  var waiting = Waiting.new(capacity), paired = List<u64?>()
+  for record in records {
+    if waiting.find_request(record.flow) is some(rank) {
+      paired.push(waiting.answer(rank).start)
+    } else {
+      waiting.add(record)
+      paired.push(none)
+    }
+
+    expect waiting.slots.size <= capacity and waiting.queue.size <= 2 * capacity
+  }
+
+  paired
+}
+
+// The same, from the spec's words.
+fn plain_pairings(records: [Record], capacity: Int) -> List<u64?> {
+  var requests = List<Record>(), paired = List<u64?>()
+  for record in records {
+    oldest = requests.find_where(request => {
+      request.flow.source == record.flow.destination
+        and request.flow.destination == record.flow.source
+    })
+
+    if oldest is some(at) {
+      paired.push(requests.remove(at).start)
+    } else {
+      if requests.size == capacity { _ = requests.remove(0) }
+      requests.push(record)
+      paired.push(none)
+    }
+  }
+
+  paired
+}
+
+fn records_of(ends: [(Int, Int)]) -> List<Record> {
+  List.filled_by(ends.size, at => record_between(ends[at].0, ends[at].1, at))
+}
+
+test "replies take the oldest request first, and each request only once" {
+  records = records_of([(1, 2), (1, 2), (2, 1), (2, 1), (2, 1)])
+  expect pairings(records, 8) == [none, none, 0, 1, none]
+}
+
+test "a request is only forgotten when the table is full" {
+  expect pairings(records_of([(1, 2), (3, 4), (4, 3), (5, 6), (2, 1)]), 2)[4] == 0
+  expect pairings(records_of([(1, 2), (3, 4), (5, 6), (2, 1)]), 2)[3] is none
+}
+
+test "a record that mirrors itself isn't its own reply" {
+  expect pairings(records_of([(1, 1), (1, 1), (1, 1)]), 8) == [none, 0, none]
+}
+
+type End = Int where 0 <= it < 4
+type FewSlots = Int where 1 <= it <= 6
+
+test "pairing matches the plain version" (ends: List<(End, End)>, capacity: FewSlots) {
+  records = records_of(ends.map(((from, to)) => (Int(from), Int(to))))
+  expect pairings(records, capacity) == plain_pairings(records, capacity)
+}
+
+test "pairing matches the plain version when different flows share a chain" {
+  var flows = List<(Int, Int)>(), from = 2
+  while flows.size < 4 {
+    if bucket_of(record_between(from, 1, 0).flow) == 7 { flows.push((from, 1)) }
+    from += 1
+  }
+
+  var rng = random.new(1)
+  records = records_of(List.filled_by(3000, _ => {
+    (client, server) = flows[rng.below(4)]
+    if rng.chance(0.55) { (client, server) } else { (server, client) }
+  }))
+
+  capacity = each(3, 10, 100)
+  expect pairings(records, capacity) == plain_pairings(records, capacity)
+}
