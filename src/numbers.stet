@@ -47,19 +47,6 @@ inline fn Amounts.code_width(edit self, edit coder: any Coder, width: Width) -> 
   Width.of(passed) else fail Damaged {}
 }
 
-// Returns how far a value is from a guess, as an amount that's small on either side of it: the
-// differences 0, -1, 1, -2… become 0, 1, 2, 3… It wraps, so any value can follow any guess.
-pub fn distance(guess: u64, value: u64) -> u64 {
-  claim at_distance(guess, result) == value by bits
-
-  difference = value -% guess
-  (difference <<% 1) ^ (u64(0) -% (difference >> 63))
-}
-
-pub fn at_distance(guess: u64, distance: u64) -> u64 {
-  guess +% ((distance >> 1) ^ (u64(0) -% (distance & 1)))
-}
-
 type Digits = Int where 1 <= it <= 4
 
 // Learns how often each label comes up, where neighbors have nothing in common, as with ports. It's

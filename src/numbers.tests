@@ -25,11 +25,6 @@ test "amounts that only differ in their last four bits cost little more than tho
   expect encode_amounts(List.filled_by(2000, i => u64(256 + i % 16))).size < 1030
 }
 
-test "a near miss on either side is a short distance" {
-  expect [u64(100), 99, 101, 98].map(value => distance(100, value)) == [0, 1, 2, 3]
-  expect distance(0, u64.max_value()) == 1
-}
-
 test "labels come back" (labels: List<u16>, digits: Digits) {
   shortened = labels.map(label => label >> (16 - 4 * digits))
   var encoder = Encoder.new(), model = Labels.new(digits)

@@ -1,0 +1,46 @@
+// Codes a number by how far it is from a guess.
+import ./numbers { Amounts }
+import ./odds { Odds }
+import ./range_coder { Coder, Damaged }
+
+// Learns how far off a guess tends to be. Differences wrap, so any value can follow any guess.
+pub type Misses { kinds: Odds, above: Amounts, below: Amounts }
+
+// The symbols before these are for a value that's just that much above the guess.
+const far_above = 14
+const below = 15
+
+pub fn Misses.new() -> Misses {
+  Misses { kinds: Odds.new(), above: Amounts.new(), below: Amounts.new() }
+}
+
+pub inline fn Misses.code(edit self, edit coder: any Coder, guess: u64, value: u64) -> u64 {
+  rise = value -% guess
+  kind = coder.symbol(edit @kinds, if rise >> 63 == 1 { below } else { Int(min(rise, far_above)) })
+  if kind == below { return guess -% @below.code(edit coder, guess -% value) }
+  if kind == far_above { return guess +% @above.code(edit coder, rise) }
+  guess +% u64(kind)
+}
+
+// Returns the distance between two numbers, the shorter way around.
+pub inline fn distance(a: u64, b: u64) -> u64 { min(a -% b, b -% a) }
+
+// Follows whichever of several guesses has lately been closest. Both ends can work that out, so the
+// choice costs nothing to send. `errors` are running sums of the widths of each guess's misses.
+pub type BestGuess<n> { errors: [u16; n], misses: Misses }
+
+pub fn BestGuess.new<n>() -> BestGuess<n> { BestGuess { errors: [0; n], misses: Misses.new() } }
+
+pub fn BestGuess.code(edit self, edit coder: any Coder, guesses: [u64; n], value: u64) -> u64 {
+  var best = 0
+  for index in 1..n {
+    if @errors[index] < @errors[best] { best = index }
+  }
+
+  coded = @misses.code(edit coder, guesses[best], value)
+  for index, edit error in @errors {
+    error = error - error / 64 + 8 * u16(distance(guesses[index], coded).bit_width())
+  }
+
+  coded
+}
