@@ -1,11 +1,32 @@
 // Codes a block of text a line at a time. What it learns carries over to the next block.
+import addr { Endpoint }
 import ./numbers { Labels }
+import ./odds { Odds }
+import ./predictor { Predictor }
 import ./range_coder { Coder, Damaged, Decoder, Encoder }
+import ./record { Flow, LineEnd, Record }
 
-// `bytes` has the odds of each byte, by the one before it.
-pub type LineModel { bytes: List<Labels> }
+// Each line begins with its kind. One that isn't a record is then coded a byte at a time.
+type Kind = other | request(LineEnd)
 
-pub fn LineModel.new() -> LineModel { LineModel { bytes: List.filled(256, Labels.new(2)) } }
+const kinds: [Kind; 3] = [:other, :request(:lf), :request(:cr_lf)]
+
+// `kind_odds` go by the kind of the line before, and `bytes` by the byte before.
+pub type LineModel {
+  kind_odds: [Odds; 16],
+  previous_kind: Int,
+  bytes: List<Labels>,
+  predictor: Predictor,
+}
+
+pub fn LineModel.new() -> LineModel {
+  LineModel {
+    kind_odds: [Odds.new(); 16],
+    previous_kind: 0,
+    bytes: List.filled(256, Labels.new(2)),
+    predictor: Predictor.new(),
+  }
+}
 
 pub fn LineModel.encode(edit self, text: [u8]) -> List<u8> {
   var encoder = Encoder.new(), at: Size = 0
@@ -20,10 +41,24 @@ pub fn LineModel.encode(edit self, text: [u8]) -> List<u8> {
 
 // Encodes the first line of `text`, and returns its size.
 fn LineModel.encode_line(edit self, edit encoder: Encoder, text: [u8]) -> Size {
+  if record.parse(text) is some((parsed, size)) {
+    @encode_record(edit encoder, parsed)
+    return size
+  }
+
+  _ = @code_kind(edit encoder, :other)
   size = min(text.find_or_end('\n') + 1, text.size)
   var previous: u8 = '\n'
   for byte in text[..size] { previous = @code_byte(edit encoder, previous, byte) }
   size
+}
+
+fn LineModel.encode_record(edit self, edit encoder: Encoder, parsed: Record) {
+  _ = @code_kind(edit encoder, :request(parsed.line_end))
+  coded = @predictor.code_request(edit encoder, parsed)
+
+  // The predictor builds its result from the symbols, as it will when it decodes them.
+  if coded != parsed { panic("a record would have unpacked differently") }
 }
 
 pub fn LineModel.decode(edit self, stream: [u8], text_size: Size) -> List<u8> fails Damaged {
@@ -37,12 +72,30 @@ pub fn LineModel.decode(edit self, stream: [u8], text_size: Size) -> List<u8> fa
 }
 
 fn LineModel.decode_line(edit self, edit decoder: Decoder, edit text: List<u8>, text_size: Size) {
-  var previous: u8 = '\n'
-  while text.size < text_size {
-    previous = @code_byte(edit decoder, previous, 0)
-    text.push(previous)
-    if previous == '\n' { break }
+  match @code_kind(edit decoder, :other) {
+    :request(line_end) => @predictor.code_request(edit decoder, blank(line_end)).write(edit text)
+    :other => {
+      var previous: u8 = '\n'
+      while text.size < text_size {
+        previous = @code_byte(edit decoder, previous, 0)
+        text.push(previous)
+        if previous == '\n' { break }
+      }
+    }
   }
+}
+
+// What the decoder passes for the record to encode.
+fn blank(line_end: LineEnd) -> Record {
+  nowhere = Endpoint { address: :v4(0), port: 0 }
+  flow = Flow { source: nowhere, destination: nowhere }
+  Record { start: 0, end: 0, flow, sent: 0, received: 0, line_end }
+}
+
+inline fn LineModel.code_kind(edit self, edit coder: any Coder, kind: Kind) -> Kind {
+  symbol = kinds.find(kind) else panic("every kind is listed")
+  @previous_kind = coder.symbol(edit @kind_odds[@previous_kind], symbol)
+  kinds.get(@previous_kind) else fail Damaged {}
 }
 
 fn LineModel.code_byte(edit self, edit coder: any Coder, previous: u8, byte: u8) -> u8 {

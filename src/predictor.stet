@@ -1,0 +1,42 @@
+// Codes a record by what the records before it have shown.
+import addr { Addr, Endpoint }
+import ./favorites { Usual }
+import ./habits { RequestHabits, Times }
+import ./numbers { Labels }
+import ./range_coder { Coder, Damaged }
+import ./record { Flow, Record }
+
+pub type Predictor { previous: Times, words: Usual, ports: Labels, requests: RequestHabits }
+
+pub fn Predictor.new() -> Predictor {
+  Predictor {
+    previous: Times { start: 0, end: 0 },
+    words: Usual.new(),
+    ports: Labels.new(4),
+    requests: RequestHabits.new(),
+  }
+}
+
+// The line's end isn't coded here, and is returned as it was given.
+pub fn Predictor.code_request(edit self, edit coder: any Coder, record: Record) -> Record {
+  source = @code_endpoint(edit coder, record.flow.source)
+  destination = @code_endpoint(edit coder, record.flow.destination)
+  request = @requests.code(edit coder, @previous, Flow { source, destination }, record)
+  @previous = Times { start: request.start, end: request.end }
+  request
+}
+
+fn Predictor.code_endpoint(edit self, edit coder: any Coder, endpoint: Endpoint) -> Endpoint {
+  (is_ipv6, high, low) = match endpoint.address {
+    :v4(bits) => (false, u64(0), u64(bits))
+    :v6(high, low) => (true, high, low)
+  }
+
+  address: Addr = if coder.bits(1, u64(is_ipv6)) == 1 {
+    :v6(@words.code(edit coder, high), @words.code(edit coder, low))
+  } else {
+    :v4(u32.of(@words.code(edit coder, low)) else fail Damaged {})
+  }
+
+  Endpoint { address, port: @ports.code(edit coder, endpoint.port) }
+}
