@@ -1,7 +1,8 @@
 // Codes a record's times and byte counts.
 import ./favorites { Usual }
-import ./guesses { BestGuess }
-import ./range_coder { Coder }
+import ./guesses { BestGuess, Misses, distance }
+import ./odds { Odds }
+import ./range_coder { Coder, Damaged }
 import ./record { Flow, Record }
 
 pub data Times { start: u64, end: u64 }
@@ -31,4 +32,60 @@ pub fn RequestHabits.code(
   sent = @sent.code(edit coder, record.sent)
   received = @received.code(edit coder, record.received)
   Record { start, end, flow, sent, received, line_end: record.line_end }
+}
+
+pub type ReplyHabits { start: BestGuess<3>, end: BestGuess<4>, sent: Echo, received: Echo }
+
+pub fn ReplyHabits.new() -> ReplyHabits {
+  ReplyHabits {
+    start: BestGuess.new<3>(),
+    end: BestGuess.new<4>(),
+    sent: Echo.new(),
+    received: Echo.new(),
+  }
+}
+
+// A reply's addresses and ports cost nothing, and the rest is guessed from its request.
+pub fn ReplyHabits.code(
+  edit self,
+  edit coder: any Coder,
+  previous: Times,
+  request: Record,
+  record: Record,
+) -> Record {
+  start = @start.code(edit coder, [request.start, previous.start, previous.end], record.start)
+  as_long = start +% request.end -% request.start
+  end = @end.code(edit coder, [request.end, as_long, start, previous.end], record.end)
+  sent = @sent.code(edit coder, request.received, record.sent)
+  received = @received.code(edit coder, request.sent, record.received)
+  Record { start, end, flow: request.flow.mirror(), sent, received, line_end: record.line_end }
+}
+
+// Codes a count that the other end has counted too. They may agree, or differ by a few packets, or
+// have nothing in common, as in a log where each record only counts its own direction.
+type Echo { likeness: Odds, near: Misses, unrelated: Usual }
+
+type Likeness = same | near | unrelated
+
+fn Echo.new() -> Echo {
+  Echo { likeness: Odds.new(), near: Misses.new(), unrelated: Usual.new() }
+}
+
+inline fn Echo.code(edit self, edit coder: any Coder, mirrored: u64, count: u64) -> u64 {
+  symbol = coder.symbol(edit @likeness, Int(likeness_of(mirrored, count)))
+  match Likeness.all.get(symbol) else fail Damaged {} {
+    :same => mirrored
+    :near => @near.code(edit coder, mirrored, count)
+    :unrelated => @unrelated.code(edit coder, count)
+  }
+}
+
+inline fn likeness_of(mirrored: u64, count: u64) -> Likeness {
+  if count == mirrored {
+    :same
+  } else if distance(mirrored, count) < count / 4 {
+    :near
+  } else {
+    :unrelated
+  }
 }

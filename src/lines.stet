@@ -5,11 +5,12 @@ import ./odds { Odds }
 import ./predictor { Predictor }
 import ./range_coder { Coder, Damaged, Decoder, Encoder }
 import ./record { Flow, LineEnd, Record }
+import ./waiting { Capacity, max_capacity }
 
 // Each line begins with its kind. One that isn't a record is then coded a byte at a time.
-type Kind = other | request(LineEnd)
+type Kind = other | request(LineEnd) | reply(LineEnd)
 
-const kinds: [Kind; 3] = [:other, :request(:lf), :request(:cr_lf)]
+const kinds: [Kind; 5] = [:other, :request(:lf), :request(:cr_lf), :reply(:lf), :reply(:cr_lf)]
 
 // `kind_odds` go by the kind of the line before, and `bytes` by the byte before.
 pub type LineModel {
@@ -19,12 +20,13 @@ pub type LineModel {
   predictor: Predictor,
 }
 
-pub fn LineModel.new() -> LineModel {
+// Tests pass a small `capacity` for the table of waiting requests.
+pub fn LineModel.new(capacity: Capacity = max_capacity) -> LineModel {
   LineModel {
     kind_odds: [Odds.new(); 16],
     previous_kind: 0,
     bytes: List.filled(256, Labels.new(2)),
-    predictor: Predictor.new(),
+    predictor: Predictor.new(capacity),
   }
 }
 
@@ -54,8 +56,13 @@ fn LineModel.encode_line(edit self, edit encoder: Encoder, text: [u8]) -> Size {
 }
 
 fn LineModel.encode_record(edit self, edit encoder: Encoder, parsed: Record) {
-  _ = @code_kind(edit encoder, :request(parsed.line_end))
-  coded = @predictor.code_request(edit encoder, parsed)
+  coded = if @predictor.waiting.find_request(parsed.flow) is some(rank) {
+    _ = @code_kind(edit encoder, :reply(parsed.line_end))
+    @predictor.code_reply(edit encoder, rank, parsed)
+  } else {
+    _ = @code_kind(edit encoder, :request(parsed.line_end))
+    @predictor.code_request(edit encoder, parsed)
+  }
 
   // The predictor builds its result from the symbols, as it will when it decodes them.
   if coded != parsed { panic("a record would have unpacked differently") }
@@ -74,6 +81,7 @@ pub fn LineModel.decode(edit self, stream: [u8], text_size: Size) -> List<u8> fa
 fn LineModel.decode_line(edit self, edit decoder: Decoder, edit text: List<u8>, text_size: Size) {
   match @code_kind(edit decoder, :other) {
     :request(line_end) => @predictor.code_request(edit decoder, blank(line_end)).write(edit text)
+    :reply(line_end) => @predictor.code_reply(edit decoder, 0, blank(line_end)).write(edit text)
     :other => {
       var previous: u8 = '\n'
       while text.size < text_size {

@@ -2,8 +2,8 @@ import random
 import ./sample { Traffic }
 
 // Returns the size of the streams, having checked that they decode.
-fn packed_size(blocks: [List<u8>]) -> Size {
-  var packing = LineModel.new(), unpacking = LineModel.new(), size = 0
+fn packed_size(blocks: [List<u8>], capacity: Capacity = max_capacity) -> Size {
+  var packing = LineModel.new(capacity), unpacking = LineModel.new(capacity), size = 0
   for text in blocks {
     stream = packing.encode(text)
     expect unpacking.decode(stream, text.size) == text
@@ -34,7 +34,7 @@ test "any records come back, block after block" (blocks: List<List<Record>>) {
   _ = packed_size(blocks.map(records => text_of(records)))
 }
 
-test "sample traffic packs small" { expect bytes_per_record(sample_records(5000)) < 17.0 }
+test "sample traffic packs small" { expect bytes_per_record(sample_records(5000)) < 10.0 }
 
 test "a stream of noise is refused, and doesn't crash the decoder" {
   text = text_of(sample_records(50))
@@ -44,4 +44,38 @@ test "a stream of noise is refused, and doesn't crash the decoder" {
     var model = copy trained
     expect model.decode(rng.bytes(400), 4000) fails Damaged {}
   }
+}
+
+// Only four flows are in play, so records often mirror each other.
+test "requests and replies come back, however few can wait" (
+  hosts: [Endpoint; 2],
+  steps: List<(Bool, Bool, Record)>,
+) {
+  lines = steps.map(((from, to, record)) => {
+    flow = Flow { source: hosts[Int(from)], destination: hosts[Int(to)] }
+    text_of([Record { ..record, flow }])
+  })
+
+  _ = packed_size(lines, each(1, 2, 5))
+}
+
+test "forgetting requests costs space, and loses no record" {
+  text = text_of(sample_records(1500))
+  expect packed_size([text], 1) > packed_size([text], 4)
+  expect packed_size([text], 4) > packed_size([text], 100)
+}
+
+test "an exact mirror costs next to nothing" {
+  requests = sample_records(2000).filter(record => record.flow.destination.port == 443)
+  pairs = requests.flat_map(request => [
+    request,
+    Record {
+      ..request,
+      flow: request.flow.mirror(),
+      sent: request.received,
+      received: request.sent,
+    },
+  ])
+
+  expect packed_size([text_of(pairs)]) < packed_size([text_of(requests)]) + requests.size / 8
 }

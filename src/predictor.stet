@@ -1,19 +1,31 @@
 // Codes a record by what the records before it have shown.
 import addr { Addr, Endpoint }
 import ./favorites { Usual }
-import ./habits { RequestHabits, Times }
-import ./numbers { Labels }
+import ./habits { ReplyHabits, RequestHabits, Times }
+import ./numbers { Amounts, Labels }
 import ./range_coder { Coder, Damaged }
 import ./record { Flow, Record }
+import ./waiting { Capacity, Waiting }
 
-pub type Predictor { previous: Times, words: Usual, ports: Labels, requests: RequestHabits }
+pub type Predictor {
+  previous: Times,
+  words: Usual,
+  ports: Labels,
+  requests: RequestHabits,
+  replies: ReplyHabits,
+  ranks: Amounts,
+  pub readonly waiting: Waiting,
+}
 
-pub fn Predictor.new() -> Predictor {
+pub fn Predictor.new(capacity: Capacity) -> Predictor {
   Predictor {
     previous: Times { start: 0, end: 0 },
     words: Usual.new(),
     ports: Labels.new(4),
     requests: RequestHabits.new(),
+    replies: ReplyHabits.new(),
+    ranks: Amounts.new(),
+    waiting: Waiting.new(capacity),
   }
 }
 
@@ -23,7 +35,24 @@ pub fn Predictor.code_request(edit self, edit coder: any Coder, record: Record) 
   destination = @code_endpoint(edit coder, record.flow.destination)
   request = @requests.code(edit coder, @previous, Flow { source, destination }, record)
   @previous = Times { start: request.start, end: request.end }
+  @waiting.add(request)
   request
+}
+
+// `rank` is that of the waiting request which the record mirrors.
+pub fn Predictor.code_reply(
+  edit self,
+  edit coder: any Coder,
+  rank: Size,
+  record: Record,
+) -> Record {
+  coded_rank = @ranks.code(edit coder, u64(rank))
+  if coded_rank >= u64(@waiting.size()) { fail Damaged {} }
+
+  request = @waiting.answer(Int(coded_rank))
+  reply = @replies.code(edit coder, @previous, request, record)
+  @previous = Times { start: reply.start, end: reply.end }
+  reply
 }
 
 fn Predictor.code_endpoint(edit self, edit coder: any Coder, endpoint: Endpoint) -> Endpoint {
