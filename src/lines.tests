@@ -79,3 +79,13 @@ test "an exact mirror costs next to nothing" {
 
   expect packed_size([text_of(pairs)]) < packed_size([text_of(requests)]) + requests.size / 8
 }
+
+test "each service's typical sizes are learned" {
+  requests = sample_records(4000).filter(record => record.flow.destination.port < 500)
+  none_sent = requests.map(record => Record { ..record, sent: 0 })
+  typical =
+    requests.map(record => Record { ..record, sent: 1001 * u64(record.flow.destination.port) })
+
+  // Telling the services apart a second time would take nearly two bits.
+  expect bytes_per_record(typical) < bytes_per_record(none_sent) + 0.1
+}

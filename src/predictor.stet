@@ -5,14 +5,23 @@ import ./habits { ReplyHabits, RequestHabits, Times }
 import ./numbers { Amounts, Labels }
 import ./range_coder { Coder, Damaged }
 import ./record { Flow, Record }
+import ./services { Services }
 import ./waiting { Capacity, Waiting }
 
+// What's known about one service.
+type Habits { requests: RequestHabits, replies: ReplyHabits }
+
+fn Habits.new() -> Habits {
+  Habits { requests: RequestHabits.new(), replies: ReplyHabits.new() }
+}
+
+// `habits` go by the places that `services` gives out.
 pub type Predictor {
   previous: Times,
   words: Usual,
   ports: Labels,
-  requests: RequestHabits,
-  replies: ReplyHabits,
+  services: Services,
+  habits: List<Habits>,
   ranks: Amounts,
   pub readonly waiting: Waiting,
 }
@@ -22,8 +31,8 @@ pub fn Predictor.new(capacity: Capacity) -> Predictor {
     previous: Times { start: 0, end: 0 },
     words: Usual.new(),
     ports: Labels.new(4),
-    requests: RequestHabits.new(),
-    replies: ReplyHabits.new(),
+    services: Services.new(),
+    habits: [Habits.new()],
     ranks: Amounts.new(),
     waiting: Waiting.new(capacity),
   }
@@ -33,7 +42,12 @@ pub fn Predictor.new(capacity: Capacity) -> Predictor {
 pub fn Predictor.code_request(edit self, edit coder: any Coder, record: Record) -> Record {
   source = @code_endpoint(edit coder, record.flow.source)
   destination = @code_endpoint(edit coder, record.flow.destination)
-  request = @requests.code(edit coder, @previous, Flow { source, destination }, record)
+  if @services.count(destination.port) is some(place) {
+    if place == @habits.size { @habits.push(Habits.new()) } else { @habits[place] = Habits.new() }
+  }
+
+  edit habits = @habits[@services.place_of(destination.port)]
+  request = habits.requests.code(edit coder, @previous, Flow { source, destination }, record)
   @previous = Times { start: request.start, end: request.end }
   @waiting.add(request)
   request
@@ -50,7 +64,8 @@ pub fn Predictor.code_reply(
   if coded_rank >= u64(@waiting.size()) { fail Damaged {} }
 
   request = @waiting.answer(Int(coded_rank))
-  reply = @replies.code(edit coder, @previous, request, record)
+  edit habits = @habits[@services.place_of(request.flow.destination.port)]
+  reply = habits.replies.code(edit coder, @previous, request, record)
   @previous = Times { start: reply.start, end: reply.end }
   reply
 }
