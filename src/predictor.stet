@@ -1,6 +1,6 @@
 // Codes a record by what the records before it have shown.
-import addr { Addr, Endpoint }
-import ./favorites { Usual }
+import addr { Endpoint }
+import ./directory { Directory, Role, max_machines }
 import ./habits { ReplyHabits, RequestHabits, Times }
 import ./numbers { Amounts, Labels }
 import ./range_coder { Coder, Damaged }
@@ -18,7 +18,9 @@ fn Habits.new() -> Habits {
 // `habits` go by the places that `services` gives out.
 pub type Predictor {
   previous: Times,
-  words: Usual,
+  directory: Directory,
+  sources: Role,
+  destinations: Role,
   ports: Labels,
   services: Services,
   habits: List<Habits>,
@@ -29,7 +31,9 @@ pub type Predictor {
 pub fn Predictor.new(capacity: Capacity) -> Predictor {
   Predictor {
     previous: Times { start: 0, end: 0 },
-    words: Usual.new(),
+    directory: Directory.new(max_machines),
+    sources: Role.new(),
+    destinations: Role.new(),
     ports: Labels.new(4),
     services: Services.new(),
     habits: [Habits.new()],
@@ -40,8 +44,20 @@ pub fn Predictor.new(capacity: Capacity) -> Predictor {
 
 // The line's end isn't coded here, and is returned as it was given.
 pub fn Predictor.code_request(edit self, edit coder: any Coder, record: Record) -> Record {
-  source = @code_endpoint(edit coder, record.flow.source)
-  destination = @code_endpoint(edit coder, record.flow.destination)
+  source = Endpoint {
+    address: @directory.code(edit coder, edit @sources, record.flow.source.address).address,
+    port: @ports.code(edit coder, record.flow.source.port),
+  }
+
+  destination = Endpoint {
+    address: @directory.code(
+      edit coder,
+      edit @destinations,
+      record.flow.destination.address,
+    ).address,
+    port: @ports.code(edit coder, record.flow.destination.port),
+  }
+
   if @services.count(destination.port) is some(place) {
     if place == @habits.size { @habits.push(Habits.new()) } else { @habits[place] = Habits.new() }
   }
@@ -68,19 +84,4 @@ pub fn Predictor.code_reply(
   reply = habits.replies.code(edit coder, @previous, request, record)
   @previous = Times { start: reply.start, end: reply.end }
   reply
-}
-
-fn Predictor.code_endpoint(edit self, edit coder: any Coder, endpoint: Endpoint) -> Endpoint {
-  (is_ipv6, high, low) = match endpoint.address {
-    :v4(bits) => (false, u64(0), u64(bits))
-    :v6(high, low) => (true, high, low)
-  }
-
-  address: Addr = if coder.bits(1, u64(is_ipv6)) == 1 {
-    :v6(@words.code(edit coder, high), @words.code(edit coder, low))
-  } else {
-    :v4(u32.of(@words.code(edit coder, low)) else fail Damaged {})
-  }
-
-  Endpoint { address, port: @ports.code(edit coder, endpoint.port) }
 }
