@@ -1,10 +1,10 @@
 // Codes a record by what the records before it have shown.
-import addr { Endpoint }
-import ./directory { Directory, Role, max_machines }
+import ./directory { max_machines }
 import ./habits { ReplyHabits, RequestHabits, Times }
-import ./numbers { Amounts, Labels }
+import ./machines { Machines }
+import ./numbers { Amounts }
 import ./range_coder { Coder, Damaged }
-import ./record { Flow, Record }
+import ./record { Record }
 import ./services { Services }
 import ./waiting { Capacity, Waiting }
 
@@ -18,10 +18,7 @@ fn Habits.new() -> Habits {
 // `habits` go by the places that `services` gives out.
 pub type Predictor {
   previous: Times,
-  directory: Directory,
-  sources: Role,
-  destinations: Role,
-  ports: Labels,
+  machines: Machines,
   services: Services,
   habits: List<Habits>,
   ranks: Amounts,
@@ -31,10 +28,7 @@ pub type Predictor {
 pub fn Predictor.new(capacity: Capacity) -> Predictor {
   Predictor {
     previous: Times { start: 0, end: 0 },
-    directory: Directory.new(max_machines),
-    sources: Role.new(),
-    destinations: Role.new(),
-    ports: Labels.new(4),
+    machines: Machines.new(max_machines),
     services: Services.new(),
     habits: [Habits.new()],
     ranks: Amounts.new(),
@@ -44,26 +38,13 @@ pub fn Predictor.new(capacity: Capacity) -> Predictor {
 
 // The line's end isn't coded here, and is returned as it was given.
 pub fn Predictor.code_request(edit self, edit coder: any Coder, record: Record) -> Record {
-  source = Endpoint {
-    address: @directory.code(edit coder, edit @sources, record.flow.source.address).address,
-    port: @ports.code(edit coder, record.flow.source.port),
-  }
-
-  destination = Endpoint {
-    address: @directory.code(
-      edit coder,
-      edit @destinations,
-      record.flow.destination.address,
-    ).address,
-    port: @ports.code(edit coder, record.flow.destination.port),
-  }
-
-  if @services.count(destination.port) is some(place) {
+  flow = @machines.code(edit coder, record.flow)
+  if @services.count(flow.destination.port) is some(place) {
     if place == @habits.size { @habits.push(Habits.new()) } else { @habits[place] = Habits.new() }
   }
 
-  edit habits = @habits[@services.place_of(destination.port)]
-  request = habits.requests.code(edit coder, @previous, Flow { source, destination }, record)
+  edit habits = @habits[@services.place_of(flow.destination.port)]
+  request = habits.requests.code(edit coder, @previous, flow, record)
   @previous = Times { start: request.start, end: request.end }
   @waiting.add(request)
   request

@@ -1,0 +1,74 @@
+// Codes a request's addresses and ports, by the habits of the machine that sent it.
+import addr { Endpoint }
+import ./directory { Capacity, Directory, Named, Role }
+import ./favorites { Favorites, Place }
+import ./numbers { Labels }
+import ./range_coder { Coder }
+import ./record { Flow }
+
+// A partner is a machine's id and a port. If that id passes to another machine, the partner is only
+// a poor guess from then on, and both ends still agree on what it means.
+type Machine { partners: Favorites }
+
+fn Machine.new() -> Machine { Machine { partners: Favorites.new() } }
+
+fn partner_key(id: u16, port: u16) -> u64 { (u64(id) << 16) | u64(port) }
+
+// `machines` go by the ids that `directory` gives out.
+pub type Machines {
+  directory: Directory,
+  machines: List<Machine>,
+  sources: Role,
+  destinations: Role,
+  service_ports: Labels,
+  source_ports: Labels,
+}
+
+pub fn Machines.new(capacity: Capacity) -> Machines {
+  Machines {
+    directory: Directory.new(capacity),
+    machines: [],
+    sources: Role.new(),
+    destinations: Role.new(),
+    service_ports: Labels.new(4),
+    source_ports: Labels.new(4),
+  }
+}
+
+pub fn Machines.code(edit self, edit coder: any Coder, flow: Flow) -> Flow {
+  source = @directory.code(edit coder, edit @sources, flow.source.address)
+  @start_if_new(source)
+  (destination, _) = @code_partner(edit coder, source.id, flow.destination)
+  port = @source_ports.code(edit coder, flow.source.port)
+  Flow { source: Endpoint { address: source.address, port }, destination }
+}
+
+// Returns the destination, and the place that it now has among the source's partners.
+inline fn Machines.code_partner(
+  edit self,
+  edit coder: any Coder,
+  source: u16,
+  destination: Endpoint,
+) -> (Endpoint, Place) {
+  found = if coder.is_encoder() { @directory.find(destination.address) } else { none }
+  edit partners = @machines[source].partners
+  if partners.code(edit coder, found.map(id => partner_key(id, destination.port))) is some(place) {
+    key = partners.at(place)
+    return (Endpoint { address: @directory.recall(u16(key >> 16)), port: u16.wrap(key) }, place)
+  }
+
+  named = @directory.code(edit coder, edit @destinations, destination.address)
+  @start_if_new(named)
+  port = @service_ports.code(edit coder, destination.port)
+  place = @machines[source].partners.admit(partner_key(named.id, port))
+  (Endpoint { address: named.address, port }, place)
+}
+
+fn Machines.start_if_new(edit self, named: Named) {
+  if not named.is_new { return }
+  if named.id == @machines.size {
+    @machines.push(Machine.new())
+  } else {
+    @machines[named.id] = Machine.new()
+  }
+}
