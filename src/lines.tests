@@ -34,7 +34,7 @@ test "any records come back, block after block" (blocks: List<List<Record>>) {
   _ = packed_size(blocks.map(records => text_of(records)))
 }
 
-test "sample traffic packs small" { expect bytes_per_record(sample_records(5000)) < 7.0 }
+test "sample traffic packs small" { expect bytes_per_record(sample_records(5000)) < 5.5 }
 
 test "a stream of noise is refused, and doesn't crash the decoder" {
   text = text_of(sample_records(50))

@@ -3,14 +3,17 @@ import addr { Endpoint }
 import ./directory { Capacity, Directory, Named, Role }
 import ./favorites { Favorites, Place }
 import ./numbers { Labels }
+import ./ports { PortHistory, Ports }
 import ./range_coder { Coder }
 import ./record { Flow }
 
 // A partner is a machine's id and a port. If that id passes to another machine, the partner is only
 // a poor guess from then on, and both ends still agree on what it means.
-type Machine { partners: Favorites }
+type Machine { partners: Favorites, ports: PortHistory }
 
-fn Machine.new() -> Machine { Machine { partners: Favorites.new() } }
+fn Machine.new() -> Machine {
+  Machine { partners: Favorites.new(), ports: PortHistory.new() }
+}
 
 fn partner_key(id: u16, port: u16) -> u64 { (u64(id) << 16) | u64(port) }
 
@@ -21,7 +24,7 @@ pub type Machines {
   sources: Role,
   destinations: Role,
   service_ports: Labels,
-  source_ports: Labels,
+  source_ports: Ports,
 }
 
 pub fn Machines.new(capacity: Capacity) -> Machines {
@@ -31,15 +34,16 @@ pub fn Machines.new(capacity: Capacity) -> Machines {
     sources: Role.new(),
     destinations: Role.new(),
     service_ports: Labels.new(4),
-    source_ports: Labels.new(4),
+    source_ports: Ports.new(),
   }
 }
 
 pub fn Machines.code(edit self, edit coder: any Coder, flow: Flow) -> Flow {
   source = @directory.code(edit coder, edit @sources, flow.source.address)
   @start_if_new(source)
-  (destination, _) = @code_partner(edit coder, source.id, flow.destination)
-  port = @source_ports.code(edit coder, flow.source.port)
+  (destination, place) = @code_partner(edit coder, source.id, flow.destination)
+  edit history = @machines[source.id].ports
+  port = @source_ports.code(edit coder, edit history, place, destination.port, flow.source.port)
   Flow { source: Endpoint { address: source.address, port }, destination }
 }
 
