@@ -9,7 +9,7 @@
 // one that's stored as it is, since the decoder learns nothing from that.
 import crc
 import io
-import ./lines { LineModel }
+import ./lines { LineModel, Tally }
 
 const magic = "FLOWPK"
 const version: u8 = 1
@@ -24,22 +24,28 @@ pub table Problem | message: LogLine {
   trailing_bytes  | "there's more data after the end of the packed file"
 }
 
+pub data Stats { lines: Tally = Tally {}, text_bytes: Int = 0, packed_bytes: Int = 0 }
+
 // Tests pass a small `block_size`.
 pub fn pack(
   edit input: io.Reader,
   add: fn([u8]) fails io.Error,
   block_size: Size = max_block_size,
-) {
+) -> Stats {
   require 1 <= block_size <= max_block_size
 
-  add(concat([magic, [version]]))
-  var model = LineModel.new(), checksum = u32(0)
+  signature = concat([magic, [version]])
+  add(signature)
+  var model = LineModel.new(), checksum = u32(0), stats = Stats { packed_bytes: signature.size }
   loop {
     _ = input.fill(block_size)
     text = first_block(input.buffered(), block_size)
     checksum = crc.crc32c(checksum, text)
-    add(pack_block(edit model, text, checksum))
-    if text.is_empty() { return }
+    block = pack_block(edit model, text, checksum, edit stats.lines)
+    add(block)
+    stats.text_bytes += text.size
+    stats.packed_bytes += block.size
+    if text.is_empty() { return stats }
     input.skip(text.size)
   }
 }
@@ -56,13 +62,13 @@ fn first_block(text: [u8], block_size: Size) -> [u8] {
   text[..(text[..block_size].find_last('\n') else block_size - 1) + 1]
 }
 
-fn pack_block(edit model: LineModel, text: [u8], checksum: u32) -> List<u8> {
+fn pack_block(edit model: LineModel, text: [u8], checksum: u32, edit tally: Tally) -> List<u8> {
   require text.size <= max_block_size
 
   // Text that can't be predicted only grows by its header.
   claim result.size <= header_size + text.size
 
-  var body = model.encode(text)
+  var body = model.encode(text, edit tally)
   if body.size >= text.size {
     body = copy text
     model = LineModel.new()

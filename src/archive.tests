@@ -11,7 +11,7 @@ fn reader_of(bytes: [u8]) -> io.Reader {
 
 fn packed(text: [u8], block_size: Size = max_block_size) -> List<u8> {
   var input = reader_of(text), output = List<u8>()
-  pack(edit input, piece => output.extend(piece), block_size)
+  _ = pack(edit input, piece => output.extend(piece), block_size)
   output
 }
 

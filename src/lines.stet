@@ -12,6 +12,9 @@ type Kind = other | request(LineEnd) | reply(LineEnd)
 
 const kinds: [Kind; 5] = [:other, :request(:lf), :request(:cr_lf), :reply(:lf), :reply(:cr_lf)]
 
+// `forgotten` counts the requests that were pushed out of the table while they were still waiting.
+pub data Tally { requests: Int = 0, replies: Int = 0, forgotten: Int = 0, other_lines: Int = 0 }
+
 // `kind_odds` go by the kind of the line before, and `bytes` by the byte before.
 pub type LineModel {
   kind_odds: [Odds; 16],
@@ -30,10 +33,10 @@ pub fn LineModel.new(capacity: Capacity = max_capacity) -> LineModel {
   }
 }
 
-pub fn LineModel.encode(edit self, text: [u8]) -> List<u8> {
+pub fn LineModel.encode(edit self, text: [u8], edit tally: Tally) -> List<u8> {
   var encoder = Encoder.new(), at: Size = 0
   while at < text.size {
-    at += @encode_line(edit encoder, text[at..]) catch Damaged {} {
+    at += @encode_line(edit encoder, text[at..], edit tally) catch Damaged {} {
       panic("the encoder only codes possible values")
     }
   }
@@ -42,12 +45,13 @@ pub fn LineModel.encode(edit self, text: [u8]) -> List<u8> {
 }
 
 // Encodes the first line of `text`, and returns its size.
-fn LineModel.encode_line(edit self, edit encoder: Encoder, text: [u8]) -> Size {
+fn LineModel.encode_line(edit self, edit encoder: Encoder, text: [u8], edit tally: Tally) -> Size {
   if record.parse(text) is some((parsed, size)) {
-    @encode_record(edit encoder, parsed)
+    @encode_record(edit encoder, parsed, edit tally)
     return size
   }
 
+  tally.other_lines += 1
   _ = @code_kind(edit encoder, :other)
   size = min(text.find_or_end('\n') + 1, text.size)
   var previous: u8 = '\n'
@@ -55,11 +59,14 @@ fn LineModel.encode_line(edit self, edit encoder: Encoder, text: [u8]) -> Size {
   size
 }
 
-fn LineModel.encode_record(edit self, edit encoder: Encoder, parsed: Record) {
+fn LineModel.encode_record(edit self, edit encoder: Encoder, parsed: Record, edit tally: Tally) {
   coded = if @predictor.waiting.find_request(parsed.flow) is some(rank) {
+    tally.replies += 1
     _ = @code_kind(edit encoder, :reply(parsed.line_end))
     @predictor.code_reply(edit encoder, rank, parsed)
   } else {
+    tally.requests += 1
+    if @predictor.waiting.is_full() { tally.forgotten += 1 }
     _ = @code_kind(edit encoder, :request(parsed.line_end))
     @predictor.code_request(edit encoder, parsed)
   }

@@ -4,8 +4,9 @@ import ./sample { Traffic }
 // Returns the size of the streams, having checked that they decode.
 fn packed_size(blocks: [List<u8>], capacity: Capacity = max_capacity) -> Size {
   var packing = LineModel.new(capacity), unpacking = LineModel.new(capacity), size = 0
+  var tally = Tally {}
   for text in blocks {
-    stream = packing.encode(text)
+    stream = packing.encode(text, edit tally)
     expect unpacking.decode(stream, text.size) == text
     size += stream.size
   }
@@ -38,8 +39,8 @@ test "sample traffic packs small" { expect bytes_per_record(sample_records(5000)
 
 test "a stream of noise is refused, and doesn't crash the decoder" {
   text = text_of(sample_records(50))
-  var rng = random.new(1), trained = LineModel.new()
-  _ = trained.encode(text)
+  var rng = random.new(1), trained = LineModel.new(), tally = Tally {}
+  _ = trained.encode(text, edit tally)
   for _ in 0..200 {
     var model = copy trained
     expect model.decode(rng.bytes(400), 4000) fails Damaged {}
@@ -88,4 +89,11 @@ test "each service's typical sizes are learned" {
 
   // Telling the services apart a second time would take nearly two bits.
   expect bytes_per_record(typical) < bytes_per_record(none_sent) + 0.1
+}
+
+test "a forgotten request's reply counts as a request, and a reply can be in a later block" {
+  var model = LineModel.new(2), tally = Tally {}
+  _ = model.encode("1,1,::1,1,::2,2,0,0\n1,1,::3,3,::4,4,0,0\n1,1,::5,5,::6,6,0,0\n", edit tally)
+  _ = model.encode("2,2,::4,4,::3,3,0,0\n# a note\n2,2,::2,2,::1,1,0,0\n", edit tally)
+  expect tally == Tally { requests: 4, replies: 1, forgotten: 1, other_lines: 1 }
 }

@@ -13,6 +13,7 @@ type Command =
 data Pack {
   file: cli.FileOrDash?,  // the log, or else standard input
   out: cli.File?,         // write here instead of to standard output
+  stats: Bool,            // say on standard error how well it packed
 }
 
 data Unpack {
@@ -48,7 +49,27 @@ fn open_input(file: cli.FileOrDash?, out: cli.File?) -> io.Reader {
 fn pack(options: Pack) {
   if options.out is none and Terminal.is_terminal(:output) { fail Refusal.to_terminal }
   var input = open_input(options.file, options.out)
-  io.save_or_print(options.out?.path(), add => archive.pack(edit input, add))
+  var stats = archive.Stats {}
+  io.save_or_print(options.out?.path(), add => { stats = archive.pack(edit input, add) })
+  if options.stats { io.print_error(describe(stats)) }
+}
+
+fn describe(stats: archive.Stats) -> Text {
+  lines = stats.lines
+  records = lines.requests + lines.replies
+  var text = """
+    records: {records}
+    paired replies: {lines.replies}
+    forgotten requests: {lines.forgotten}
+    other lines: {lines.other_lines}
+    bytes in: {stats.text_bytes}
+    bytes out: {stats.packed_bytes}
+    """
+  if records > 0 {
+    text.add("\nbytes per record: {(F64(stats.packed_bytes) / F64(records)).to_fixed(2)}")
+  }
+
+  text
 }
 
 fn unpack(options: Unpack) {

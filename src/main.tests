@@ -70,3 +70,21 @@ test "a mistake on the command line exits with 2" with scenarios {
 test "whatever fails, the packed file is whole or isn't there" with scenarios {
   with_tool(() => check_all_or_nothing("pack log -o packed"))
 }
+
+test "--stats says what was found" with scenarios {
+  with_tool(() => {
+    report = run_command("pack log -o packed --stats").stderr
+    size = (read_file_bytes("packed") else panic("it was just saved")).size
+    expect report == """
+      records: 4
+      paired replies: 1
+      forgotten requests: 0
+      other lines: 1
+      bytes in: {log.size}
+      bytes out: {size}
+      bytes per record: {(F64(size) / 4.0).to_fixed(2)}
+
+      """
+    expect run_command("pack -o packed --stats").stderr.ends_with("bytes in: 0\nbytes out: 19\n")
+  })
+}
