@@ -54,7 +54,12 @@ pub fn Directory.recall(edit self, id: u16) -> Addr {
   entry.address
 }
 
-pub fn Directory.code(edit self, edit coder: any Coder, edit role: Role, address: Addr) -> Named {
+pub simd fn Directory.code(
+  edit self,
+  edit coder: any Coder,
+  edit role: Role,
+  address: Addr,
+) -> Named {
   found = if coder.is_encoder() { @find(address) } else { none }
   planned: Mention = match (found, address) {
     (some(id), _) => if id == role.previous { :again } else { :known }
@@ -76,14 +81,14 @@ pub fn Directory.code(edit self, edit coder: any Coder, edit role: Role, address
 }
 
 // A new machine is often on the same network as other new ones.
-fn Directory.code_ipv4(edit self, edit coder: any Coder, address: Addr) -> Addr {
+simd fn Directory.code_ipv4(edit self, edit coder: any Coder, address: Addr) -> Addr {
   bits = if address is :v4(known) { u64(known) } else { 0 }
   network = @ipv4_networks.code(edit coder, bits >> 8)
   if network >> 24 != 0 { fail Damaged {} }
   :v4(u32((network << 8) | coder.bits(8, bits)))
 }
 
-fn Directory.code_ipv6(edit self, edit coder: any Coder, address: Addr) -> Addr {
+simd fn Directory.code_ipv6(edit self, edit coder: any Coder, address: Addr) -> Addr {
   (network, host) = if address is :v6(high, low) { (high, low) } else { (u64(0), u64(0)) }
   :v6(@ipv6_networks.code(edit coder, network), @ipv6_hosts.code(edit coder, host))
 }

@@ -47,7 +47,7 @@ pub type Usual { favorites: Favorites, others: Amounts }
 
 pub fn Usual.new() -> Usual { Usual { favorites: Favorites.new(), others: Amounts.new() } }
 
-pub fn Usual.code(edit self, edit coder: any Coder, amount: u64) -> u64 {
+pub simd fn Usual.code(edit self, edit coder: any Coder, amount: u64) -> u64 {
   if @favorites.code(edit coder, amount) is some(place) { return @favorites.at(place) }
 
   coded = @others.code(edit coder, amount)

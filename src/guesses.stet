@@ -31,7 +31,7 @@ pub type BestGuess<n> { errors: [u16; n], misses: Misses }
 
 pub fn BestGuess.new<n>() -> BestGuess<n> { BestGuess { errors: [0; n], misses: Misses.new() } }
 
-pub fn BestGuess.code(edit self, edit coder: any Coder, guesses: [u64; n], value: u64) -> u64 {
+pub simd fn BestGuess.code(edit self, edit coder: any Coder, guesses: [u64; n], value: u64) -> u64 {
   var best = 0
   for index in 1..n {
     if @errors[index] < @errors[best] { best = index }

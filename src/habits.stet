@@ -20,7 +20,7 @@ pub fn RequestHabits.new() -> RequestHabits {
 
 // `flow` has been coded already, and `previous` is the record before. A log may be in order of its
 // starts or of its ends, so each time has a guess for either.
-pub fn RequestHabits.code(
+pub simd fn RequestHabits.code(
   edit self,
   edit coder: any Coder,
   previous: Times,
@@ -46,7 +46,7 @@ pub fn ReplyHabits.new() -> ReplyHabits {
 }
 
 // A reply's addresses and ports cost nothing, and the rest is guessed from its request.
-pub fn ReplyHabits.code(
+pub simd fn ReplyHabits.code(
   edit self,
   edit coder: any Coder,
   previous: Times,

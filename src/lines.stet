@@ -33,7 +33,7 @@ pub fn LineModel.new(capacity: Capacity = max_capacity) -> LineModel {
   }
 }
 
-pub fn LineModel.encode(edit self, text: [u8], edit tally: Tally) -> List<u8> {
+pub simd fn LineModel.encode(edit self, text: [u8], edit tally: Tally) -> List<u8> {
   var encoder = Encoder.new(), at: Size = 0
   while at < text.size {
     at += @encode_line(edit encoder, text[at..], edit tally) catch Damaged {} {
@@ -45,7 +45,12 @@ pub fn LineModel.encode(edit self, text: [u8], edit tally: Tally) -> List<u8> {
 }
 
 // Encodes the first line of `text`, and returns its size.
-fn LineModel.encode_line(edit self, edit encoder: Encoder, text: [u8], edit tally: Tally) -> Size {
+simd fn LineModel.encode_line(
+  edit self,
+  edit encoder: Encoder,
+  text: [u8],
+  edit tally: Tally,
+) -> Size {
   if record.parse(text) is some((parsed, size)) {
     @encode_record(edit encoder, parsed, edit tally)
     return size
@@ -59,7 +64,12 @@ fn LineModel.encode_line(edit self, edit encoder: Encoder, text: [u8], edit tall
   size
 }
 
-fn LineModel.encode_record(edit self, edit encoder: Encoder, parsed: Record, edit tally: Tally) {
+simd fn LineModel.encode_record(
+  edit self,
+  edit encoder: Encoder,
+  parsed: Record,
+  edit tally: Tally,
+) {
   coded = if @predictor.waiting.find_request(parsed.flow) is some(rank) {
     tally.replies += 1
     _ = @code_kind(edit encoder, :reply(parsed.line_end))
@@ -75,7 +85,7 @@ fn LineModel.encode_record(edit self, edit encoder: Encoder, parsed: Record, edi
   if coded != parsed { panic("a record would have unpacked differently") }
 }
 
-pub fn LineModel.decode(edit self, stream: [u8], text_size: Size) -> List<u8> fails Damaged {
+pub simd fn LineModel.decode(edit self, stream: [u8], text_size: Size) -> List<u8> fails Damaged {
   var decoder = Decoder.new(stream), text = List<u8>()
   text.reserve(text_size)
   while text.size < text_size { @decode_line(edit decoder, edit text, text_size) }
@@ -85,7 +95,12 @@ pub fn LineModel.decode(edit self, stream: [u8], text_size: Size) -> List<u8> fa
   text
 }
 
-fn LineModel.decode_line(edit self, edit decoder: Decoder, edit text: List<u8>, text_size: Size) {
+simd fn LineModel.decode_line(
+  edit self,
+  edit decoder: Decoder,
+  edit text: List<u8>,
+  text_size: Size,
+) {
   match @code_kind(edit decoder, :other) {
     :request(line_end) => @predictor.code_request(edit decoder, blank(line_end)).write(edit text)
     :reply(line_end) => @predictor.code_reply(edit decoder, 0, blank(line_end)).write(edit text)
@@ -113,6 +128,6 @@ inline fn LineModel.code_kind(edit self, edit coder: any Coder, kind: Kind) -> K
   kinds.get(@previous_kind) else fail Damaged {}
 }
 
-fn LineModel.code_byte(edit self, edit coder: any Coder, previous: u8, byte: u8) -> u8 {
+simd fn LineModel.code_byte(edit self, edit coder: any Coder, previous: u8, byte: u8) -> u8 {
   u8(@bytes[previous].code(edit coder, byte))
 }

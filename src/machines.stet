@@ -38,7 +38,7 @@ pub fn Machines.new(capacity: Capacity) -> Machines {
   }
 }
 
-pub fn Machines.code(edit self, edit coder: any Coder, flow: Flow) -> Flow {
+pub simd fn Machines.code(edit self, edit coder: any Coder, flow: Flow) -> Flow {
   source = @directory.code(edit coder, edit @sources, flow.source.address)
   @start_if_new(source)
   (destination, place) = @code_partner(edit coder, source.id, flow.destination)

@@ -13,7 +13,7 @@ pub fn Amounts.new() -> Amounts {
   Amounts { widths: [Odds.new(); 5], leading_bits: [Odds.new(); 32] }
 }
 
-pub fn Amounts.code(edit self, edit coder: any Coder, amount: u64) -> u64 {
+pub simd fn Amounts.code(edit self, edit coder: any Coder, amount: u64) -> u64 {
   width = @code_width(edit coder, amount.bit_width())
   if width <= 1 { return u64(width) }
 
@@ -57,7 +57,7 @@ pub fn Labels.new(digits: Digits) -> Labels {
   Labels { digits, nodes: List.filled(((1 << (4 * digits)) - 1) / 15, Odds.new()) }
 }
 
-pub fn Labels.code(edit self, edit coder: any Coder, label: u16) -> u16 {
+pub simd fn Labels.code(edit self, edit coder: any Coder, label: u16) -> u16 {
   require Int(label) >> (4 * @digits) == 0
 
   var node = 0, coded = u16(0)

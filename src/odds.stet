@@ -9,27 +9,17 @@ const learned_total = total - 16
 
 pub type Symbol = Int where 0 <= it < 16
 
-// `below[s]` is the number of learned shares that belong to the symbols before s.
-pub type Odds { below: [u16; 16] = even_shares, seen: u8 = 0 }
+// `below[s]` is the number of learned shares that belong to the symbols before s. The last entry
+// never changes, and is there to save a branch.
+pub type Odds { below: [u16; 17] = even, seen: u8 = 0 }
 
-const even_shares = [
-  0,
-  2047,
-  4094,
-  6141,
-  8188,
-  10235,
-  12282,
-  14329,
-  16376,
-  18423,
-  20470,
-  22517,
-  24564,
-  26611,
-  28658,
-  u16(30705),
-]
+const even = even_shares()
+
+fn even_shares() -> [u16; 17] {
+  var below = [u16(0); 17]
+  for symbol, edit shares in below { shares = u16(symbol * learned_total / 16) }
+  below
+}
 
 // How much of its past a table keeps at each update, in 65,536ths. It starts out as a plain average
 // of all that it has seen, and ends up following the last few hundred symbols.
@@ -40,18 +30,16 @@ pub fn Odds.new() -> Odds { Odds {} }
 // A symbol owns the shares from its start up to its end.
 pub inline fn Odds.start(self, symbol: Symbol) -> Int { Int(@below[symbol]) + symbol }
 
-pub inline fn Odds.end(self, symbol: Symbol) -> Int {
-  if symbol == 15 { total } else { @start(symbol + 1) }
-}
+pub inline fn Odds.end(self, symbol: Symbol) -> Int { Int(@below[symbol + 1]) + symbol + 1 }
 
 // Returns the symbol that owns a share.
 pub inline fn Odds.owner(self, share: u16) -> Symbol {
-  var starts_reached = u16(0)
+  var ends_above = u32(0)
   for symbol in 0..16 {
-    starts_reached +%= u16(@below[symbol] +% u16(symbol) <= share)
+    ends_above |= if @below[symbol + 1] +% u16(symbol + 1) > share { u32(1) << symbol } else { 0 }
   }
 
-  Int(starts_reached) - 1
+  ends_above.trailing_zeros()
 }
 
 // Scales every symbol's shares down, and gives what that frees to the one that came up.

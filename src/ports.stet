@@ -37,7 +37,7 @@ pub fn Ports.new() -> Ports {
   }
 }
 
-pub fn Ports.code(
+pub simd fn Ports.code(
   edit self,
   edit coder: any Coder,
   edit history: PortHistory,

@@ -37,7 +37,7 @@ pub fn Predictor.new(capacity: Capacity) -> Predictor {
 }
 
 // The line's end isn't coded here, and is returned as it was given.
-pub fn Predictor.code_request(edit self, edit coder: any Coder, record: Record) -> Record {
+pub simd fn Predictor.code_request(edit self, edit coder: any Coder, record: Record) -> Record {
   flow = @machines.code(edit coder, record.flow)
   if @services.count(flow.destination.port) is some(place) {
     if place == @habits.size { @habits.push(Habits.new()) } else { @habits[place] = Habits.new() }
@@ -51,7 +51,7 @@ pub fn Predictor.code_request(edit self, edit coder: any Coder, record: Record) 
 }
 
 // `rank` is that of the waiting request which the record mirrors.
-pub fn Predictor.code_reply(
+pub simd fn Predictor.code_reply(
   edit self,
   edit coder: any Coder,
   rank: Size,

@@ -30,10 +30,11 @@ pub fn Encoder.new() -> Encoder { Encoder { low: 0, range: u64.max_value(), outp
 pub Encoder is Coder {
   inline fn is_encoder(self) -> Bool { true }
 
-  inline fn symbol(edit self, edit odds: Odds, symbol: Symbol) -> Symbol {
-    start = odds.start(symbol)
-    @narrow(@range >> total_bits, u64(start), u64(odds.end(symbol) - start))
+  // Marking this `inline` copies the odds through the stack, which makes packing a fifth slower.
+  fn symbol(edit self, edit odds: Odds, symbol: Symbol) -> Symbol {
+    (start, end) = (odds.start(symbol), odds.end(symbol))
     odds.learn(symbol)
+    @narrow(@range >> total_bits, u64(start), u64(end - start))
     symbol
   }
 
@@ -88,9 +89,9 @@ pub Decoder is Coder {
     if share >= u64(1) << total_bits { fail Damaged {} }
 
     symbol = odds.owner(u16(share))
-    start = odds.start(symbol)
-    @narrow(unit, u64(start), u64(odds.end(symbol) - start))
+    (start, end) = (odds.start(symbol), odds.end(symbol))
     odds.learn(symbol)
+    @narrow(unit, u64(start), u64(end - start))
     symbol
   }
 

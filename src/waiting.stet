@@ -2,14 +2,16 @@
 //
 // A request is named by its rank, which is how many waiting requests are newer. Most replies come
 // soon, so ranks are small, however many old requests were never answered.
+import addr { Endpoint }
 import ./record { Flow, Record }
 
 pub const max_capacity = 16384
 pub type Capacity = Int where 1 <= it <= max_capacity
 
 // A request stays in one slot. Those whose flows share a bucket are linked in order of age, so the
-// first match in a chain is the oldest.
-data Slot { request: Record, bucket: u16, older: u16?, newer: u16? }
+// first match in a chain is the oldest. The links are kept apart from the requests and have the
+// whole hash, so that a search seldom has to fetch a request that has dropped out of the cache.
+data Link { hash: u32, older: u16?, newer: u16? }
 data Chain { oldest: u16? = none, newest: u16? = none }
 
 const bucket_bits = 15
@@ -17,7 +19,8 @@ const bucket_bits = 15
 // `queue[first..]` has the slots of the waiting requests, oldest first, and `free` has the others.
 pub type Waiting {
   capacity: Capacity,
-  slots: List<Slot>,
+  requests: List<Record>,
+  links: List<Link>,
   free: List<u16>,
   queue: List<u16>,
   first: Size,
@@ -26,7 +29,7 @@ pub type Waiting {
 
 pub fn Waiting.new(capacity: Capacity) -> Waiting {
   chains = List.filled(1 << bucket_bits, Chain {})
-  Waiting { capacity, slots: [], free: [], queue: [], first: 0, chains }
+  Waiting { capacity, requests: [], links: [], free: [], queue: [], first: 0, chains }
 }
 
 pub fn Waiting.size(self) -> Size { @queue.size - @first }
@@ -36,11 +39,29 @@ pub fn Waiting.is_full(self) -> Bool { @size() >= @capacity }
 // Returns the rank of the oldest waiting request that this flow mirrors.
 pub fn Waiting.find_request(self, reply: Flow) -> Size? {
   wanted = reply.mirror()
-  var slot = try @chains[bucket_of(wanted)].oldest
-  while @slots[slot].request.flow != wanted { slot = try @slots[slot].newer }
+  hash = hash_of(wanted)
+  var slot = try @chains[bucket_of(hash)].oldest
+  while @links[slot].hash != hash or @requests[slot].flow != wanted {
+    slot = try @links[slot].newer
+  }
 
-  at = @queue.find_last_where(queued => queued == slot) else panic("a linked slot is queued")
-  @queue.size - 1 - at
+  rank_of(slot, @queue[@first..])
+}
+
+simd fn rank_of(slot: u16, queue: [u16]) -> Size {
+  var end = queue.size
+  while end >= 32 {
+    group = queue[end - 32..end]
+    var matches = u32(0)
+    for at in 0..32 {
+      matches |= if group[at] == slot { u32(1) << at } else { 0 }
+    }
+
+    if matches != 0 { return queue.size - end + matches.leading_zeros() }
+    end -= 32
+  }
+
+  queue.size - 1 - (queue[..end].find(slot) else panic("a linked slot is queued"))
 }
 
 // Takes a request out of the table, so that no other reply can have it.
@@ -49,20 +70,27 @@ pub fn Waiting.answer(edit self, rank: Size) -> Record {
 
   slot = @queue.remove(@queue.size - 1 - rank)
   @release(slot)
-  @slots[slot].request
+  @requests[slot]
 }
 
 // If the table is full, this forgets the oldest request.
 pub fn Waiting.add(edit self, request: Record) {
   if @is_full() { @forget_oldest() }
 
-  bucket = bucket_of(request.flow)
+  hash = hash_of(request.flow)
+  bucket = bucket_of(hash)
   older = @chains[bucket].newest
-  filled = Slot { request, bucket, older, newer: none }
-  slot = @free.pop() else u16(@slots.size)
-  if slot == @slots.size { @slots.push(filled) } else { @slots[slot] = filled }
+  link = Link { hash, older, newer: none }
+  slot = @free.pop() else u16(@requests.size)
+  if slot == @requests.size {
+    @requests.push(request)
+    @links.push(link)
+  } else {
+    @requests[slot] = request
+    @links[slot] = link
+  }
 
-  if older is some(other) { @slots[other].newer = slot } else { @chains[bucket].oldest = slot }
+  if older is some(other) { @links[other].newer = slot } else { @chains[bucket].oldest = slot }
   @chains[bucket].newest = slot
   @queue.push(slot)
 }
@@ -81,22 +109,28 @@ fn Waiting.forget_oldest(edit self) {
 }
 
 fn Waiting.release(edit self, slot: u16) {
-  Slot { bucket, older, newer, .. } = @slots[slot]
-  if older is some(other) { @slots[other].newer = newer } else { @chains[bucket].oldest = newer }
-  if newer is some(other) { @slots[other].older = older } else { @chains[bucket].newest = older }
+  Link { hash, older, newer } = @links[slot]
+  bucket = bucket_of(hash)
+  if older is some(other) { @links[other].newer = newer } else { @chains[bucket].oldest = newer }
+  if newer is some(other) { @links[other].older = older } else { @chains[bucket].newest = older }
   @free.push(slot)
 }
 
-inline fn bucket_of(flow: Flow) -> u16 {
-  var hash = (u64(flow.source.port) << 16) | u64(flow.destination.port)
-  for address in [flow.source.address, flow.destination.address] {
-    hash = match address {
-      :v4(bits) => mix(hash, u64(bits))
-      :v6(high, low) => mix(mix(hash, high), low)
-    }
-  }
+inline fn bucket_of(hash: u32) -> Size { hash % (1 << bucket_bits) }
 
-  u16(hash >> (64 - bucket_bits))
+// A flow and its mirror only differ in the lowest bit. That keeps their chains in one cache line,
+// and a flood of unanswered requests on one flow out of the chain that each of them searches.
+inline fn hash_of(flow: Flow) -> u32 {
+  (source, destination) = (hash_endpoint(flow.source), hash_endpoint(flow.destination))
+  both = u32(mix(min(source, destination), max(source, destination)) >> 33)
+  (both << 1) | u32(source < destination)
+}
+
+inline fn hash_endpoint(endpoint: Endpoint) -> u64 {
+  match endpoint.address {
+    :v4(bits) => mix(endpoint.port, bits)
+    :v6(high, low) => mix(mix(endpoint.port, high), low)
+  }
 }
 
 inline fn mix(hash: u64, word: u64) -> u64 {

@@ -1,4 +1,3 @@
-import addr { Endpoint }
 import random
 
 // Each record has its own start, which tells it apart from others on the same flow.
@@ -22,7 +21,7 @@ fn pairings(records: [Record], capacity: Capacity) -> List<u64?> {
       paired.push(none)
     }
 
-    expect waiting.slots.size <= capacity and waiting.queue.size <= 2 * capacity
+    expect waiting.requests.size <= capacity and waiting.queue.size <= 2 * capacity
   }
 
   paired
@@ -78,7 +77,7 @@ test "pairing matches the plain version" (ends: List<(End, End)>, capacity: FewS
 test "pairing matches the plain version when different flows share a chain" {
   var flows = List<(Int, Int)>(), from = 2
   while flows.size < 4 {
-    if bucket_of(record_between(from, 1, 0).flow) == 7 { flows.push((from, 1)) }
+    if bucket_of(hash_of(record_between(from, 1, 0).flow)) == 7 { flows.push((from, 1)) }
     from += 1
   }
 
@@ -90,4 +89,17 @@ test "pairing matches the plain version when different flows share a chain" {
 
   capacity = each(3, 10, 100)
   expect pairings(records, capacity) == plain_pairings(records, capacity)
+}
+
+test "flows with the very same hash aren't mixed up" {
+  // These two addresses were chosen to cancel out in the first round of mixing.
+  (first, second) =
+    (Endpoint { address: :v6(0, 0), port: 0 }, Endpoint { address: :v6(1 << 32, 0), port: 1 })
+  base = record_between(1, 2, 0)
+  request = Record { ..base, flow: Flow { ..base.flow, source: first } }
+  other = Record { ..base, start: 1, flow: Flow { ..base.flow, source: second } }
+  expect hash_of(request.flow) == hash_of(other.flow)
+
+  reply = Record { ..base, start: 2, flow: other.flow.mirror() }
+  expect pairings([request, other, reply, reply], 8) == [none, none, 1, none]
 }
