@@ -1,0 +1,21 @@
+#!/bin/sh
+# Sends five million sample records through the built program, by pipes alone.
+set -eu
+
+"$PROGRAM" sample -n 5000000 | cksum > expected
+"$PROGRAM" sample -n 5000000 | "$PROGRAM" pack --stats > packed 2> stats
+"$PROGRAM" unpack < packed | cksum | cmp - expected
+
+grep -qx 'records: 5000000' stats
+grep -qx 'other lines: 0' stats
+grep -q '^forgotten requests: [1-9]' stats
+size=$(wc -c < packed)
+[ "$size" -lt 18500000 ] || { echo "$size bytes is over 3.7 for each record"; exit 1; }
+
+# A file that's cut short is refused, and no output is left behind.
+head -c 1000000 packed > short
+code=0
+"$PROGRAM" unpack short -o back 2> error || code=$?
+[ "$code" = 1 ]
+grep -q 'cut short' error
+[ ! -e back ]

@@ -1,0 +1,107 @@
+#!/usr/bin/env python3
+"""Runs logs of other shapes than the sample's through the built program, at its real table sizes.
+
+Each has to come back exactly, with the counts that a plain model of pairing gives, and under a size.
+"""
+import collections
+import hashlib
+import os
+import random
+import subprocess
+
+CAPACITY = 16384
+rng = random.Random(1)
+
+
+def run(arguments, data=b""):
+    done = subprocess.run([os.environ["PROGRAM"], *arguments], input=data, capture_output=True)
+    assert done.returncode == 0, done.stderr
+    return done
+
+
+def below(limit):
+    return int(rng.random() * limit)  # Of Python's methods, only random() is the same in every release.
+
+
+def plain_counts(records):
+    """Returns how many replies are paired, and how many requests are forgotten."""
+    waiting = collections.OrderedDict()
+    by_flow = collections.defaultdict(collections.deque)
+    paired = forgotten = 0
+    for number, record in enumerate(records):
+        source, destination = record[2:4], record[4:6]
+        if by_flow[destination, source]:
+            del waiting[by_flow[destination, source].popleft()]
+            paired += 1
+            continue
+        if len(waiting) == CAPACITY:
+            by_flow[waiting.popitem(last=False)[1]].popleft()
+            forgotten += 1
+        waiting[number] = (source, destination)
+        by_flow[source, destination].append(number)
+    return paired, forgotten
+
+
+def check(name, records, max_bytes_per_record, line_end="\n"):
+    text = "".join(",".join(map(str, record)) + line_end for record in records).encode()
+    packed = run(["pack", "--stats"], text)
+    stats = dict(line.split(": ") for line in packed.stderr.decode().splitlines())
+    print(f"{name}: {stats['bytes per record']} bytes per record")
+    assert run(["unpack"], packed.stdout).stdout == text
+    assert int(stats["records"]) == len(records)
+    assert (int(stats["paired replies"]), int(stats["forgotten requests"])) == plain_counts(records)
+    assert len(packed.stdout) <= max_bytes_per_record * len(records)
+    return packed.stdout
+
+
+def mirror(record):
+    start, end, source, source_port, destination, port, sent, received = record
+    return (start + 1, end, destination, port, source, source_port, received, sent)
+
+
+def ipv4(bits):
+    return ".".join(str(octet) for octet in bits.to_bytes(4, "big"))
+
+
+def ipv6(address):
+    return "2001:db8:1:1:" + ":".join(f"{int(octet) + 1:x}" for octet in address.split("."))
+
+
+def churn():
+    """More machines, services and waiting requests than the tables hold, and ports of every trend."""
+    records = []
+    for at in range(150_000):
+        host = below(1 + below(200_000))
+        source = ipv4(0x0A000000 + host) if host % 7 else ipv6(ipv4(host))
+        port = 1000 + at // 40_000 * 200 + below(300)
+        source_port = [port, 5060, 30000 + at // 500 - below(3), below(65536)][host % 4]
+        request = (at, at + below(900), source, source_port, ipv4(below(50)), port, port, below(9999))
+        records.append(request)
+        if at % 3 == 0:
+            records.append(mirror(records[-1 - below(min(len(records), 30_000))]))
+    return records
+
+
+lines = run(["sample", "-n", "200000"]).stdout.decode().splitlines()
+sample = [tuple(f if "." in f else int(f) for f in line.split(",")) for line in lines]
+
+check("in order of their ends", sorted(sample, key=lambda record: record[1]), 3.8)
+check("one count for each direction", [(*record[:7], 0) for record in sample], 3.8)
+check("IPv6, with CR LF", [(*r[:2], ipv6(r[2]), r[3], ipv6(r[4]), *r[5:]) for r in sample], 3.8, "\r\n")
+
+flood = [(at, at, "10.0.0.1", 514, "10.0.0.2", 514, 90, 0) for at in range(100_000)]
+check("a flood on one flow, answered late", flood + [mirror(record) for record in flood], 0.2)
+
+for count in (CAPACITY, CAPACITY + 1):
+    burst = [(at, at, "10.0.0.1", 1024 + at, "10.0.0.2", 80, 40, 0) for at in range(count)]
+    check(f"{count} requests, and then their replies", burst + [mirror(r) for r in burst], 1)
+
+# Packed files are kept for months. If this digest changes, older ones can no longer be read, and
+# the format needs a new version number.
+digest = hashlib.sha256(check("more than the tables hold", churn(), 10)).hexdigest()
+assert digest == "e97bcea7a32d0098d6dfab42f606cec760827c8bb634f2a228c162b6a112404e", digest
+
+for text in (rng.randbytes(3 << 20), b"x" * (3 << 20), b"\n" * (1 << 20)):
+    packed = run(["pack"], text).stdout
+    assert len(packed) <= len(text) + 12 * 5 + 7
+    assert run(["unpack"], packed).stdout == text
