@@ -12,6 +12,14 @@ pub type Symbol = Int where 0 <= it < 16
 // `below[s]` is the number of learned shares that belong to the symbols before s. The last entry
 // never changes, and is there to save a branch.
 pub type Odds { below: [u16; 17] = even, seen: u8 = 0 }
+  claim @below[0] == 0 and @below[16] == learned_total
+  claim every symbol in 0..16 { @below[symbol] <= @below[symbol + 1] }
+
+// Whatever has been learned, every symbol can still be coded, and no two overlap.
+pub proof fn every_symbol_has_its_own_shares(odds: Odds, symbol: Symbol) {
+  claim 0 <= odds.start(symbol) < odds.end(symbol) <= total
+  claim if symbol < 15 { odds.end(symbol) == odds.start(symbol + 1) }
+}
 
 const even = even_shares()
 
@@ -34,6 +42,8 @@ pub inline fn Odds.end(self, symbol: Symbol) -> Int { Int(@below[symbol + 1]) + 
 
 // Returns the symbol that owns a share.
 pub inline fn Odds.owner(self, share: u16) -> Symbol {
+  claim if share < total { @start(result) <= share < @end(result) }
+
   var ends_above = u32(0)
   for symbol in 0..16 {
     ends_above |= if @below[symbol + 1] +% u16(symbol + 1) > share { u32(1) << symbol } else { 0 }
@@ -46,10 +56,17 @@ pub inline fn Odds.owner(self, share: u16) -> Symbol {
 pub inline fn Odds.learn(edit self, symbol: Symbol) {
   kept = retention[@seen]
   freed = learned_total - scale(learned_total, kept)
+  spec before = @below
   for other in 0..16 {
+    invariant every later in other..17 { @below[later] == before[later] }
+    invariant every done in 0..other {
+      @below[done] == scale(before[done], kept) + if done > symbol { freed } else { 0 }
+    }
+
     @below[other] = scale(@below[other], kept) +% (if u16(other) > u16(symbol) { freed } else { 0 })
   }
 
+  prove every at in 0..16 { scale(before[at], kept) <= scale(before[at + 1], kept) }
   if @seen < 255 { @seen += 1 }
 }
 

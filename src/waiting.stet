@@ -26,6 +26,23 @@ pub type Waiting {
   first: Size,
   chains: List<Chain>,
 } where first <= queue.size
+  claim @queue.size - @first <= @capacity
+  claim every slot in @queue[@first..] { slot < @requests.size }
+  claim every slot in @free { slot < @requests.size }
+
+  // No request is waiting twice, and none is in a slot that could be given to another.
+  claim every i in @first..@queue.size {
+    every j in @first..i { @queue[i] != @queue[j] }
+  }
+  claim every i in 0..@free.size {
+    every j in 0..i { @free[i] != @free[j] }
+  }
+  claim every i in @first..@queue.size {
+    every slot in @free { @queue[i] != slot }
+  }
+
+// The waiting requests, oldest first.
+spec fn Waiting.listed(self) -> [Record] { @queue[@first..].map(slot => @requests[slot]) }
 
 pub fn Waiting.new(capacity: Capacity) -> Waiting {
   chains = List.filled(1 << bucket_bits, Chain {})
@@ -38,6 +55,12 @@ pub fn Waiting.is_full(self) -> Bool { @size() >= @capacity }
 
 // Returns the rank of the oldest waiting request that this flow mirrors.
 pub fn Waiting.find_request(self, reply: Flow) -> Size? {
+  claim if result is some(rank) {
+    rank < @size()
+      and @listed()[@size() - 1 - rank].flow.source == reply.destination
+      and @listed()[@size() - 1 - rank].flow.destination == reply.source
+  }
+
   wanted = reply.mirror()
   hash = hash_of(wanted)
   var slot = try @chains[bucket_of(hash)].oldest
@@ -49,6 +72,8 @@ pub fn Waiting.find_request(self, reply: Flow) -> Size? {
 }
 
 simd fn rank_of(slot: u16, queue: [u16]) -> Size {
+  claim result < queue.size and queue[queue.size - 1 - result] == slot
+
   var end = queue.size
   while end >= 32 {
     group = queue[end - 32..end]
@@ -68,13 +93,21 @@ simd fn rank_of(slot: u16, queue: [u16]) -> Size {
 pub fn Waiting.answer(edit self, rank: Size) -> Record {
   require rank < @size()
 
+  spec before = (old self).listed()
+  spec at = before.size - 1 - rank
+  claim result == before[at]
+  claim @listed() == before[..at] + before[at + 1..]
+
   slot = @queue.remove(@queue.size - 1 - rank)
-  @release(slot)
+  @unlink(slot)
+  @free.push(slot)
   @requests[slot]
 }
 
 // If the table is full, this forgets the oldest request.
 pub fn Waiting.add(edit self, request: Record) {
+  claim @listed() == (old self).listed()[if (old self).is_full() { 1 } else { 0 }..] + [request]
+
   if @is_full() { @forget_oldest() }
 
   hash = hash_of(request.flow)
@@ -98,8 +131,10 @@ pub fn Waiting.add(edit self, request: Record) {
 fn Waiting.forget_oldest(edit self) {
   require @size() > 0
 
-  @release(@queue[@first])
+  slot = @queue[@first]
   @first += 1
+  @unlink(slot)
+  @free.push(slot)
 
   // Shifting the queue down only now and then keeps its cost per request constant.
   if @first >= @capacity {
@@ -108,12 +143,11 @@ fn Waiting.forget_oldest(edit self) {
   }
 }
 
-fn Waiting.release(edit self, slot: u16) {
+fn Waiting.unlink(edit self, slot: u16) {
   Link { hash, older, newer } = @links[slot]
   bucket = bucket_of(hash)
   if older is some(other) { @links[other].newer = newer } else { @chains[bucket].oldest = newer }
   if newer is some(other) { @links[other].older = older } else { @chains[bucket].newest = older }
-  @free.push(slot)
 }
 
 inline fn bucket_of(hash: u32) -> Size { hash % (1 << bucket_bits) }
