@@ -106,7 +106,8 @@ pub fn Waiting.answer(edit self, rank: Size) -> Record {
 
 // If the table is full, this forgets the oldest request.
 pub fn Waiting.add(edit self, request: Record) {
-  claim @listed() == (old self).listed()[if (old self).is_full() { 1 } else { 0 }..] + [request]
+  spec before = (old self).listed()
+  claim @listed() == (if before.size < @capacity { before } else { before[1..] }) + [request]
 
   if @is_full() { @forget_oldest() }
 
@@ -152,8 +153,9 @@ fn Waiting.unlink(edit self, slot: u16) {
 
 inline fn bucket_of(hash: u32) -> Size { hash % (1 << bucket_bits) }
 
-// A flow and its mirror only differ in the lowest bit. That keeps their chains in one cache line,
-// and a flood of unanswered requests on one flow out of the chain that each of them searches.
+// The hashes of a flow and its mirror only differ in the lowest bit. That keeps their chains side
+// by side, and a flood of unanswered requests on one flow out of the chain that each of them
+// searches.
 inline fn hash_of(flow: Flow) -> u32 {
   (source, destination) = (hash_endpoint(flow.source), hash_endpoint(flow.destination))
   both = u32(mix(min(source, destination), max(source, destination)) >> 33)
