@@ -97,3 +97,17 @@ test "a forgotten request's reply counts as a request, and a reply can be in a l
   _ = model.encode("2,2,::4,4,::3,3,0,0\n# a note\n2,2,::2,2,::1,1,0,0\n", edit tally)
   expect tally == Tally { requests: 4, replies: 1, forgotten: 1, other_lines: 1 }
 }
+
+// Noise is mostly refused at its first symbol. Damage further in reaches every field's decoder.
+test "a damaged stream never crashes the decoder, or gives the same text" (
+  records: List<Record>,
+  position: u16,
+  flipped: u8,
+) {
+  text = text_of(sample_records(30) + records)
+  var packing = LineModel.new(), unpacking = LineModel.new(), tally = Tally {}
+  var stream = packing.encode(text, edit tally)
+  stream[Int(position) % stream.size] ^= flipped
+  is_same = (unpacking.decode(stream, text.size) == text) catch Damaged {} { false }
+  expect is_same == (flipped == 0)
+}
