@@ -18,3 +18,16 @@
 5. A packed file that's damaged or cut short is refused, and never unpacks to wrong records.
 6. Packing takes one pass, in memory that doesn't grow with the input.
 7. Ordinary traffic takes a few bytes per record.
+
+## Other rules that a user would notice
+- A file named by `-o` is replaced whole or not at all, and `-o` can't name the input file.
+- Unpacking a damaged file to standard output prints the blocks before the damage, and then fails.
+  Nothing after the damage can be recovered, since each block depends on those before it.
+- Packed files can't be joined end to end. Anything after the end of one is refused.
+- `pack` won't write packed bytes to a terminal.
+- Output comes a block at a time, which is about 1 MiB of text, so a slow feed is held until then.
+- A block that wouldn't shrink is stored as it is. All that was learned is then dropped, along with
+  the waiting requests, which `--stats` doesn't count as forgotten.
+- A reply that comes after its request was forgotten waits as a request, and so can push out another.
+  If replies all come in order and over 16,384 requests late, none is paired.
+- A last line with no line end counts as another line, and not as a record.
