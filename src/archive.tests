@@ -79,3 +79,17 @@ test "blocks can't be dropped, swapped or added" {
   expect unpacked(file + file) fails Problem.trailing_bytes
   expect unpacked(concat(["FLOWPK", [2], a, b, end])) fails Problem.unknown_version
 }
+
+// Version 1 of the program made this file, so never make it again to get a test to pass. Its log
+// has each kind of line, with both line ends. The third of its four blocks is stored as it is, and
+// the line after that mirrors a request from before it.
+const version_1_log: [u8] = embed "../test/version1/mixed.log"
+const version_1_file: [u8] = embed "../test/version1/mixed.fp"
+
+test "a file that version 1 packed still unpacks" {
+  expect unpacked(version_1_file) == version_1_log
+}
+
+test "the same log still packs to the same bytes" {
+  expect packed(version_1_log, 425) == version_1_file
+}

@@ -7,6 +7,7 @@ import collections
 import hashlib
 import os
 import random
+import struct
 import subprocess
 
 CAPACITY = 16384
@@ -82,6 +83,38 @@ def churn():
     return records
 
 
+def noise(size):
+    return hashlib.shake_256(b"noise").digest(size)
+
+
+def mixed():
+    """Every kind of line after every other, on both sides of a block that has to be stored."""
+    lines = []
+    for record in churn()[:60_000]:
+        line = ",".join(map(str, record)).encode()
+        if below(10) == 0:
+            line = [b"", b"0" + line, b"# " + line[:20], bytes(below(256) for _ in range(9))][below(4)]
+        lines.append(line + (b"\r\n" if below(3) == 0 else b"\n"))
+    return b"".join(lines[:30_000]) + noise(5 << 19) + b"".join(lines[30_000:]) + lines[0].rstrip()
+
+
+def storage_of(packed):
+    """Returns a letter for each block: c if it's coded, and s if it's stored as it is."""
+    letters, at = "", 7
+    while at < len(packed):
+        text_size, body_size = struct.unpack_from("<II", packed, at)
+        letters += "s" if body_size == text_size else "c"
+        at += 12 + body_size
+    return letters
+
+
+def pin(packed, expected):
+    """Packed files are kept for months. If a digest changes, older ones can no longer be read, and
+    the format needs a new version number."""
+    digest = hashlib.sha256(packed).hexdigest()
+    assert digest == expected, digest
+
+
 lines = run(["sample", "-n", "200000"]).stdout.decode().splitlines()
 sample = [tuple(f if "." in f else int(f) for f in line.split(",")) for line in lines]
 
@@ -96,10 +129,16 @@ for count in (CAPACITY, CAPACITY + 1):
     burst = [(at, at, "10.0.0.1", 1024 + at, "10.0.0.2", 80, 40, 0) for at in range(count)]
     check(f"{count} requests, and then their replies", burst + [mirror(r) for r in burst], 1)
 
-# Packed files are kept for months. If this digest changes, older ones can no longer be read, and
-# the format needs a new version number.
-digest = hashlib.sha256(check("more than the tables hold", churn(), 10)).hexdigest()
-assert digest == "e97bcea7a32d0098d6dfab42f606cec760827c8bb634f2a228c162b6a112404e", digest
+pin(
+    check("more than the tables hold", churn(), 10),
+    "e97bcea7a32d0098d6dfab42f606cec760827c8bb634f2a228c162b6a112404e",
+)
+
+text = mixed()
+packed = run(["pack"], text).stdout
+assert run(["unpack"], packed).stdout == text
+assert "csc" in storage_of(packed).replace("ss", "s"), storage_of(packed)
+pin(packed, "c273c858d3e015176398e8139b91926b90fd80dfbe374363783ae22215ce51d4")
 
 for text in (rng.randbytes(3 << 20), b"x" * (3 << 20), b"\n" * (1 << 20)):
     packed = run(["pack"], text).stdout
