@@ -1,0 +1,99 @@
+#!/usr/bin/env python3
+"""Checks that neither packing nor unpacking takes more memory as the input gets longer.
+
+Each log is piped through both commands at once. Their peaks are read when the tables have filled,
+and again after three times as much input has followed.
+"""
+import filecmp
+import hashlib
+import os
+import subprocess
+import sys
+import threading
+
+PROGRAM = os.environ["PROGRAM"]
+MB = 1 << 20
+MAX_PEAK = 64 * MB
+MAX_GROWTH = 2 * MB  # Keeping just two bytes for each record would be more.
+PIECES = 2000
+LINES = 1000  # In each piece.
+
+
+def strangers(piece):
+    """Each request is between two new machines, on changing ports, and is never answered."""
+    return "".join(
+        f"{n},{n},2001:db8::{n // 65535 + 1:x}:{n % 65535 + 1:x},{n % 65536},"
+        f"10.{n >> 16}.{n >> 8 & 255}.{n & 255},{n // 16 % 65536},{n},0\n"
+        for n in range(piece * LINES, (piece + 1) * LINES)
+    ).encode()
+
+
+def answered(piece):
+    """Each request is answered at once, so its slot keeps being used again."""
+    client, server = f"10.0.0.1,{piece}", "10.0.0.2,80"
+    return f"1,2,{client},{server},3,4\n1,2,{server},{client},4,3\n".encode() * LINES
+
+
+def one_line(piece):
+    return b"1234567," * (2 * LINES)
+
+
+def noise(piece):
+    """Every block is stored, and the model starts afresh each time."""
+    return hashlib.shake_256(str(piece).encode()).digest(16 * LINES)
+
+
+def peak_of(process):
+    with open(f"/proc/{process.pid}/status") as status:
+        return next(int(line.split()[1]) * 1024 for line in status if line.startswith("VmHWM:"))
+
+
+def check(make_piece):
+    pack = subprocess.Popen([PROGRAM, "pack"], stdin=subprocess.PIPE, stdout=subprocess.PIPE)
+    unpack = subprocess.Popen([PROGRAM, "unpack"], stdin=pack.stdout, stdout=subprocess.PIPE)
+    pack.stdout.close()
+    sent, returned = hashlib.sha256(), hashlib.sha256()
+
+    def read_back():
+        while chunk := unpack.stdout.read(MB):
+            returned.update(chunk)
+
+    reader = threading.Thread(target=read_back)
+    reader.start()
+    with pack.stdin:
+        for piece in range(PIECES):
+            if piece == PIECES // 4:
+                early = peak_of(pack), peak_of(unpack)
+            text = make_piece(piece)
+            sent.update(text)
+            pack.stdin.write(text)
+        late = peak_of(pack), peak_of(unpack)
+
+    reader.join()
+    assert (pack.wait(), unpack.wait()) == (0, 0)
+    assert sent.digest() == returned.digest()
+    for command, before, after in zip(("pack", "unpack"), early, late):
+        print(f"{make_piece.__name__}: {command} took {before / MB:.1f} MB, and then {after / MB:.1f}")
+        assert after <= MAX_PEAK and after - before <= MAX_GROWTH
+
+
+def check_files():
+    """Files that are named on the command line aren't held whole either."""
+    with open("log", "wb") as log:
+        for _ in range(MAX_PEAK // MB + 16):
+            log.write(hashlib.shake_256(b"noise").digest(MB))
+
+    for arguments in (["pack", "log", "-o", "packed"], ["unpack", "packed", "-o", "back"]):
+        _, status, usage = os.wait4(os.spawnv(os.P_NOWAIT, PROGRAM, [PROGRAM, *arguments]), 0)
+        assert status == 0 and usage.ru_maxrss * 1024 <= MAX_PEAK, (arguments, status, usage)
+    assert filecmp.cmp("log", "back", shallow=False)
+
+
+if not os.path.exists("/proc/self/status"):
+    with open(os.environ["SKIP_FILE"], "w") as reason:
+        reason.write("it reads a running program's peak memory from /proc")
+    sys.exit(0)
+
+for make_piece in (strangers, answered, one_line, noise):
+    check(make_piece)
+check_files()
