@@ -3,28 +3,21 @@
 // A request is named by its rank, which is how many waiting requests are newer. Most replies come
 // soon, so ranks are small, however many old requests were never answered.
 import addr { Endpoint }
+import ./chains { Chains }
 import ./record { Flow, Record }
 
 pub const max_capacity = 16384
 pub type Capacity = Int where 1 <= it <= max_capacity
 
-// A request stays in one slot. Those whose flows share a bucket are linked in order of age, so the
-// first match in a chain is the oldest. The links are kept apart from the requests and have the
-// whole hash, so that a search seldom has to fetch a request that has dropped out of the cache.
-data Link { hash: u32, older: u16?, newer: u16? }
-data Chain { oldest: u16? = none, newest: u16? = none }
-
-const bucket_bits = 15
-
-// `queue[first..]` has the slots of the waiting requests, oldest first, and `free` has the others.
+// A request stays in one slot. `queue[first..]` has the slots of the waiting requests, oldest
+// first, and `free` has the others.
 pub type Waiting {
   capacity: Capacity,
   requests: List<Record>,
-  links: List<Link>,
   free: List<u16>,
   queue: List<u16>,
   first: Size,
-  chains: List<Chain>,
+  chains: Chains,
 } where first <= queue.size
   claim @queue.size - @first <= @capacity
   claim every slot in @queue[@first..] { slot < @requests.size }
@@ -41,12 +34,29 @@ pub type Waiting {
     every slot in @free { @queue[i] != slot }
   }
 
+  // The chains have just the waiting requests, under their hashes and in the queue's order.
+  claim @chains.slot_count() == @requests.size
+  claim every i in @first..@queue.size {
+    @chains.has(@queue[i]) and @chains.hash_at(@queue[i]) == hash_of(@requests[@queue[i]].flow)
+  }
+  claim every slot: u16 {
+    if @chains.has(slot) { @queue[@first..].has(slot) }
+  }
+  claim every i in @first..@queue.size {
+    every j in @first..i { @chains.turn(@queue[j]) < @chains.turn(@queue[i]) }
+  }
+
+  // The table's memory is bounded by its capacity.
+  claim @requests.size == @queue.size - @first + @free.size and @requests.size <= @capacity
+  claim @first < @capacity
+
 // The waiting requests, oldest first.
-spec fn Waiting.listed(self) -> [Record] { @queue[@first..].map(slot => @requests[slot]) }
+pub spec fn Waiting.listed(self) -> [Record] { @queue[@first..].map(slot => @requests[slot]) }
 
 pub fn Waiting.new(capacity: Capacity) -> Waiting {
-  chains = List.filled(1 << bucket_bits, Chain {})
-  Waiting { capacity, requests: [], links: [], free: [], queue: [], first: 0, chains }
+  claim result.listed().is_empty()
+
+  Waiting { capacity, requests: [], free: [], queue: [], first: 0, chains: Chains.new() }
 }
 
 pub fn Waiting.size(self) -> Size { @queue.size - @first }
@@ -55,27 +65,35 @@ pub fn Waiting.is_full(self) -> Bool { @size() >= @capacity }
 
 // Returns the rank of the oldest waiting request that this flow mirrors.
 pub fn Waiting.find_request(self, reply: Flow) -> Size? {
+  claim never panics
+  claim terminates
   claim if result is some(rank) {
     rank < @size()
       and @listed()[@size() - 1 - rank].flow.source == reply.destination
       and @listed()[@size() - 1 - rank].flow.destination == reply.source
   }
 
-  wanted = reply.mirror()
-  hash = hash_of(wanted)
-  var slot = try @chains[bucket_of(hash)].oldest
-  while @links[slot].hash != hash or @requests[slot].flow != wanted {
-    slot = try @links[slot].newer
+  // It's only none if there's no match, and no older request matches.
+  claim every at, request in @listed() {
+    if request.flow.source == reply.destination and request.flow.destination == reply.source {
+      result is some(rank) and @size() - 1 - rank <= at
+    }
   }
 
+  wanted = reply.mirror()
+  slot = try @chains.find_oldest(hash_of(wanted), other => @requests[other].flow == wanted)
   rank_of(slot, @queue[@first..])
 }
 
 simd fn rank_of(slot: u16, queue: [u16]) -> Size {
+  proved require queue.has(slot)
+  claim never panics
   claim result < queue.size and queue[queue.size - 1 - result] == slot
 
   var end = queue.size
   while end >= 32 {
+    invariant every at in end..queue.size { queue[at] != slot }
+
     group = queue[end - 32..end]
     var matches = u32(0)
     for at in 0..32 {
@@ -95,11 +113,12 @@ pub fn Waiting.answer(edit self, rank: Size) -> Record {
 
   spec before = (old self).listed()
   spec at = before.size - 1 - rank
+  claim never panics
   claim result == before[at]
   claim @listed() == before[..at] + before[at + 1..]
 
   slot = @queue.remove(@queue.size - 1 - rank)
-  @unlink(slot)
+  @chains.unlink(slot)
   @free.push(slot)
   @requests[slot]
 }
@@ -107,25 +126,14 @@ pub fn Waiting.answer(edit self, rank: Size) -> Record {
 // If the table is full, this forgets the oldest request.
 pub fn Waiting.add(edit self, request: Record) {
   spec before = (old self).listed()
+  claim never panics
   claim @listed() == (if before.size < @capacity { before } else { before[1..] }) + [request]
 
   if @is_full() { @forget_oldest() }
 
-  hash = hash_of(request.flow)
-  bucket = bucket_of(hash)
-  older = @chains[bucket].newest
-  link = Link { hash, older, newer: none }
   slot = @free.pop() else u16(@requests.size)
-  if slot == @requests.size {
-    @requests.push(request)
-    @links.push(link)
-  } else {
-    @requests[slot] = request
-    @links[slot] = link
-  }
-
-  if older is some(other) { @links[other].newer = slot } else { @chains[bucket].oldest = slot }
-  @chains[bucket].newest = slot
+  if slot == @requests.size { @requests.push(request) } else { @requests[slot] = request }
+  @chains.link(slot, hash_of(request.flow))
   @queue.push(slot)
 }
 
@@ -134,7 +142,7 @@ fn Waiting.forget_oldest(edit self) {
 
   slot = @queue[@first]
   @first += 1
-  @unlink(slot)
+  @chains.unlink(slot)
   @free.push(slot)
 
   // Shifting the queue down only now and then keeps its cost per request constant.
@@ -143,15 +151,6 @@ fn Waiting.forget_oldest(edit self) {
     @queue.remove_range(0, forgotten)
   }
 }
-
-fn Waiting.unlink(edit self, slot: u16) {
-  Link { hash, older, newer } = @links[slot]
-  bucket = bucket_of(hash)
-  if older is some(other) { @links[other].newer = newer } else { @chains[bucket].oldest = newer }
-  if newer is some(other) { @links[other].older = older } else { @chains[bucket].newest = older }
-}
-
-inline fn bucket_of(hash: u32) -> Size { hash % (1 << bucket_bits) }
 
 // The hashes of a flow and its mirror only differ in the lowest bit. That keeps their chains side
 // by side, and a flood of unanswered requests on one flow out of the chain that each of them

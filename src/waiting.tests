@@ -1,4 +1,5 @@
 import random
+import ./chains { bucket_of }
 
 // Each record has its own start, which tells it apart from others on the same flow.
 fn record_between(from: Int, to: Int, start: Int) -> Record {
