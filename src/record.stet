@@ -12,11 +12,33 @@ pub data Flow { source: Endpoint, destination: Endpoint }
 
 pub data Record { start: u64, end: u64, flow: Flow, sent: u64, received: u64, line_end: LineEnd }
 
+// The one way to spell a record.
+pub spec fn Record.line(self) -> [u8] {
+  field(@start)
+    + field(@end)
+    + fields_of(@flow.source)
+    + fields_of(@flow.destination)
+    + field(@sent)
+    + decimal(@received)
+    + if @line_end is :lf { "\n" } else { "\r\n" }
+}
+
+spec fn field(number: u64) -> [u8] { decimal(number) + "," }
+
+spec fn fields_of(endpoint: Endpoint) -> [u8] {
+  addr.text_of(endpoint.address) + "," + field(endpoint.port)
+}
+
 // Returns the flow that a reply to this one has.
 pub fn Flow.mirror(self) -> Flow { Flow { source: @destination, destination: @source } }
 
 // Reads the record on the first line of `text`, and returns it with that line's size.
 pub fn parse(text: [u8]) -> (Record, Size)? {
+  claim never panics
+  claim if result is some((record, size)) {
+    0 < size <= text.size and text[..size] == record.line()
+  }
+
   var at: Size = 0
   start = try read_number_before(',', text, edit at)
   end = try read_number_before(',', text, edit at)
@@ -37,9 +59,18 @@ inline fn skip_byte(byte: u8, text: [u8], edit at: Size) -> Bool {
 }
 
 inline fn read_number(text: [u8], edit at: Size) -> u64? {
+  proved require at <= text.size
+  claim old at <= at <= text.size
+  claim if result is some(number) { text[..at] == text[..old at] + decimal(number) }
+
   first = at
   var number = u64(0)
   while at < text.size and text[at].is_digit() {
+    invariant first <= at <= text.size and every c in text[first..at] { c.is_digit() }
+    invariant if at - first <= 19 {
+      number == value_of_digits(text[first..at], 10) and number < 10.power(at - first)
+    }
+
     number = number *% 10 +% u64(text[at] - '0')
     at += 1
   }
@@ -47,22 +78,36 @@ inline fn read_number(text: [u8], edit at: Size) -> u64? {
   digits = at - first
   if digits == 0 or (digits > 1 and text[first] == '0') { return none }
 
+  proof one_decimal(text[first..at])
+
   // Up to 19 digits can't have wrapped around.
   if digits <= 19 { number } else { text[first..at].to_u64() }
 }
 
 inline fn read_number_before(separator: u8, text: [u8], edit at: Size) -> u64? {
+  proved require at <= text.size
+  claim old at <= at <= text.size
+  claim if result is some(number) { text[..at] == text[..old at] + decimal(number) + [separator] }
+
   number = try read_number(text, edit at)
   if skip_byte(separator, text, edit at) { number } else { none }
 }
 
 inline fn read_endpoint(text: [u8], edit at: Size) -> Endpoint? {
+  proved require at <= text.size
+  claim old at <= at <= text.size
+  claim if result is some(endpoint) { text[..at] == text[..old at] + fields_of(endpoint) }
+
   address = try (read_ipv4(text, edit at) else read_ipv6(text, edit at))
   Endpoint { address, port: try u16.of(try read_number_before(',', text, edit at)) }
 }
 
 // Reads an address and its comma, or else leaves `at` alone.
 inline fn read_ipv4(text: [u8], edit at: Size) -> Addr? {
+  proved require at <= text.size
+  claim old at <= at <= text.size and (result is not none or at == old at)
+  claim if result is some(address) { text[..at] == text[..old at] + addr.text_of(address) + "," }
+
   var next = at, bits = u32(0)
   for separator in "...,".bytes {
     bits = (bits <<% 8) | u32(try u8.of(try read_number_before(separator, text, edit next)))
@@ -75,6 +120,10 @@ inline fn read_ipv4(text: [u8], edit at: Size) -> Addr? {
 const ipv6_characters = ascii_set("0123456789abcdef:.")
 
 fn read_ipv6(text: [u8], edit at: Size) -> Addr? {
+  proved require at <= text.size
+  claim old at <= at <= text.size
+  claim if result is some(address) { text[..at] == text[..old at] + addr.text_of(address) + "," }
+
   spelling = text[at..text.skip(at, ipv6_characters)]
   address = try addr.parse(spelling)
   at += spelling.size
@@ -82,6 +131,8 @@ fn read_ipv6(text: [u8], edit at: Size) -> Addr? {
 }
 
 pub fn Record.write(self, edit text: List<u8>) {
+  claim text == old text + @line()
+
   write_number(@start, edit text)
   text.push(',')
   write_number(@end, edit text)
@@ -96,6 +147,8 @@ pub fn Record.write(self, edit text: List<u8>) {
 }
 
 inline fn write_number(number: u64, edit text: List<u8>) {
+  claim text == old text + decimal(number)
+
   if Int.of(number) is some(small) {
     text.extend_number(small, 10)
   } else {
@@ -104,6 +157,8 @@ inline fn write_number(number: u64, edit text: List<u8>) {
 }
 
 inline fn write_endpoint(endpoint: Endpoint, edit text: List<u8>) {
+  claim text == old text + fields_of(endpoint)
+
   match endpoint.address {
     :v4(bits) => for index, octet in bits.be_bytes() {
       if index > 0 { text.push('.') }
