@@ -42,7 +42,9 @@ pub inline fn Odds.end(self, symbol: Symbol) -> Int { Int(@below[symbol + 1]) + 
 
 // Returns the symbol that owns a share.
 pub inline fn Odds.owner(self, share: u16) -> Symbol {
-  claim if share < total { @start(result) <= share < @end(result) }
+  proved require share < total
+  claim never panics
+  claim @start(result) <= share < @end(result)
 
   var ends_above = u32(0)
   for symbol in 0..16 {
@@ -68,6 +70,13 @@ pub inline fn Odds.learn(edit self, symbol: Symbol) {
 
   prove every at in 0..16 { scale(before[at], kept) <= scale(before[at + 1], kept) }
   if @seen < 255 { @seen += 1 }
+}
+
+// For claims, which can't call a method that edits.
+pub fn Odds.learned(self, symbol: Symbol) -> Odds {
+  var odds = self
+  odds.learn(symbol)
+  odds
 }
 
 inline fn scale(shares: u16, kept: u16) -> u16 { u16((u32(shares) * u32(kept)) >> 16) }
