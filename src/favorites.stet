@@ -21,6 +21,12 @@ pub fn Favorites.at(self, place: Place) -> u64 { @values[place] }
 
 // Codes which place has the value, if any does.
 pub inline fn Favorites.code(edit self, edit coder: any Coder, value: u64?) -> Place? {
+  claim never panics
+  claim every place: Place { @at(place) == (old self).at(place) }
+  claim if coder.is_encoder() {
+    succeeds and if result is some(place) { @at(place) == value }
+  }
+
   found = if coder.is_encoder() and value is some(wanted) { @values.find(wanted) } else { none }
   place = try Place.of(coder.symbol(edit @odds, found else absent))
   @used |= u16(1) << place
@@ -29,6 +35,11 @@ pub inline fn Favorites.code(edit self, edit coder: any Coder, value: u64?) -> P
 
 // Puts a value in the next place that hasn't been used lately, so rare values push out each other.
 pub fn Favorites.admit(edit self, value: u64) -> Place {
+  claim never panics
+  claim every place: Place {
+    @at(place) == if place == result { value } else { (old self).at(place) }
+  }
+
   loop {
     place = @hand
     @hand = if place == place_count - 1 { 0 } else { place + 1 }
@@ -48,6 +59,9 @@ pub type Usual { favorites: Favorites, others: Amounts }
 pub fn Usual.new() -> Usual { Usual { favorites: Favorites.new(), others: Amounts.new() } }
 
 pub simd fn Usual.code(edit self, edit coder: any Coder, amount: u64) -> u64 {
+  claim never panics
+  claim if coder.is_encoder() { succeeds and result == amount }
+
   if @favorites.code(edit coder, amount) is some(place) { return @favorites.at(place) }
 
   coded = @others.code(edit coder, amount)

@@ -15,6 +15,9 @@ pub fn Misses.new() -> Misses {
 }
 
 pub inline fn Misses.code(edit self, edit coder: any Coder, guess: u64, value: u64) -> u64 {
+  claim never panics
+  claim if coder.is_encoder() { succeeds and result == value }
+
   rise = value -% guess
   kind = coder.symbol(edit @kinds, if rise >> 63 == 1 { below } else { Int(min(rise, far_above)) })
   if kind == below { return guess -% @below.code(edit coder, guess -% value) }
@@ -28,10 +31,14 @@ pub inline fn distance(a: u64, b: u64) -> u64 { min(a -% b, b -% a) }
 // Follows whichever of several guesses has lately been closest. Both ends can work that out, so the
 // choice costs nothing to send. `errors` are running sums of the widths of each guess's misses.
 pub type BestGuess<n> { errors: [u16; n], misses: Misses }
+  claim every error in @errors { error <= 64 * 8 * 64 + 63 }
 
 pub fn BestGuess.new<n>() -> BestGuess<n> { BestGuess { errors: [0; n], misses: Misses.new() } }
 
 pub simd fn BestGuess.code(edit self, edit coder: any Coder, guesses: [u64; n], value: u64) -> u64 {
+  claim never panics
+  claim if coder.is_encoder() { succeeds and result == value }
+
   var best = 0
   for index in 1..n {
     if @errors[index] < @errors[best] { best = index }

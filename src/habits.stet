@@ -27,6 +27,9 @@ pub simd fn RequestHabits.code(
   flow: Flow,
   record: Record,
 ) -> Record {
+  claim never panics
+  claim if coder.is_encoder() { succeeds and result == Record { ..record, flow } }
+
   start = @start.code(edit coder, [previous.start, previous.end], record.start)
   end = @end.code(edit coder, [start, previous.end], record.end)
   sent = @sent.code(edit coder, record.sent)
@@ -53,6 +56,11 @@ pub simd fn ReplyHabits.code(
   request: Record,
   record: Record,
 ) -> Record {
+  claim never panics
+  claim if coder.is_encoder() {
+    succeeds and result == Record { ..record, flow: request.flow.mirror() }
+  }
+
   start = @start.code(edit coder, [request.start, previous.start, previous.end], record.start)
   as_long = start +% request.end -% request.start
   end = @end.code(edit coder, [request.end, as_long, start, previous.end], record.end)
@@ -72,6 +80,9 @@ fn Echo.new() -> Echo {
 }
 
 inline fn Echo.code(edit self, edit coder: any Coder, mirrored: u64, count: u64) -> u64 {
+  claim never panics
+  claim if coder.is_encoder() { succeeds and result == count }
+
   symbol = coder.symbol(edit @likeness, Int(likeness_of(mirrored, count)))
   match Likeness.all.get(symbol) else fail Damaged {} {
     :same => mirrored

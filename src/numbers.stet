@@ -14,6 +14,9 @@ pub fn Amounts.new() -> Amounts {
 }
 
 pub simd fn Amounts.code(edit self, edit coder: any Coder, amount: u64) -> u64 {
+  claim never panics
+  claim if coder.is_encoder() { succeeds and result == amount }
+
   width = @code_width(edit coder, amount.bit_width())
   if width <= 1 { return u64(width) }
 
@@ -25,6 +28,9 @@ pub simd fn Amounts.code(edit self, edit coder: any Coder, amount: u64) -> u64 {
 
   var coded = mask + 1 + leading
   while left > 0 {
+    invariant 0 <= left < width and coded < 1 << (width - left)
+    invariant if coder.is_encoder() { coded == amount >> left }
+
     count = min(left, 16)
     left -= count
     coded = (coded << count) | coder.bits(count, amount >> left)
@@ -36,6 +42,9 @@ pub simd fn Amounts.code(edit self, edit coder: any Coder, amount: u64) -> u64 {
 type Width = Int where 0 <= it <= 64
 
 inline fn Amounts.code_width(edit self, edit coder: any Coder, width: Width) -> Width {
+  claim never panics
+  claim if coder.is_encoder() { succeeds and result == width }
+
   var passed = 0
   for edit odds in @widths {
     symbol =
@@ -51,7 +60,8 @@ type Digits = Int where 1 <= it <= 4
 
 // Learns how often each label comes up, where neighbors have nothing in common, as with ports. It's
 // a tree with a level for each hexadecimal digit.
-pub type Labels { digits: Digits, nodes: List<Odds> }
+pub type Labels { pub readonly digits: Digits, nodes: List<Odds> }
+  claim @nodes.size == ((1 << (4 * @digits)) - 1) / 15
 
 pub fn Labels.new(digits: Digits) -> Labels {
   Labels { digits, nodes: List.filled(((1 << (4 * digits)) - 1) / 15, Odds.new()) }
@@ -59,9 +69,17 @@ pub fn Labels.new(digits: Digits) -> Labels {
 
 pub simd fn Labels.code(edit self, edit coder: any Coder, label: u16) -> u16 {
   require Int(label) >> (4 * @digits) == 0
+  claim never panics
+  claim if coder.is_encoder() { succeeds and result == label }
+  claim @digits == old @digits
+  claim if succeeds { result < 1 << (4 * @digits) }
 
   var node = 0, coded = u16(0)
   for place in reverse 0..@digits {
+    invariant coded < 1 << (4 * (@digits - place))
+    invariant node == ((1 << (4 * (@digits - place))) - 1) / 15 + coded
+    invariant if coder.is_encoder() { coded == Int(label) >> (4 * place) }
+
     digit = coder.symbol(edit @nodes[node], Int((label >> (4 * place)) & 15))
     node = 16 * node + 1 + digit
     coded = (coded << 4) | u16(digit)

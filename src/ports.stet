@@ -45,6 +45,9 @@ pub simd fn Ports.code(
   destination_port: u16,
   port: u16,
 ) -> u16 {
+  claim never panics
+  claim if coder.is_encoder() { succeeds and result == port }
+
   last = history.uses[partner]
   counter = history.counter
   planned = trend_of(port, counter, last.port, destination_port)

@@ -43,6 +43,7 @@ pub Encoder is Coder {
 
   // Marking this `inline` copies the odds through the stack, which makes packing a fifth slower.
   fn symbol(edit self, edit odds: Odds, symbol: Symbol) -> Symbol {
+    claim never panics
     claim succeeds and result == symbol and odds == (old odds).learned(symbol)
     claim @interval() == (old self).interval().after_symbol(old odds, symbol)
 
@@ -53,6 +54,7 @@ pub Encoder is Coder {
   }
 
   inline fn bits(edit self, count: BitCount, value: u64) -> u64 {
+    claim never panics
     claim succeeds and result == value % (1 << count)
     claim @interval() == (old self).interval().after_bits(count, value % (1 << count))
 
