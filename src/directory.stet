@@ -20,8 +20,29 @@ pub type Directory {
   ipv6_networks: Usual,
   ipv6_hosts: Usual,
 }
+  claim @entries.size <= @capacity and @hand < @capacity
+  claim every address, id in @ids { id < @entries.size and @entries[id].address == address }
+
+// The address that has each id.
+pub spec fn Directory.addresses(self) -> [Addr] { @entries.map(entry => entry.address) }
+
+// However many machines pass through, the directory's memory is bounded by its capacity.
+pub proof fn stays_within_its_capacity(directory: Directory) {
+  claim directory.entries.size <= directory.capacity and directory.ids.size <= directory.capacity
+
+  ids_fit(directory.ids, directory.entries)
+}
+
+proof fn ids_fit(ids: Map<Addr, u16>, entries: [Entry]) {
+  require every address, id in ids { id < entries.size and entries[id].address == address }
+  claim ids.size <= entries.size
+
+  pigeonhole_in_range(ids.keys(), address => Int(ids.get(address) else 0), 0, entries.size)
+}
 
 pub fn Directory.new(capacity: Capacity) -> Directory {
+  claim result.addresses().is_empty()
+
   Directory {
     capacity,
     entries: [],
@@ -35,6 +56,7 @@ pub fn Directory.new(capacity: Capacity) -> Directory {
 
 // How often each machine takes one part, such as that of the source.
 pub type Role { mentions: Odds, ids: Labels, previous: u16 }
+  claim @ids.digits == 4
 
 pub fn Role.new() -> Role {
   Role { mentions: Odds.new(), ids: Labels.new(4), previous: 0 }
@@ -45,10 +67,18 @@ type Mention = again | known | new_ipv4 | new_ipv6
 // If the machine is new, its id may have been another's until now.
 pub data Named { id: u16, address: Addr, is_new: Bool }
 
-pub fn Directory.find(self, address: Addr) -> u16? { @ids.get(address) }
+pub fn Directory.find(self, address: Addr) -> u16? {
+  claim if result is some(id) { @addresses().get(id) == address }
+
+  @ids.get(address)
+}
 
 // Returns a known machine's address, and notes that it's still in use.
 pub fn Directory.recall(edit self, id: u16) -> Addr {
+  claim @addresses() == (old self).addresses()
+  claim succeeds == (id < @addresses().size)
+  claim if succeeds { result == @addresses()[id] }
+
   edit entry = @entries.get(id) else fail Damaged {}
   entry.is_used = true
   entry.address
@@ -60,6 +90,15 @@ pub simd fn Directory.code(
   edit role: Role,
   address: Addr,
 ) -> Named {
+  spec before = (old self).addresses()
+  claim never panics
+  claim if coder.is_encoder() { succeeds and result.address == address }
+  claim if fails { @addresses().size == before.size }
+  claim if succeeds {
+    result.id < @addresses().size
+      and @addresses().size == before.size + Int(result.is_new and result.id == before.size)
+  }
+
   found = if coder.is_encoder() { @find(address) } else { none }
   planned: Mention = match (found, address) {
     (some(id), _) => if id == role.previous { :again } else { :known }
@@ -82,6 +121,10 @@ pub simd fn Directory.code(
 
 // A new machine is often on the same network as other new ones.
 simd fn Directory.code_ipv4(edit self, edit coder: any Coder, address: Addr) -> Addr {
+  claim never panics
+  claim @addresses() == (old self).addresses()
+  claim if coder.is_encoder() and address is :v4(_) { succeeds and result == address }
+
   bits = if address is :v4(known) { u64(known) } else { 0 }
   network = @ipv4_networks.code(edit coder, bits >> 8)
   if network >> 24 != 0 { fail Damaged {} }
@@ -95,12 +138,25 @@ simd fn Directory.code_ipv6(edit self, edit coder: any Coder, address: Addr) -> 
 
 // When the directory is full, a new machine takes the id of one that hasn't come up lately.
 fn Directory.enter(edit self, address: Addr) -> u16 {
+  spec before = (old self).addresses()
+  claim never panics
+  claim result <= before.size and @addresses().size == max(before.size, result + 1)
+  claim @addresses()[result] == address
+
+  proof ids_fit(@ids, @entries)
+
   entry = Entry { address, is_used: false }
   var id = @entries.size
   if id < @capacity {
     @entries.push(entry)
   } else {
-    while replace(edit @entries[@hand].is_used, false) { @hand = (@hand + 1) % @capacity }
+    while replace(edit @entries[@hand].is_used, false) {
+      invariant @entries.size == @capacity and @hand < @capacity
+      invariant every known, at in @ids { at < @entries.size and @entries[at].address == known }
+
+      @hand = (@hand + 1) % @capacity
+    }
+
     id = @hand
     @hand = (@hand + 1) % @capacity
     _ = @ids.swap_remove(replace(edit @entries[id], entry).address)

@@ -10,6 +10,7 @@ import ./record { Flow }
 // A partner is a machine's id and a port. If that id passes to another machine, the partner is only
 // a poor guess from then on, and both ends still agree on what it means.
 type Machine { partners: Favorites, ports: PortHistory }
+  claim every place: Place { @partners.at(place) < 1 << 32 }
 
 fn Machine.new() -> Machine {
   Machine { partners: Favorites.new(), ports: PortHistory.new() }
@@ -26,6 +27,7 @@ pub type Machines {
   service_ports: Labels,
   source_ports: Ports,
 }
+  claim @machines.size == @directory.addresses().size and @service_ports.digits == 4
 
 pub fn Machines.new(capacity: Capacity) -> Machines {
   Machines {
@@ -39,8 +41,11 @@ pub fn Machines.new(capacity: Capacity) -> Machines {
 }
 
 pub simd fn Machines.code(edit self, edit coder: any Coder, flow: Flow) -> Flow {
+  claim never panics
+  claim if coder.is_encoder() { succeeds and result == flow }
+
   source = @directory.code(edit coder, edit @sources, flow.source.address)
-  @start_if_new(source)
+  start_if_new(source, edit @machines)
   (destination, place) = @code_partner(edit coder, source.id, flow.destination)
   edit history = @machines[source.id].ports
   port = @source_ports.code(edit coder, edit history, place, destination.port, flow.source.port)
@@ -54,6 +59,11 @@ inline fn Machines.code_partner(
   source: u16,
   destination: Endpoint,
 ) -> (Endpoint, Place) {
+  proved require source < @machines.size
+  claim never panics
+  claim @machines.size >= old @machines.size
+  claim if coder.is_encoder() { succeeds and result.0 == destination }
+
   found = if coder.is_encoder() { @directory.find(destination.address) } else { none }
   edit partners = @machines[source].partners
   if partners.code(edit coder, found.map(id => partner_key(id, destination.port))) is some(place) {
@@ -62,17 +72,17 @@ inline fn Machines.code_partner(
   }
 
   named = @directory.code(edit coder, edit @destinations, destination.address)
-  @start_if_new(named)
+  start_if_new(named, edit @machines)
   port = @service_ports.code(edit coder, destination.port)
   place = @machines[source].partners.admit(partner_key(named.id, port))
   (Endpoint { address: named.address, port }, place)
 }
 
-fn Machines.start_if_new(edit self, named: Named) {
+fn start_if_new(named: Named, edit machines: List<Machine>) {
   if not named.is_new { return }
-  if named.id == @machines.size {
-    @machines.push(Machine.new())
+  if named.id == machines.size {
+    machines.push(Machine.new())
   } else {
-    @machines[named.id] = Machine.new()
+    machines[named.id] = Machine.new()
   }
 }
