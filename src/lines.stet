@@ -22,6 +22,23 @@ pub type LineModel {
   bytes: List<Labels>,
   predictor: Predictor,
 }
+  claim 0 <= @previous_kind < 16
+  claim @bytes.size == 256 and every labels in @bytes { labels.digits == 2 }
+
+// The requests that are waiting, oldest first.
+spec fn LineModel.requests(self) -> [Record] { @predictor.waiting.listed() }
+
+// The rule for pairing. A reply takes the oldest waiting request that it mirrors, and no other. Any
+// other record waits, and pushes out the oldest request only if there's no room.
+spec fn LineModel.requests_after(self, next: Record) -> [Record] {
+  waiting = @requests()
+  oldest = waiting.find_where(request => {
+    request.flow.source == next.flow.destination and request.flow.destination == next.flow.source
+  })
+
+  if oldest is some(at) { return waiting.without(at) }
+  (if waiting.size < @predictor.waiting.capacity { waiting } else { waiting[1..] }) + [next]
+}
 
 // Tests pass a small `capacity` for the table of waiting requests.
 pub fn LineModel.new(capacity: Capacity = max_capacity) -> LineModel {
@@ -51,6 +68,15 @@ simd fn LineModel.encode_line(
   text: [u8],
   edit tally: Tally,
 ) -> Size {
+  claim succeeds and result <= text.size and (result > 0 or text.is_empty())
+  claim if record.parse(text) is some((parsed, _)) {
+    succeeds
+      and text[..result] == parsed.line()
+      and @requests() == (old self).requests_after(parsed)
+  } else {
+    @requests() == (old self).requests()
+  }
+
   if record.parse(text) is some((parsed, size)) {
     @encode_record(edit encoder, parsed, edit tally)
     return size
@@ -70,6 +96,8 @@ simd fn LineModel.encode_record(
   parsed: Record,
   edit tally: Tally,
 ) {
+  claim succeeds and @requests() == (old self).requests_after(parsed)
+
   coded = if @predictor.waiting.find_request(parsed.flow) is some(rank) {
     tally.replies += 1
     _ = @code_kind(edit encoder, :reply(parsed.line_end))
@@ -81,11 +109,16 @@ simd fn LineModel.encode_record(
     @predictor.code_request(edit encoder, parsed)
   }
 
-  // The predictor builds its result from the symbols, as it will when it decodes them.
+  // The predictor builds its result from the symbols, as it will when it decodes them. So that
+  // no record is ever refused, this check is also proved to pass.
+  prove coded == parsed
   if coded != parsed { panic("a record would have unpacked differently") }
 }
 
 pub simd fn LineModel.decode(edit self, stream: [u8], text_size: Size) -> List<u8> fails Damaged {
+  claim never panics
+  claim if succeeds { result.size == text_size }
+
   var decoder = Decoder.new(stream), text = List<u8>()
   text.reserve(text_size)
   while text.size < text_size { @decode_line(edit decoder, edit text, text_size) }
@@ -123,11 +156,19 @@ fn blank(line_end: LineEnd) -> Record {
 }
 
 inline fn LineModel.code_kind(edit self, edit coder: any Coder, kind: Kind) -> Kind {
+  claim never panics
+  claim if coder.is_encoder() { succeeds and result == kind }
+  claim identical(@predictor, old @predictor)
+
   symbol = kinds.find(kind) else panic("every kind is listed")
   @previous_kind = coder.symbol(edit @kind_odds[@previous_kind], symbol)
   kinds.get(@previous_kind) else fail Damaged {}
 }
 
 simd fn LineModel.code_byte(edit self, edit coder: any Coder, previous: u8, byte: u8) -> u8 {
+  claim never panics
+  claim if coder.is_encoder() { succeeds and result == byte }
+  claim @requests() == (old self).requests()
+
   u8(@bytes[previous].code(edit coder, byte))
 }

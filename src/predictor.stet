@@ -24,6 +24,7 @@ pub type Predictor {
   ranks: Amounts,
   pub readonly waiting: Waiting,
 }
+  claim @habits.size == @services.opened
 
 pub fn Predictor.new(capacity: Capacity) -> Predictor {
   Predictor {
@@ -38,6 +39,15 @@ pub fn Predictor.new(capacity: Capacity) -> Predictor {
 
 // The line's end isn't coded here, and is returned as it was given.
 pub simd fn Predictor.code_request(edit self, edit coder: any Coder, record: Record) -> Record {
+  spec before = old @waiting.listed()
+  claim never panics
+  claim if coder.is_encoder() { succeeds and result == record }
+  claim @waiting.capacity == old @waiting.capacity
+  claim if succeeds {
+    @waiting.listed()
+      == (if before.size < @waiting.capacity { before } else { before[1..] }) + [result]
+  }
+
   flow = @machines.code(edit coder, record.flow)
   if @services.count(flow.destination.port) is some(place) {
     if place == @habits.size { @habits.push(Habits.new()) } else { @habits[place] = Habits.new() }
@@ -57,6 +67,14 @@ pub simd fn Predictor.code_reply(
   rank: Size,
   record: Record,
 ) -> Record {
+  spec before = old @waiting.listed()
+  spec at = before.size - 1 - rank
+  claim never panics
+  claim @waiting.capacity == old @waiting.capacity
+  claim if coder.is_encoder() and at >= 0 and before[at].flow.mirror() == record.flow {
+    succeeds and result == record and @waiting.listed() == before.without(at)
+  }
+
   coded_rank = @ranks.code(edit coder, u64(rank))
   if coded_rank >= u64(@waiting.size()) { fail Damaged {} }
 

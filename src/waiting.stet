@@ -12,7 +12,7 @@ pub type Capacity = Int where 1 <= it <= max_capacity
 // A request stays in one slot. `queue[first..]` has the slots of the waiting requests, oldest
 // first, and `free` has the others.
 pub type Waiting {
-  capacity: Capacity,
+  pub readonly capacity: Capacity,
   requests: List<Record>,
   free: List<u16>,
   queue: List<u16>,
@@ -49,12 +49,13 @@ pub type Waiting {
   // The table's memory is bounded by its capacity.
   claim @requests.size == @queue.size - @first + @free.size and @requests.size <= @capacity
   claim @first < @capacity
+  claim every method { @capacity == old @capacity }
 
 // The waiting requests, oldest first.
 pub spec fn Waiting.listed(self) -> [Record] { @queue[@first..].map(slot => @requests[slot]) }
 
 pub fn Waiting.new(capacity: Capacity) -> Waiting {
-  claim result.listed().is_empty()
+  claim result.listed().is_empty() and result.capacity == capacity
 
   Waiting { capacity, requests: [], free: [], queue: [], first: 0, chains: Chains.new() }
 }
