@@ -68,6 +68,13 @@ fn pack_block(edit model: LineModel, text: [u8], checksum: u32, edit tally: Tall
   // Text that can't be predicted only grows by its header.
   claim result.size <= header_size + text.size
 
+  // The header is true, and a block that will be read as stored has the text itself.
+  claim result.le32(0) == text.size and result.le32(4) == result.size - header_size
+  claim result.le32(8) == checksum
+  claim if result.size == header_size + text.size {
+    result[header_size..] == text and identical(model, LineModel.new())
+  }
+
   var body = model.encode(text, edit tally)
   if body.size >= text.size {
     body = copy text
@@ -107,6 +114,14 @@ pub fn unpack(edit input: io.Reader, add: fn([u8]) fails io.Error) {
 }
 
 fn unpack_body(edit model: LineModel, take body: List<u8>, text_size: Size) -> List<u8> {
+  claim never panics
+  claim if succeeds { result.size == text_size }
+
+  // Both ends start afresh after a stored block.
+  claim if body.size == text_size {
+    succeeds and result == body and identical(model, LineModel.new())
+  }
+
   if body.size == text_size {
     model = LineModel.new()
     return body

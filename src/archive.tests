@@ -1,5 +1,6 @@
 import random
 import system { FakeDisk }
+import ./record { Record }
 import ./sample { Traffic }
 
 with Fs, Disk, FileInfo, FileControl = FakeDisk.new()
@@ -37,6 +38,26 @@ test "text comes back wherever the blocks end" {
   expect unpacked(packed(text, each(40, 64, 200, 1000, text.size, text.size + 1))) == text
 }
 
+// A `reply` mirrors the latest record.
+type Piece = record(Record) | reply | bytes(List<u8>)
+type SmallBlock = Int where 64 <= it <= 600
+
+test "any mix of records and other bytes comes back" (pieces: List<Piece>, block_size: SmallBlock) {
+  var text = List<u8>(), latest = Traffic.new(1).next()
+  for piece in pieces {
+    match piece {
+      :record(record) => {
+        latest = record
+        record.write(edit text)
+      }
+      :reply => Record { ..latest, flow: latest.flow.mirror() }.write(edit text)
+      :bytes(bytes) => text.extend(bytes)
+    }
+  }
+
+  expect unpacked(packed(text, block_size)) == text
+}
+
 test "a block ends after its last whole line" {
   expect first_block("a\nb\ncd\n", 5) == "a\nb\n".bytes
   expect first_block("abcdefg\n", 5) == "abcde".bytes
@@ -69,6 +90,12 @@ test "a change to any byte is refused, and nothing wrong is written first" {
   }
 }
 
+test "a size that's too large is refused before its block is read" {
+  (text_size, body_size) = each((max_block_size + 1, max_block_size + 1), (0xffff_ffff, 8), (5, 6))
+  file = concat(["FLOWPK", [1], u32(text_size).le_bytes(), u32(body_size).le_bytes(), [0; 4]])
+  expect unpacked(file) fails Problem.damaged
+}
+
 test "blocks can't be dropped, swapped or added" {
   file = packed("a\nb\n", 2)
   (signature, a, b, end) = (file[..7], file[7..21], file[21..35], file[35..])
@@ -92,4 +119,29 @@ test "a file that version 1 packed still unpacks" {
 
 test "the same log still packs to the same bytes" {
   expect packed(version_1_log, 425) == version_1_file
+}
+
+test "damage to a block, coded or stored, gives just the blocks before it" {
+  var start = 7, text_before = 0
+  while start < version_1_file.size {
+    end = start + header_size + Int(version_1_file.load_le32(start + 4))
+    for at in start..end {
+      var changed = copy version_1_file, output = List<u8>()
+      changed[at] ^= u8(1) << (at % 8)
+      var input = reader_of(changed)
+      expect unpack(edit input, piece => output.extend(piece)) fails Problem(_)
+      expect output == version_1_log[..text_before]
+    }
+
+    text_before += Int(version_1_file.load_le32(start))
+    start = end
+  }
+
+  expect text_before == version_1_log.size
+}
+
+test "a stored block drops the waiting requests, and a line with no end isn't a record" {
+  var input = reader_of(version_1_log)
+  expect pack(edit input, _ => {}, 425).lines
+    == Tally { requests: 8, replies: 4, forgotten: 0, other_lines: 6 }
 }

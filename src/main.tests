@@ -57,10 +57,20 @@ test "a bad packed file exits with 1, and leaves the output file as it was" with
   })
 }
 
+test "unpacking to standard output prints the blocks before the damage" with scenarios {
+  with_tool(() => {
+    _ = run_command("pack log -o packed")
+    packed = read_file_bytes("packed") else panic("it was just saved")
+    expect run_command("unpack", input: packed[..packed.size - 1])
+      == CommandResult { ..refusal(1, "the packed file is cut short"), stdout: log }
+  })
+}
+
 test "a mistake on the command line exits with 2" with scenarios {
   with_tool(() => {
     expect run_command("pack x -o y") == refusal(2, "\"x\": no such file or folder")
     expect run_command("pack log -o ./log") == refusal(2, "the output would replace the input")
+    expect run_command("unpack log -o log") == refusal(2, "the output would replace the input")
     expect read_file("log") == log
     expect run_command("pack log", has_terminal: true).exit_code == 2
     expect run_command("").exit_code == 2
@@ -69,6 +79,14 @@ test "a mistake on the command line exits with 2" with scenarios {
 
 test "whatever fails, the packed file is whole or isn't there" with scenarios {
   with_tool(() => check_all_or_nothing("pack log -o packed"))
+}
+
+test "whatever fails, unpacking replaces a file whole or not at all" with scenarios {
+  with_tool(() => {
+    _ = run_command("pack log -o packed")
+    write_file("back", "older")
+    check_all_or_nothing("unpack packed -o back")
+  })
 }
 
 test "--stats says what was found" with scenarios {
