@@ -143,20 +143,12 @@ fn Directory.enter(edit self, address: Addr) -> u16 {
   claim result <= before.size and @addresses().size == max(before.size, result + 1)
   claim @addresses()[result] == address
 
-  proof ids_fit(@ids, @entries)
-
   entry = Entry { address, is_used: false }
   var id = @entries.size
   if id < @capacity {
     @entries.push(entry)
   } else {
-    while replace(edit @entries[@hand].is_used, false) {
-      invariant @entries.size == @capacity and @hand < @capacity
-      invariant every known, at in @ids { at < @entries.size and @entries[at].address == known }
-
-      @hand = (@hand + 1) % @capacity
-    }
-
+    while replace(edit @entries[@hand].is_used, false) { @hand = (@hand + 1) % @capacity }
     id = @hand
     @hand = (@hand + 1) % @capacity
     _ = @ids.swap_remove(replace(edit @entries[id], entry).address)

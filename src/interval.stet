@@ -36,7 +36,7 @@ pub spec fn Interval.after_bits(self, count: Int, value: Int) -> Interval {
   @narrowed(@range / (1 << count), value, 1)
 }
 
-// A stream that a part of an interval holds is within that part's units.
+// If the narrowed interval holds a stream, the stream lies in the units that were kept.
 pub proof fn lies_in_its_part(interval: Interval, unit: Int, start: Int, count: Int, stream: [u8]) {
   require interval.size >= 0
   claim if interval.narrowed(unit, start, count).holds(stream) {
@@ -45,8 +45,6 @@ pub proof fn lies_in_its_part(interval: Interval, unit: Int, start: Int, count: 
         <= big_endian(stream[..interval.size]) - interval.low
         < unit * start + unit * count
   }
-
-  if interval.size + 4 <= stream.size { four_more_bytes(stream, interval.size) }
 }
 
 pub proof fn symbol_stays_inside(interval: Interval, odds: Odds, symbol: Symbol, stream: [u8]) {
@@ -60,8 +58,6 @@ pub proof fn symbol_stays_inside(interval: Interval, odds: Odds, symbol: Symbol,
 pub proof fn bits_stay_inside(interval: Interval, count: Int, value: Int, stream: [u8]) {
   require interval.size >= 0, interval.range >= 0, 0 <= count <= 16, 0 <= value < 1 << count
   claim if interval.after_bits(count, value).holds(stream) { interval.holds(stream) }
-
-  lies_in_its_part(interval, interval.range / (1 << count), value, 1, stream)
 }
 
 pub proof fn four_more_bytes(stream: [u8], size: Int) {
@@ -69,8 +65,6 @@ pub proof fn four_more_bytes(stream: [u8], size: Int) {
   claim big_endian(stream[..size + 4])
     == big_endian(stream[..size]) * (1 << 32) + big_endian(stream[size..size + 4])
   claim big_endian(stream[size..size + 4]) < 1 << 32
-
-  big_endian_join(stream[..size], stream[size..size + 4])
 }
 
 // Adding one turns the full bytes at the end to zeros, and raises the byte before them.

@@ -2,7 +2,7 @@
 //
 // The encoder and the decoder share one interface, so each model is written once and the two
 // directions can't drift apart. A call takes the value to encode, which the decoder ignores, and
-// returns the value that the stream holds.
+// returns the value that the stream holds. round_trip.stet proves that one undoes the other.
 import ./interval { Interval, all_full, carried, four_more_bytes, lies_in_its_part, min_range }
 import ./odds { Odds, Symbol, total, total_bits }
 
@@ -89,8 +89,9 @@ fn carry(edit output: [u8]) {
   claim big_endian(output) == big_endian(old output) + 1
 
   for at in reverse 0..output.size {
-    invariant output[..at] == (old output)[..at]
+    // The bytes that the carry has passed were all full, and the rest are untouched.
     invariant every later in at..output.size { output[later] == 0 and (old output)[later] == 255 }
+    invariant output[..at] == (old output)[..at]
 
     output[at] +%= 1
     if output[at] != 0 {
@@ -145,18 +146,14 @@ pub Decoder is Coder {
         and @interval() == (old self).interval().after_symbol(old odds, result)
     }
 
+    // The offset lies in the shares of the symbol that was written, and so in no other's.
     prove every written: Symbol {
       if @interval().after_symbol(odds, written).holds(@input) {
         odds.start(written) <= @offset / (@range / total) < odds.end(written)
       }
     } by {
-      lies_in_its_part(
-        @interval(),
-        @range / total,
-        odds.start(written),
-        odds.end(written) - odds.start(written),
-        @input,
-      )
+      start = odds.start(written)
+      lies_in_its_part(@interval(), @range / total, start, odds.end(written) - start, @input)
     }
 
     unit = @range >> total_bits

@@ -63,14 +63,6 @@ fn Services.end_period(edit self) {
 
   @requests = 0
   for edit entry in @ports {
-    invariant @ports.size == 1 << 16 and every port in @ports { port.place < @opened }
-    invariant @free.size >= max_places - @opened
-    invariant every at, place in @free {
-      if at < max_places - @opened { place == max_places - 1 - at } else { 0 < place < @opened }
-    }
-
-    invariant @free.size + @ports.count(port => port.place != 0) == max_places - 1
-
     if entry.place != 0 and entry.uses == 0 { @free.push(replace(edit entry.place, 0)) }
     entry.uses = 0
   }
