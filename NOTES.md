@@ -18,6 +18,7 @@
 5. A packed file that's damaged or cut short is refused, and never unpacks to wrong records.
 6. Packing takes one pass, in memory that doesn't grow with the input.
 7. Ordinary traffic takes a few bytes per record.
+8. A packed file stays readable. Any change to how a line is coded needs a new format version.
 
 ## Other rules that a user would notice
 - A file named by `-o` is replaced whole or not at all, and `-o` can't name the input file.

@@ -36,21 +36,36 @@ server packs about 3.5 million of them a second, and unpacks nearly 3 million. P
 (6.8 GB) took 27 MB of memory, and the most seen on any input was 36 MB.
 
 ## What's proved
-- The request that's found for a reply is waiting, and has the reply's addresses and ports swapped.
-- Answering a request takes just that one out of the table, so it can't be answered again.
-- The table never holds more than its capacity. It only forgets a request when it's full, and then
-  just the oldest.
-- Whatever the coder has learned, every symbol keeps a range of its own, and is found by it.
-- No block grows by more than its 12-byte header.
+**Pairing**
+- While packing, a record takes the oldest waiting request whose addresses and ports it swaps, if
+  there is one. Just that request leaves the table, so it can't be answered again.
+- Any other record waits. It only pushes out a request when the table is full, and then the oldest.
+
+**Coming back exactly.** These parts are proved one by one. That they fit together is only tested.
+- If a line is read as a record, writing that record gives the very same bytes.
+- The range decoder gives back any series of symbols and bits that the encoder was given, if it's
+  asked for them in the same order and with the same odds. Both learn the same from each symbol.
+- Whatever has been learned or forgotten, coding a record can't fail or crash, and the fields that
+  were coded add up to that record.
+- A block's header has its true sizes, and a block grows by no more than those 12 bytes. A stored
+  block holds the text itself, and both ends start afresh after it.
+
+**Damage and memory**
+- No body of a block, however damaged, can crash the decoder. That it always finishes is only tested.
+- The tables of requests, machines and services never outgrow their fixed limits.
 
 ## What's checked on every run
-- Packing stops if the fields that it coded don't add up to the record that it read.
 - Unpacking only writes a block once its CRC-32C has matched. That's for accidents, not tampering.
+- Packing stops if the fields that it coded don't add up to the record, though that's also proved.
 
 ## What's only tested
-- That everything comes back exactly and in order, even when requests are forgotten. The tests use
-  generated records and bytes, tables as small as one entry, and five million sample records.
-- That a match is found whenever one is waiting, and that it's the oldest. This is compared with a
-  plain version.
-- That a damaged or shortened file is refused without a crash.
-- The packed sizes, and that the format doesn't change. Speed and memory were measured by hand.
+- That a whole log comes back exactly and in order. The proofs leave out the loops over blocks and
+  lines, and that the models ask the decoder for the same symbols, with the same odds, as they gave
+  the encoder. Packing doesn't unpack its own output, so run the `cmp` above before you delete a log.
+  The tests use generated records and bytes, tables as small as one entry, and five million samples.
+- That every well-formed line is read as a record. One that wasn't would only take more room.
+- That a damaged or shortened file is refused, and that `-o` replaces a file whole or not at all.
+- That the format doesn't change. test/version1/ has a file that must always unpack, and
+  test/shapes.py has digests of two large ones. They cover other lines, CR LF and stored blocks.
+- That the program's memory stops growing, and stays under 64 MB (test/memory.py, which needs Linux).
+- The packed sizes, and the counts of `--stats`. Speed was measured by hand.
