@@ -1,5 +1,8 @@
 #!/usr/bin/env python3
 """Runs the built program with its standard streams redirected, which a simulated machine can't do."""
+import itertools
+import os
+import socket
 import subprocess
 from pathlib import Path
 
@@ -13,6 +16,51 @@ def shell(line):
     return done.returncode, done.stderr
 
 
-for line in ("flowpack pack -o log < log", "flowpack pack log >> log"):
-    Path("log").write_bytes(LOG)
-    assert (shell(line), Path("log").read_bytes()) == ((2, SAME_FILE), LOG), line
+# Every way to give a command its input, and its output.
+INPUTS = (
+    "{run} {file}",
+    "{run} < {file}",
+    "{run} - < {file}",
+    "{run} /dev/stdin < {file}",
+    "{run} <> {file}",
+    "{run} /dev/fd/3 3< {file}",
+)
+OUTPUTS = ("-o {file}", ">> {file}", "1<> {file}", "-o /dev/stdout >> {file}")
+
+
+def check_every_route(command, given, expected):
+    """However the two are connected, another file gets the result, and the input is left alone."""
+    for source, sink, name in itertools.product(INPUTS, OUTPUTS, ("in", "soft", "hard", "other")):
+        for old in ("in", "soft", "hard", "other"):
+            Path(old).unlink(missing_ok=True)
+        Path("in").write_bytes(given)
+        Path("other").write_bytes(b"")
+        os.symlink("in", "soft")
+        os.link("in", "hard")
+
+        line = source.format(run=f"flowpack {command}", file="in") + " " + sink.format(file=name)
+        wanted = ((0, b""), expected) if name == "other" else ((2, SAME_FILE), b"")
+        assert (shell(line), Path("other").read_bytes()) == wanted, line
+        assert Path("in").read_bytes() == given, line
+
+
+packed = subprocess.check_output([os.environ["PROGRAM"], "pack"], input=LOG)
+check_every_route("pack", LOG, packed)
+check_every_route("unpack", packed, LOG)
+
+# Replacing a log that has been partly read would lose its first line.
+Path("log").write_bytes(LOG)
+assert shell("(read -r heading; flowpack pack -o log) < log") == (2, SAME_FILE)
+assert Path("log").read_bytes() == LOG
+
+# Here the shell has emptied the log already, so all that's left is to say so.
+assert shell("flowpack pack log > log") == (2, SAME_FILE)
+
+# What's written to a socket or a device isn't what's read from it, so one can be both ends.
+assert shell("flowpack pack < /dev/null > /dev/null") == (0, b"")
+ours, theirs = socket.socketpair()
+with ours, theirs:
+    ours.sendall(packed)
+    ours.shutdown(socket.SHUT_WR)
+    subprocess.run([os.environ["PROGRAM"], "unpack"], stdin=theirs, stdout=theirs, check=True)
+    assert ours.recv(1000) == LOG
