@@ -21,7 +21,9 @@
 8. A packed file stays readable. Any change to how a line is coded needs a new format version.
 
 ## Other rules that a user would notice
-- A file named by `-o` is replaced whole or not at all, and `-o` can't name the input file.
+- A file named by `-o` is replaced whole or not at all.
+- The output can't be the input file, whether each is named, linked to or redirected. That can't be
+  seen through a pipe, as in `cat log | flowpack pack -o log`, and `> log` empties the log first.
 - Unpacking a damaged file to standard output prints the blocks before the damage, and then fails.
   Nothing after the damage can be recovered, since each block depends on those before it.
 - Packed files can't be joined end to end. Anything after the end of one is refused.

@@ -39,11 +39,22 @@ table Refusal | message: LogLine {
 
 fn open_input(file: cli.FileOrDash?, out: cli.File?) -> io.Reader {
   path = file?.path()
-  if path is some(input) and out is some(output) and io.is_same_file(input, output.path()) {
-    fail Refusal.same_file
+  source = if path is some(named) { io.stat(named) } else { stat_of_stream("/dev/stdin") }
+  if source is some(input) and stat_of_output(out) is some(output) and input.is_same_file(output) {
+    // What's written to a terminal or a socket doesn't touch what's read from it.
+    if input.kind is not :char_device | :socket { fail Refusal.same_file }
   }
 
   io.reader_or_stdin(path)
+}
+
+fn stat_of_output(out: cli.File?) -> io.Stat? {
+  if out is some(named) { io.stat(named.path()) } else { stat_of_stream("/dev/stdout") }
+}
+
+// A stream can still be used on a system that won't say where it leads.
+fn stat_of_stream(path: Path) -> io.Stat? {
+  io.stat(path) catch _ { none }
 }
 
 fn pack(options: Pack) {
