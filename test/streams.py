@@ -8,6 +8,7 @@ from pathlib import Path
 
 LOG = b"a heading\n1,2,10.0.0.1,40001,10.0.0.2,443,1800,14000\n"
 SAME_FILE = b"flowpack: the output would replace the input\n"
+TO_TERMINAL = b"flowpack: packed bytes don't belong on a terminal: use --out, or a pipe\n"
 
 
 def shell(line):
@@ -64,3 +65,25 @@ with ours, theirs:
     ours.shutdown(socket.SHUT_WR)
     subprocess.run([os.environ["PROGRAM"], "unpack"], stdin=theirs, stdout=theirs, check=True)
     assert ours.recv(1000) == LOG
+
+
+def on_terminal(line):
+    """Returns a command's exit code and messages, and what it showed on its standard output."""
+    screen, terminal = os.openpty()
+    done = shell(f"terminal={os.ttyname(terminal)}; {line} > $terminal")
+    os.write(terminal, b"the end")
+    shown = b""
+    while not shown.endswith(b"the end"):
+        shown += os.read(screen, 1000)
+    os.close(terminal)
+    os.close(screen)
+    return done, shown.removesuffix(b"the end")
+
+
+Path("log").write_bytes(LOG)
+for option in ("", "-o /dev/stdout", "-o /dev/fd/1", "-o $terminal"):
+    assert on_terminal(f"flowpack pack log {option}") == ((2, TO_TERMINAL), b""), option
+
+assert on_terminal("flowpack pack log -o /dev/null") == ((0, b""), b"")
+assert on_terminal("flowpack pack log -o packed") == ((0, b""), b"")
+assert on_terminal("flowpack unpack packed") == ((0, b""), LOG.replace(b"\n", b"\r\n"))
