@@ -27,7 +27,8 @@
 - Unpacking a damaged file to standard output prints the blocks before the damage, and then fails.
   Nothing after the damage can be recovered, since each block depends on those before it.
 - Packed files can't be joined end to end. Anything after the end of one is refused.
-- `pack` won't write packed bytes to a terminal.
+- `pack` won't write packed bytes to standard output if that's a terminal, even by `-o /dev/stdout`.
+  Any other device that `-o` names, /dev/tty included, is written to as asked.
 - Output comes a block at a time, which is about 1 MiB of text, so a slow feed is held until then.
 - A block that wouldn't shrink is stored as it is. All that was learned is then dropped, along with
   the waiting requests, which `--stats` doesn't count as forgotten.

@@ -40,16 +40,23 @@ table Refusal | message: LogLine {
 fn open_input(file: cli.FileOrDash?, out: cli.File?) -> io.Reader {
   path = file?.path()
   source = if path is some(named) { io.stat(named) } else { stat_of_stream("/dev/stdin") }
-  if source is some(input) and stat_of_output(out) is some(output) and input.is_same_file(output) {
-    // What's written to a terminal or a socket doesn't touch what's read from it.
-    if input.kind is not :char_device | :socket { fail Refusal.same_file }
+
+  // What's written to a terminal or a socket doesn't touch what's read from it.
+  if source is some(input) and input.kind is not :char_device | :socket and writes_to(input, out) {
+    fail Refusal.same_file
   }
 
   io.reader_or_stdin(path)
 }
 
-fn stat_of_output(out: cli.File?) -> io.Stat? {
-  if out is some(named) { io.stat(named.path()) } else { stat_of_stream("/dev/stdout") }
+fn writes_to(file: io.Stat, out: cli.File?) -> Bool {
+  target = if out is some(named) { io.stat(named.path()) } else { stat_of_stream("/dev/stdout") }
+  target is some(output) and output.is_same_file(file)
+}
+
+fn writes_to_terminal(out: cli.File?) -> Bool {
+  if not Terminal.is_terminal(:output) { return false }
+  out is none or (stat_of_stream("/dev/stdout") is some(terminal) and writes_to(terminal, out))
 }
 
 // A stream can still be used on a system that won't say where it leads.
@@ -58,7 +65,7 @@ fn stat_of_stream(path: Path) -> io.Stat? {
 }
 
 fn pack(options: Pack) {
-  if options.out is none and Terminal.is_terminal(:output) { fail Refusal.to_terminal }
+  if writes_to_terminal(options.out) { fail Refusal.to_terminal }
   var input = open_input(options.file, options.out)
   var stats = archive.Stats {}
   io.save_or_print(options.out?.path(), add => { stats = archive.pack(edit input, add) })
