@@ -7,6 +7,7 @@ import collections
 import hashlib
 import os
 import random
+import resource
 import struct
 import subprocess
 
@@ -144,3 +145,19 @@ for text in (rng.randbytes(3 << 20), b"x" * (3 << 20), b"\n" * (1 << 20)):
     packed = run(["pack"], text).stdout
     assert len(packed) <= len(text) + 12 * 5 + 7
     assert run(["unpack"], packed).stdout == text
+
+
+def seconds_to_pack(records):
+    text = "".join(",".join(map(str, record)) + "\n" for record in records).encode()
+    before = resource.getrusage(resource.RUSAGE_CHILDREN).ru_utime
+    run(["pack"], text)
+    return resource.getrusage(resource.RUSAGE_CHILDREN).ru_utime - before
+
+
+def flood_from(source):
+    return seconds_to_pack((at, at, source, 40000, "2001:db8:1::53", 53, 70, 0) for at in range(300_000))
+
+
+# A stranger can pick any address in their network. This one was picked to crowd a fixed hash.
+usual, picked = flood_from("2001:db8:bad0:0:1:2:3:4"), flood_from("2001:db8:bad0:0:6f05:0:3399:438c")
+assert picked < 10 * usual + 0.5, (usual, picked)
