@@ -1,3 +1,4 @@
+import addr { Addr }
 import random
 import ./chains { bucket_of }
 
@@ -103,4 +104,69 @@ test "flows with the very same hash aren't mixed up" {
 
   reply = Record { ..base, start: 2, flow: other.flow.mirror() }
   expect pairings([request, other, reply, reply], 8) == [none, none, 1, none]
+}
+
+// Returns the chain that a record with this flow searches, and the one that it may then wait in.
+fn Waiting.chains_of(self, flow: Flow) -> (Size, Size) {
+  (bucket_of(hash_of(flow.mirror())), bucket_of(hash_of(flow)))
+}
+
+// Counts the flows in the chain that has the most of them.
+fn Waiting.longest_chain(self, flows: [Flow]) -> Int {
+  var lengths = Map<Size, Int>()
+  for flow in flows { lengths.increment(@chains_of(flow).1) }
+  lengths.values().max() else 0
+}
+
+// Flips bits of the port or the address, which are taken as one number with the port lowest.
+fn flipped(endpoint: Endpoint, byte: Int, bits: u8) -> Endpoint {
+  Endpoint { address, port } = endpoint
+  if byte < 2 {
+    return Endpoint { address, port: port ^ (u16(bits) << (8 * byte)) }
+  }
+
+  mask = u64(bits) << (8 * ((byte - 2) % 8))
+  changed: Addr = match address {
+    :v4(number) => :v4(number ^ (u32(bits) << (8 * ((byte - 2) % 4))))
+    :v6(high, low) => if byte < 10 { :v6(high, low ^ mask) } else { :v6(high ^ mask, low) }
+  }
+
+  Endpoint { address: changed, port }
+}
+
+// Chance alone would put seven of them together less than once in 10^12 tries.
+test "flows that differ in any one byte are spread over the chains" (base: Flow) {
+  waiting = Waiting.new(8)
+  for byte in 0..18 {
+    flows = List.filled_by(256, bits => {
+      Flow { ..base, source: flipped(base.source, byte, u8(bits)) }
+    })
+
+    expect waiting.longest_chain(flows) < 7
+  }
+}
+
+test "flows that were picked to crowd one table don't crowd the next" {
+  (studied, next) = (Waiting.new(8), Waiting.new(8))
+  var one_chain = List<Flow>(), from = 2
+  while one_chain.size < 12 {
+    flow = record_between(from, 1, 0).flow
+    if studied.chains_of(flow).1 == 7 { one_chain.push(flow) }
+    from += 1
+  }
+
+  expect next.longest_chain(one_chain) < 7
+}
+
+// Otherwise each request of a flood would pass all those before it.
+test "a flow only searches its own chain if it's its own mirror" (drawn: Flow, bits: u32) {
+  // The same number is a different address in each family.
+  alike = Flow {
+    source: Endpoint { address: :v4(bits), port: 0 },
+    destination: Endpoint { address: :v6(0, bits), port: 0 },
+  }
+
+  flow = each(drawn, alike)
+  (searched, own) = Waiting.new(8).chains_of(flow)
+  expect (searched == own) == (flow.source == flow.destination)
 }
