@@ -10,6 +10,7 @@
 import crc
 import io
 import ./lines { LineModel, Tally }
+import ./waiting { HashKey }
 
 const magic = "FLOWPK"
 const version: u8 = 1
@@ -36,12 +37,14 @@ pub fn pack(
 
   signature = concat([magic, [version]])
   add(signature)
-  var model = LineModel.new(), checksum = u32(0), stats = Stats { packed_bytes: signature.size }
+  key = HashKey.random()
+  var model = LineModel.new(key), checksum = u32(0)
+  var stats = Stats { packed_bytes: signature.size }
   loop {
     _ = input.fill(block_size)
     text = first_block(input.buffered(), block_size)
     checksum = crc.crc32c(checksum, text)
-    block = pack_block(edit model, text, checksum, edit stats.lines)
+    block = pack_block(edit model, key, text, checksum, edit stats.lines)
     add(block)
     stats.text_bytes += text.size
     stats.packed_bytes += block.size
@@ -62,7 +65,13 @@ fn first_block(text: [u8], block_size: Size) -> [u8] {
   text[..(text[..block_size].find_last('\n') else block_size - 1) + 1]
 }
 
-fn pack_block(edit model: LineModel, text: [u8], checksum: u32, edit tally: Tally) -> List<u8> {
+fn pack_block(
+  edit model: LineModel,
+  key: HashKey,
+  text: [u8],
+  checksum: u32,
+  edit tally: Tally,
+) -> List<u8> {
   require text.size <= max_block_size
 
   // Text that can't be predicted only grows by its header.
@@ -72,13 +81,13 @@ fn pack_block(edit model: LineModel, text: [u8], checksum: u32, edit tally: Tall
   claim result.le32(0) == text.size and result.le32(4) == result.size - header_size
   claim result.le32(8) == checksum
   claim if result.size == header_size + text.size {
-    result[header_size..] == text and identical(model, LineModel.new())
+    result[header_size..] == text and identical(model, LineModel.new(key))
   }
 
   var body = model.encode(text, edit tally)
   if body.size >= text.size {
     body = copy text
-    model = LineModel.new()
+    model = LineModel.new(key)
   }
 
   var block = List<u8>()
@@ -97,13 +106,14 @@ pub fn unpack(edit input: io.Reader, add: fn([u8]) fails io.Error) {
 
   if read(edit input, 1)[0] != version { fail Problem.unknown_version }
 
-  var model = LineModel.new(), checksum = u32(0)
+  key = HashKey.random()
+  var model = LineModel.new(key), checksum = u32(0)
   loop {
     header = read(edit input, header_size)
     (text_size, body_size) = (header.load_le32(0), header.load_le32(4))
     if text_size > max_block_size or body_size > text_size { fail Problem.damaged }
 
-    text = unpack_body(edit model, read(edit input, body_size), text_size)
+    text = unpack_body(edit model, key, read(edit input, body_size), text_size)
     checksum = crc.crc32c(checksum, text)
     if checksum != header.load_le32(8) { fail Problem.damaged }
     if text.is_empty() { break }
@@ -113,17 +123,22 @@ pub fn unpack(edit input: io.Reader, add: fn([u8]) fails io.Error) {
   if input.fill(1) > 0 { fail Problem.trailing_bytes }
 }
 
-fn unpack_body(edit model: LineModel, take body: List<u8>, text_size: Size) -> List<u8> {
+fn unpack_body(
+  edit model: LineModel,
+  key: HashKey,
+  take body: List<u8>,
+  text_size: Size,
+) -> List<u8> {
   claim never panics
   claim if succeeds { result.size == text_size }
 
   // Both ends start afresh after a stored block.
   claim if body.size == text_size {
-    succeeds and result == body and identical(model, LineModel.new())
+    succeeds and result == body and identical(model, LineModel.new(key))
   }
 
   if body.size == text_size {
-    model = LineModel.new()
+    model = LineModel.new(key)
     return body
   }
 

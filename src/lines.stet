@@ -5,7 +5,7 @@ import ./odds { Odds }
 import ./predictor { Predictor }
 import ./range_coder { Coder, Damaged, Decoder, Encoder }
 import ./record { Flow, LineEnd, Record }
-import ./waiting { Capacity, max_capacity }
+import ./waiting { Capacity, HashKey, max_capacity }
 
 // Each line begins with its kind. One that isn't a record is then coded a byte at a time.
 type Kind = other | request(LineEnd) | reply(LineEnd)
@@ -41,12 +41,12 @@ spec fn LineModel.requests_after(self, next: Record) -> [Record] {
 }
 
 // Tests pass a small `capacity` for the table of waiting requests.
-pub fn LineModel.new(capacity: Capacity = max_capacity) -> LineModel {
+pub fn LineModel.new(key: HashKey, capacity: Capacity = max_capacity) -> LineModel {
   LineModel {
     kind_odds: [Odds.new(); 16],
     previous_kind: 0,
     bytes: List.filled(256, Labels.new(2)),
-    predictor: Predictor.new(capacity),
+    predictor: Predictor.new(key, capacity),
   }
 }
 

@@ -1,9 +1,14 @@
 import random
 import ./sample { Traffic }
 
+// Each has a key of its own, as when a file is packed and later unpacked.
+fn new_model(capacity: Capacity = max_capacity) -> LineModel {
+  LineModel.new(HashKey.random(), capacity)
+}
+
 // Returns the size of the streams, having checked that they decode.
 fn packed_size(blocks: [List<u8>], capacity: Capacity = max_capacity) -> Size {
-  var packing = LineModel.new(capacity), unpacking = LineModel.new(capacity), size = 0
+  var packing = new_model(capacity), unpacking = new_model(capacity), size = 0
   var tally = Tally {}
   for text in blocks {
     stream = packing.encode(text, edit tally)
@@ -39,7 +44,7 @@ test "sample traffic packs small" { expect bytes_per_record(sample_records(5000)
 
 test "a stream of noise is refused, and doesn't crash the decoder" {
   text = text_of(sample_records(50))
-  var rng = random.new(1), trained = LineModel.new(), tally = Tally {}
+  var rng = random.new(1), trained = new_model(), tally = Tally {}
   _ = trained.encode(text, edit tally)
   for _ in 0..200 {
     var model = copy trained
@@ -92,7 +97,7 @@ test "each service's typical sizes are learned" {
 }
 
 test "a forgotten request's reply counts as a request, and a reply can be in a later block" {
-  var model = LineModel.new(2), tally = Tally {}
+  var model = new_model(2), tally = Tally {}
   _ = model.encode("1,1,::1,1,::2,2,0,0\n1,1,::3,3,::4,4,0,0\n1,1,::5,5,::6,6,0,0\n", edit tally)
   _ = model.encode("2,2,::4,4,::3,3,0,0\n# a note\n2,2,::2,2,::1,1,0,0\n", edit tally)
   expect tally == Tally { requests: 4, replies: 1, forgotten: 1, other_lines: 1 }
@@ -105,7 +110,7 @@ test "a damaged stream never crashes the decoder, or gives the same text" (
   flipped: u8,
 ) {
   text = text_of(sample_records(30) + records)
-  var packing = LineModel.new(), unpacking = LineModel.new(), tally = Tally {}
+  var packing = new_model(), unpacking = new_model(), tally = Tally {}
   var stream = packing.encode(text, edit tally)
   stream[Int(position) % stream.size] ^= flipped
   is_same = (unpacking.decode(stream, text.size) == text) catch Damaged {} { false }

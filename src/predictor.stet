@@ -6,7 +6,7 @@ import ./numbers { Amounts }
 import ./range_coder { Coder, Damaged }
 import ./record { Record }
 import ./services { Services }
-import ./waiting { Capacity, Waiting }
+import ./waiting { Capacity, HashKey, Waiting }
 
 // What's known about one service.
 type Habits { requests: RequestHabits, replies: ReplyHabits }
@@ -26,14 +26,14 @@ pub type Predictor {
 }
   claim @habits.size == @services.opened
 
-pub fn Predictor.new(capacity: Capacity) -> Predictor {
+pub fn Predictor.new(key: HashKey, capacity: Capacity) -> Predictor {
   Predictor {
     previous: Times { start: 0, end: 0 },
     machines: Machines.new(max_machines),
     services: Services.new(),
     habits: [Habits.new()],
     ranks: Amounts.new(),
-    waiting: Waiting.new(capacity),
+    waiting: Waiting.new(key, capacity),
   }
 }
 

@@ -3,6 +3,7 @@
 // A request is named by its rank, which is how many waiting requests are newer. Most replies come
 // soon, so ranks are small, however many old requests were never answered.
 import addr { Endpoint }
+import splitmix
 import ./chains { Chains }
 import ./record { Flow, Record }
 
@@ -17,6 +18,7 @@ pub type Waiting {
   free: List<u16>,
   queue: List<u16>,
   first: Size,
+  key: HashKey,
   chains: Chains,
 } where first <= queue.size
   claim @queue.size - @first <= @capacity
@@ -37,7 +39,7 @@ pub type Waiting {
   // The chains have just the waiting requests, under their hashes and in the queue's order.
   claim @chains.slot_count() == @requests.size
   claim every i in @first..@queue.size {
-    @chains.has(@queue[i]) and @chains.hash_at(@queue[i]) == hash_of(@requests[@queue[i]].flow)
+    @chains.has(@queue[i]) and @chains.hash_at(@queue[i]) == @key.hash_of(@requests[@queue[i]].flow)
   }
   claim every slot: u16 {
     if @chains.has(slot) { @queue[@first..].has(slot) }
@@ -54,10 +56,10 @@ pub type Waiting {
 // The waiting requests, oldest first.
 pub spec fn Waiting.listed(self) -> [Record] { @queue[@first..].map(slot => @requests[slot]) }
 
-pub fn Waiting.new(capacity: Capacity) -> Waiting {
+pub fn Waiting.new(key: HashKey, capacity: Capacity) -> Waiting {
   claim result.listed().is_empty() and result.capacity == capacity
 
-  Waiting { capacity, requests: [], free: [], queue: [], first: 0, chains: Chains.new() }
+  Waiting { capacity, requests: [], free: [], queue: [], first: 0, key, chains: Chains.new() }
 }
 
 pub fn Waiting.size(self) -> Size { @queue.size - @first }
@@ -82,7 +84,7 @@ pub fn Waiting.find_request(self, reply: Flow) -> Size? {
   }
 
   wanted = reply.mirror()
-  slot = try @chains.find_oldest(hash_of(wanted), other => @requests[other].flow == wanted)
+  slot = try @chains.find_oldest(@key.hash_of(wanted), other => @requests[other].flow == wanted)
   rank_of(slot, @queue[@first..])
 }
 
@@ -134,7 +136,7 @@ pub fn Waiting.add(edit self, request: Record) {
 
   slot = @free.pop() else u16(@requests.size)
   if slot == @requests.size { @requests.push(request) } else { @requests[slot] = request }
-  @chains.link(slot, hash_of(request.flow))
+  @chains.link(slot, @key.hash_of(request.flow))
   @queue.push(slot)
 }
 
@@ -153,22 +155,39 @@ fn Waiting.forget_oldest(edit self) {
   }
 }
 
+// Strangers choose the addresses in a log, and could crowd one chain if they knew the hash. So each
+// run has a key of its own. It only affects speed, since any key finds the same requests.
+pub type HashKey { factors: [u64; 6] }
+
+pub fn HashKey.random() -> HashKey {
+  bytes = Random.bytes(6 * 8)
+  var factors = [u64(0); 6]
+  for at, edit factor in factors { factor = bytes.load_le64(8 * at) }
+  HashKey { factors }
+}
+
 // The hashes of a flow and its mirror only differ in the lowest bit. That keeps their chains side
 // by side, and a flood of unanswered requests on one flow out of the chain that each of them
 // searches.
-inline fn hash_of(flow: Flow) -> u32 {
-  (source, destination) = (hash_endpoint(flow.source), hash_endpoint(flow.destination))
-  both = u32(mix(min(source, destination), max(source, destination)) >> 33)
-  (both << 1) | u32(source < destination)
+inline fn HashKey.hash_of(self, flow: Flow) -> u32 {
+  (source, destination) = (@hash_endpoint(flow.source), @hash_endpoint(flow.destination))
+  both = splitmix.mix(splitmix.mix(min(source, destination)) ^ max(source, destination))
+  (u32(both >> 33) << 1) | u32(source < destination)
 }
 
-inline fn hash_endpoint(endpoint: Endpoint) -> u64 {
+// Each part has its own factor, and at most 32 bits. So whatever two endpoints differ in, their
+// sums are equal for less than one key in 2^32.
+inline fn HashKey.hash_endpoint(self, endpoint: Endpoint) -> u64 {
+  port = @factors[0] *% u64(endpoint.port)
   match endpoint.address {
-    :v4(bits) => mix(endpoint.port, bits)
-    :v6(high, low) => mix(mix(endpoint.port, high), low)
-  }
-}
+    :v4(bits) => port +% @factors[1] *% u64(bits)
+    :v6(high, low) => {
+      var sum = port +% @factors[5]
+      for at, part in [high >> 32, high & 0xffff_ffff, low >> 32, low & 0xffff_ffff] {
+        sum +%= @factors[1 + at] *% part
+      }
 
-inline fn mix(hash: u64, word: u64) -> u64 {
-  (hash.rotate_left(32) ^ word) *% 0x9e37_79b9_7f4a_7c15
+      sum
+    }
+  }
 }

@@ -13,8 +13,8 @@ fn record_between(from: Int, to: Int, start: Int) -> Record {
 }
 
 // Returns the start of the request that each record was paired with.
-fn pairings(records: [Record], capacity: Capacity) -> List<u64?> {
-  var waiting = Waiting.new(capacity), paired = List<u64?>()
+fn pairings(records: [Record], capacity: Capacity, key: HashKey? = none) -> List<u64?> {
+  var waiting = Waiting.new(key else HashKey.random(), capacity), paired = List<u64?>()
   for record in records {
     if waiting.find_request(record.flow) is some(rank) {
       paired.push(waiting.answer(rank).start)
@@ -77,9 +77,10 @@ test "pairing matches the plain version" (ends: List<(End, End)>, capacity: FewS
 }
 
 test "pairing matches the plain version when different flows share a chain" {
+  key = HashKey.random()
   var flows = List<(Int, Int)>(), from = 2
   while flows.size < 4 {
-    if bucket_of(hash_of(record_between(from, 1, 0).flow)) == 7 { flows.push((from, 1)) }
+    if bucket_of(key.hash_of(record_between(from, 1, 0).flow)) == 7 { flows.push((from, 1)) }
     from += 1
   }
 
@@ -90,25 +91,25 @@ test "pairing matches the plain version when different flows share a chain" {
   }))
 
   capacity = each(3, 10, 100)
-  expect pairings(records, capacity) == plain_pairings(records, capacity)
+  expect pairings(records, capacity, key) == plain_pairings(records, capacity)
 }
 
 test "flows with the very same hash aren't mixed up" {
-  // These two addresses were chosen to cancel out in the first round of mixing.
+  key = HashKey { factors: [0; 6] }
   (first, second) =
     (Endpoint { address: :v6(0, 0), port: 0 }, Endpoint { address: :v6(1 << 32, 0), port: 1 })
   base = record_between(1, 2, 0)
   request = Record { ..base, flow: Flow { ..base.flow, source: first } }
   other = Record { ..base, start: 1, flow: Flow { ..base.flow, source: second } }
-  expect hash_of(request.flow) == hash_of(other.flow)
+  expect key.hash_of(request.flow) == key.hash_of(other.flow)
 
   reply = Record { ..base, start: 2, flow: other.flow.mirror() }
-  expect pairings([request, other, reply, reply], 8) == [none, none, 1, none]
+  expect pairings([request, other, reply, reply], 8, key) == [none, none, 1, none]
 }
 
 // Returns the chain that a record with this flow searches, and the one that it may then wait in.
 fn Waiting.chains_of(self, flow: Flow) -> (Size, Size) {
-  (bucket_of(hash_of(flow.mirror())), bucket_of(hash_of(flow)))
+  (bucket_of(@key.hash_of(flow.mirror())), bucket_of(@key.hash_of(flow)))
 }
 
 // Counts the flows in the chain that has the most of them.
@@ -136,7 +137,7 @@ fn flipped(endpoint: Endpoint, byte: Int, bits: u8) -> Endpoint {
 
 // Chance alone would put seven of them together less than once in 10^12 tries.
 test "flows that differ in any one byte are spread over the chains" (base: Flow) {
-  waiting = Waiting.new(8)
+  waiting = Waiting.new(HashKey.random(), 8)
   for byte in 0..18 {
     flows = List.filled_by(256, bits => {
       Flow { ..base, source: flipped(base.source, byte, u8(bits)) }
@@ -147,7 +148,7 @@ test "flows that differ in any one byte are spread over the chains" (base: Flow)
 }
 
 test "flows that were picked to crowd one table don't crowd the next" {
-  (studied, next) = (Waiting.new(8), Waiting.new(8))
+  (studied, next) = (Waiting.new(HashKey.random(), 8), Waiting.new(HashKey.random(), 8))
   var one_chain = List<Flow>(), from = 2
   while one_chain.size < 12 {
     flow = record_between(from, 1, 0).flow
@@ -167,6 +168,6 @@ test "a flow only searches its own chain if it's its own mirror" (drawn: Flow, b
   }
 
   flow = each(drawn, alike)
-  (searched, own) = Waiting.new(8).chains_of(flow)
+  (searched, own) = Waiting.new(HashKey.random(), 8).chains_of(flow)
   expect (searched == own) == (flow.source == flow.destination)
 }
