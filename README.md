@@ -51,7 +51,7 @@ server packs about 3.5 million of them a second, and unpacks nearly 3 million. P
   block holds the text itself, and both ends start afresh after it.
 
 **Damage and memory**
-- No body of a block, however damaged, can crash the decoder. That it always finishes is only tested.
+- No body of a block, however damaged, can crash the decoder or keep it running forever.
 - The tables of requests, machines and services never outgrow their fixed limits.
 
 ## What's checked on every run

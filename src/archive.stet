@@ -130,6 +130,7 @@ fn unpack_body(
   text_size: Size,
 ) -> List<u8> {
   claim never panics
+  claim terminates
   claim if succeeds { result.size == text_size }
 
   // Both ends start afresh after a stored block.

@@ -148,7 +148,12 @@ fn Directory.enter(edit self, address: Addr) -> u16 {
   if id < @capacity {
     @entries.push(entry)
   } else {
-    while replace(edit @entries[@hand].is_used, false) { @hand = (@hand + 1) % @capacity }
+    while replace(edit @entries[@hand].is_used, false) {
+      decreases @entries.count(other => other.is_used)
+
+      @hand = (@hand + 1) % @capacity
+    }
+
     id = @hand
     @hand = (@hand + 1) % @capacity
     _ = @ids.swap_remove(replace(edit @entries[id], entry).address)
