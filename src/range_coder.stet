@@ -89,8 +89,10 @@ fn carry(edit output: [u8]) {
   claim big_endian(output) == big_endian(old output) + 1
 
   for at in reverse 0..output.size {
-    // The bytes that the carry has passed were all full, and the rest are untouched.
+    // The bytes that the carry has passed were all full.
     invariant every later in at..output.size { output[later] == 0 and (old output)[later] == 255 }
+
+    // The rest are untouched.
     invariant output[..at] == (old output)[..at]
 
     output[at] +%= 1
@@ -153,6 +155,8 @@ pub Decoder is Coder {
       }
     } by {
       start = odds.start(written)
+
+      // The stream lies in the part of the interval that the encoder kept for that symbol.
       lies_in_its_part(@interval(), @range / total, start, odds.end(written) - start, @input)
     }
 
