@@ -9,6 +9,21 @@
   input. Every other record is a request, even a reply whose request was forgotten.
 - **How large is the table?** It holds 16,384 waiting requests. Only when it's full does a new
   request push out the oldest, so there's no time limit on a reply.
+- **Should pairing recover from a burst?** A reply whose request was forgotten waits too, so the table
+  then fills twice as fast. If replies come in order and over 8,192 requests late, one port scan can
+  end pairing for the rest of the log. In a trial, records grew from 3.3 to 5.3 bytes. A larger
+  table would move that limit, but needs a new format version.
+- **Do machines use small ranges of ports?** One that cycles through about 1,024 or fewer, as behind
+  some NATs, is only followed until it first starts over. Its requests then take a byte more each.
+  Following it needs a new format version.
+- **Should `pack` check its own output?** That would close the gap in the proofs that README.md
+  describes, at about half the speed. Today that's left to the user's `cmp`.
+- **Should a damaged file be partly recoverable?** One wrong bit loses all that follows it, since each
+  block depends on those before. Starting afresh now and then would limit that, and cost some size.
+- **Should packed files be joinable, as gzip's are?** `pack today >> month.fp` succeeds, but `unpack`
+  stops with an error at the end of the first, and has no way to reach the rest.
+- **Should a packed file be as private as its log?** A new `-o` file gets the usual permissions, so a
+  log that only its owner can read may pack to a file that anyone can.
 
 ## What must always hold
 1. Every record comes back exactly, and in its original order. So does any other line.
@@ -21,17 +36,19 @@
 8. A packed file stays readable. Any change to how a line is coded needs a new format version.
 
 ## Other rules that a user would notice
-- A file named by `-o` is replaced whole or not at all.
+- A file named by `-o` is replaced whole or not at all. Ctrl-C or a kill leaves the unfinished part
+  in a hidden file beside it, until the next run that writes to that name.
+- A log that's still growing is packed up to the size that it had at the start, with no warning. One
+  that shrinks meanwhile is refused as busy.
 - The output can't be the input file, whether each is named, linked to or redirected. That can't be
   seen through a pipe, as in `cat log | flowpack pack -o log`, and `> log` empties the log first.
 - Unpacking a damaged file to standard output prints the blocks before the damage, and then fails.
-  Nothing after the damage can be recovered, since each block depends on those before it.
 - Packed files can't be joined end to end. Anything after the end of one is refused.
 - `pack` won't write packed bytes to standard output if that's a terminal, even by `-o /dev/stdout`.
   Any other device that `-o` names, /dev/tty included, is written to as asked.
 - Output comes a block at a time, which is about 1 MiB of text, so a slow feed is held until then.
 - A block that wouldn't shrink is stored as it is. All that was learned is then dropped, along with
   the waiting requests, which `--stats` doesn't count as forgotten.
-- A reply that comes after its request was forgotten waits as a request, and so can push out another.
-  If replies all come in order and over 16,384 requests late, none is paired.
+- If replies all come in order and 16,384 or more requests late, none is paired.
 - A last line with no line end counts as another line, and not as a record.
+- A line over 1 MiB comes back whole, but `--stats` counts each 1 MiB piece as a line of its own.

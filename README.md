@@ -19,6 +19,7 @@ A record is a line of `start,end,source,source_port,destination,destination_port
 Times, in any unit, and byte counts are whole numbers below 2^64, with no leading zeros. Addresses
 are IPv4, or IPv6 in its standard short form. A line ends with LF or CR LF. Any other line, such as
 a heading, comes back exactly too but takes far more room. `--stats` counts those as "other lines".
+A log in another layout is all other lines, and packs worse than with `gzip`.
 
 ## How it packs
 | It codes | By | In src/ |
@@ -36,17 +37,18 @@ server packs about 3.5 million of them a second, and unpacks nearly 3 million. P
 (6.8 GB) took 27 MB of memory, and the most seen on any input was 36 MB.
 
 ## What's proved
-**Pairing**
-- While packing, a record takes the oldest waiting request whose addresses and ports it swaps, if
-  there is one. Just that request leaves the table, so it can't be answered again.
+**Pairing.** These are proved for packing one line. That the table is carried from line to line is
+only tested, and it's emptied after a block that wouldn't shrink.
+- A record takes the oldest waiting request whose addresses and ports it swaps, if there is one.
+  Just that request leaves the table, so it can't be answered again.
 - Any other record waits. It only pushes out a request when the table is full, and then the oldest.
 
 **Coming back exactly.** These parts are proved one by one. That they fit together is only tested.
 - If a line is read as a record, writing that record gives the very same bytes.
 - The range decoder gives back any series of symbols and bits that the encoder was given, if it's
   asked for them in the same order and with the same odds. Both learn the same from each symbol.
-- Whatever has been learned or forgotten, coding a record can't fail or crash, and the fields that
-  were coded add up to that record.
+- Whatever has been learned or forgotten, packing a record's fields can't fail or crash, and the
+  fields that were coded add up to that record.
 - A block's header has its true sizes, and a block grows by no more than those 12 bytes. A stored
   block holds the text itself, and both ends start afresh after it.
 
@@ -65,6 +67,8 @@ server packs about 3.5 million of them a second, and unpacks nearly 3 million. P
   The tests use generated records and bytes, tables as small as one entry, and five million samples.
 - That every well-formed line is read as a record. One that wasn't would only take more room.
 - That a damaged or shortened file is refused, and that `-o` replaces a file whole or not at all.
+- That the output can't be the input file (test/streams.py).
+- That patterned or hostile addresses don't slow down the search for a waiting request.
 - That the format doesn't change. test/version1/ has a file that must always unpack, and
   test/shapes.py has digests of two large ones. They cover other lines, CR LF and stored blocks.
 - That the program's memory stops growing, and stays under 64 MB (test/memory.py, which needs Linux).
