@@ -66,6 +66,54 @@ test "unpacking to standard output prints the blocks before the damage" with sce
   })
 }
 
+// Version 1 packed this short text, which it stored as it is.
+fn stored_file(text: Str, checksum: [u8]) -> List<u8> {
+  size = u32(text.size).le_bytes()
+  concat(["FLOWPK", [1], size, size, checksum, text, [0; 8], checksum])
+}
+
+const monday = "1000,1420,10.1.0.7,40001,198.18.0.1,443,102,14000\n"
+const tuesday = "1008,1421,198.18.0.1,443,10.1.0.7,40001,14000,135\r\n"
+const monday_file = stored_file(monday, [0x4a, 0x70, 0x3a, 0x46])
+const tuesday_file = stored_file(tuesday, [0x19, 0x04, 0x57, 0x78])
+
+test "a day that's added to a packed file comes back after the day before" with scenarios {
+  with_tool(() => {
+    write_file("month.fp", monday_file + tuesday_file)
+    expect run_command("unpack month.fp") == CommandResult { stdout: monday + tuesday }
+  })
+}
+
+test "nothing is added between parts, even empty ones or one with no line end" with scenarios {
+  note = "# day 100, no line end"
+  note_file = stored_file(note, [0x28, 0x78, 0x5b, 0x1e])
+  empty = concat(["FLOWPK", [1], [0; 12]])
+  joined = concat([empty, note_file, empty, monday_file, monday_file, empty])
+  with_tool(() => {
+    expect run_command("unpack", input: joined) == CommandResult { stdout: note + monday + monday }
+  })
+}
+
+test "a bad later part is refused, after the blocks before it" with scenarios {
+  damaged = stored_file(tuesday.replace("40001", "40002"), [0x19, 0x04, 0x57, 0x78])
+  (rest, printed, message) = each(
+    (concat([tuesday_file, "\n"]), tuesday, "there's more data after the end of the packed file"),
+    (copy tuesday_file[..tuesday_file.size - 1], tuesday, "the packed file is cut short"),
+    (damaged + monday_file, "", "the packed file is damaged"),
+    (concat(["FLOWPKc", tuesday_file[7..]]), "", "this file was packed by another version"),
+  )
+
+  with_tool(() => {
+    write_file("month.fp", monday_file + rest)
+    expect run_command("unpack month.fp")
+      == CommandResult { ..refusal(1, message), stdout: monday + printed }
+
+    write_file("back", "older")
+    expect run_command("unpack month.fp -o back") == refusal(1, message)
+    expect read_file("back") == "older"
+  })
+}
+
 test "a mistake on the command line exits with 2" with scenarios {
   with_tool(() => {
     expect run_command("pack x -o y") == refusal(2, "\"x\": no such file or folder")
