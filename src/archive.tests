@@ -42,7 +42,7 @@ test "text comes back wherever the blocks end" {
 type Piece = record(Record) | reply | bytes(List<u8>)
 type SmallBlock = Int where 64 <= it <= 600
 
-test "any mix of records and other bytes comes back" (pieces: List<Piece>, block_size: SmallBlock) {
+fn text_of(pieces: [Piece]) -> List<u8> {
   var text = List<u8>(), latest = Traffic.new(1).next()
   for piece in pieces {
     match piece {
@@ -55,6 +55,11 @@ test "any mix of records and other bytes comes back" (pieces: List<Piece>, block
     }
   }
 
+  text
+}
+
+test "any mix of records and other bytes comes back" (pieces: List<Piece>, block_size: SmallBlock) {
+  text = text_of(pieces)
   expect unpacked(packed(text, block_size)) == text
 }
 
@@ -103,7 +108,7 @@ test "blocks can't be dropped, swapped or added" {
   expect unpacked(concat([signature, b, end])) fails Problem.damaged
   expect unpacked(concat([signature, a, end])) fails Problem.damaged
   expect unpacked(concat([signature, b, a, end])) fails Problem.damaged
-  expect unpacked(file + file) fails Problem.trailing_bytes
+  expect unpacked(file + end) fails Problem.trailing_bytes
   expect unpacked(concat(["FLOWPK", [2], a, b, end])) fails Problem.unknown_version
 }
 
@@ -144,4 +149,61 @@ test "a stored block drops the waiting requests, and a line with no end isn't a 
   var input = reader_of(version_1_log)
   expect pack(edit input, _ => {}, 425).lines
     == Tally { requests: 8, replies: 4, forgotten: 0, other_lines: 6 }
+}
+
+// Each log begins with some of the same records, which a part must learn again for itself.
+type Log { shared_records: Int, pieces: List<Piece> } where 0 <= shared_records <= 8
+type Logs = List<Log> where 1 <= it.size <= 5
+
+test "any logs that were packed apart come back joined" (logs: Logs, block_size: SmallBlock) {
+  texts = logs.map(log => sample_text(log.shared_records) + text_of(log.pieces))
+  expect unpacked(texts.flat_map(text => packed(text, block_size))) == texts.flat_map(text => text)
+}
+
+test "files that version 1 packed unpack joined" {
+  expect unpacked(version_1_file + version_1_file) == version_1_log + version_1_log
+}
+
+// What unpacking writes, and why it stops if it's refused.
+fn outcome(file: [u8]) -> (List<u8>, Problem?) {
+  var input = reader_of(file), output = List<u8>()
+  unpack(edit input, piece => output.extend(piece)) catch Problem(problem) {
+    return (output, problem)
+  }
+
+  (output, none)
+}
+
+fn expect_same_after_a_part(rest: [u8]) {
+  first = sample_text(4)
+  (text, problem) = if rest.starts_with("FLOWPK") {
+    outcome(rest)
+  } else {
+    (List<u8>(), if rest.is_empty() { none } else { some(Problem.trailing_bytes) })
+  }
+
+  expect outcome(packed(first) + rest) == (first + text, problem)
+}
+
+test "a later part that's cut or changed anywhere is refused just as a first one is" {
+  file = packed(sample_text(4), 150)
+  for at in 0..file.size {
+    var changed = copy file
+    changed[at] ^= u8(1) << (at % 8)
+    expect_same_after_a_part(changed)
+    expect_same_after_a_part(file[..at])
+  }
+}
+
+test "whatever follows a part is another part, or is refused" (bytes: List<u8>) {
+  expect_same_after_a_part(concat([each("", "FLOWP", "FLOWPK"), bytes]))
+}
+
+test "a part that's cut short is refused, even with a whole one after it" {
+  text = sample_text(4)
+  file = packed(text, 150)
+  for size in 1..file.size {
+    (output, problem) = outcome(concat([file, file[..size], file]))
+    expect problem is not none and output.starts_with(text) and (text + text).starts_with(output)
+  }
 }

@@ -17,6 +17,7 @@ MAX_PEAK = 64 * MB
 MAX_GROWTH = 2 * MB  # Keeping just two bytes for each record would be more.
 PIECES = 2000
 LINES = 1000  # In each piece.
+ROUNDS = 2000  # Of joined parts. That's more than a pipe holds.
 
 
 def strangers(piece):
@@ -77,6 +78,25 @@ def check(make_piece):
         assert after <= MAX_PEAK and after - before <= MAX_GROWTH
 
 
+def check_parts():
+    """Unpacking keeps nothing of the parts that it has passed, even empty ones."""
+    logs = (b"", answered(1)[:2000], b"no line end")
+    parts = b"".join(subprocess.check_output([PROGRAM, "pack"], input=log) for log in logs)
+    with open("joined", "wb") as joined:
+        unpack = subprocess.Popen([PROGRAM, "unpack"], stdin=subprocess.PIPE, stdout=joined)
+    with unpack.stdin:
+        unpack.stdin.write(parts * ROUNDS)
+        before = peak_of(unpack)
+        unpack.stdin.write(parts * 3 * ROUNDS)
+        after = peak_of(unpack)
+
+    assert unpack.wait() == 0
+    with open("joined", "rb") as joined:
+        assert joined.read() == b"".join(logs) * 4 * ROUNDS
+    print(f"parts: unpack took {before / MB:.1f} MB, and then {after / MB:.1f}")
+    assert after <= MAX_PEAK and after - before <= MAX_GROWTH
+
+
 def check_files():
     """Files that are named on the command line aren't held whole either."""
     with open("log", "wb") as log:
@@ -97,3 +117,4 @@ if not os.path.exists("/proc/self/status"):
 for make_piece in (strangers, answered, one_line, noise):
     check(make_piece)
 check_files()
+check_parts()
