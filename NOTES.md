@@ -20,18 +20,18 @@
   describes, at about half the speed. Today that's left to the user's `cmp`.
 - **Should a damaged file be partly recoverable?** One wrong bit loses all that follows it, since each
   block depends on those before. Starting afresh now and then would limit that, and cost some size.
-- **Should packed files be joinable, as gzip's are?** `pack today >> month.fp` succeeds, but `unpack`
-  stops with an error at the end of the first, and has no way to reach the rest.
 - **Should a packed file be as private as its log?** A new `-o` file gets the usual permissions, so a
   log that only its owner can read may pack to a file that anyone can.
 
 ## What must always hold
-1. Every record comes back exactly, and in its original order. So does any other line.
+1. What `pack` wrote with success comes back exactly and in its original order, every record and any
+   other line, alone or joined to other packed files.
 2. A request is paired with at most one reply.
 3. A reply is paired with the oldest waiting request that it mirrors.
 4. Forgetting an unanswered request to make room never loses a record.
-5. A packed file that's damaged or cut short is refused, and never unpacks to wrong records.
-6. Packing takes one pass, in memory that doesn't grow with the input.
+5. A packed file, or a part of a joined one, that's damaged or cut short is refused, and never
+   unpacks to wrong records.
+6. Packing takes one pass. Memory doesn't grow with the input, or with the number of joined parts.
 7. Ordinary traffic takes a few bytes per record.
 8. A packed file stays readable. Any change to how a line is coded needs a new format version.
 
@@ -43,7 +43,8 @@
 - The output can't be the input file, whether each is named, linked to or redirected. That can't be
   seen through a pipe, as in `cat log | flowpack pack -o log`, and `> log` empties the log first.
 - Unpacking a damaged file to standard output prints the blocks before the damage, and then fails.
-- Packed files can't be joined end to end. Anything after the end of one is refused.
+- After a part, whatever begins with `FLOWPK` is another part, and is refused as a first one would be.
+  Anything else is refused as more data after the end, even a part that's cut within those six bytes.
 - `pack` won't write packed bytes to standard output if that's a terminal, even by `-o /dev/stdout`.
   Any other device that `-o` names, /dev/tty included, is written to as asked.
 - Output comes a block at a time, which is about 1 MiB of text, so a slow feed is held until then.

@@ -10,6 +10,11 @@ With no file it reads standard input, and with no `-o` it writes standard output
 for a packed file that it can't accept, and with 2 for a wrong command line or a file that it can't
 read or write.
 
+Packed files can be joined end to end, by `cat` or as in `pack tuesday >> month.fp`. They unpack to
+their logs in the same order, with nothing added between them, even after a log with no last line
+end. Each part is checked by itself, so **a whole part that's missing or moved can't be noticed, nor
+can a cut exactly between two parts.**
+
 ## Records
 A record is a line of `start,end,source,source_port,destination,destination_port,sent,received`:
 
@@ -66,7 +71,8 @@ only tested, and it's emptied after a block that wouldn't shrink.
   the encoder. Packing doesn't unpack its own output, so run the `cmp` above before you delete a log.
   The tests use generated records and bytes, tables as small as one entry, and five million samples.
 - That every well-formed line is read as a record. One that wasn't would only take more room.
-- That a damaged or shortened file is refused, and that `-o` replaces a file whole or not at all.
+- That joined files come back as their logs joined.
+- That a damaged or shortened file or part is refused, and that `-o` replaces a file whole or not at all.
 - That the output can't be the input file (test/streams.py).
 - That patterned or hostile addresses don't slow down the search for a waiting request.
 - That the format doesn't change. test/version1/ has a file that must always unpack, and

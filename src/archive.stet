@@ -7,6 +7,8 @@
 //
 // Numbers are little-endian. The model carries over from block to block, but starts afresh after
 // one that's stored as it is, since the decoder learns nothing from that.
+//
+// Packed files may be joined end to end. Each is then a part, which owes nothing to those before.
 import crc
 import io
 import ./lines { LineModel, Tally }
@@ -14,6 +16,7 @@ import ./waiting { HashKey }
 
 const magic = "FLOWPK"
 const version: u8 = 1
+const signature = concat([magic, [version]])
 const header_size = 12
 const max_block_size = 1 << 20
 
@@ -35,7 +38,6 @@ pub fn pack(
 ) -> Stats {
   require 1 <= block_size <= max_block_size
 
-  signature = concat([magic, [version]])
   add(signature)
   key = HashKey.random()
   var model = LineModel.new(key), checksum = u32(0)
@@ -100,13 +102,22 @@ fn pack_block(
 
 // Only passes a block's text to `add` once its checksum has matched.
 pub fn unpack(edit input: io.Reader, add: fn([u8]) fails io.Error) {
-  if input.fill(magic.size) < magic.size or read(edit input, magic.size) != magic.bytes {
-    fail Problem.not_packed
-  }
-
-  if read(edit input, 1)[0] != version { fail Problem.unknown_version }
+  if not is_at_part(edit input) { fail Problem.not_packed }
 
   key = HashKey.random()
+  while is_at_part(edit input) { unpack_part(edit input, key, add) }
+
+  if input.fill(1) > 0 { fail Problem.trailing_bytes }
+}
+
+fn is_at_part(edit input: io.Reader) -> Bool {
+  _ = input.fill(magic.size)
+  input.buffered().starts_with(magic)
+}
+
+fn unpack_part(edit input: io.Reader, key: HashKey, add: fn([u8]) fails io.Error) {
+  if read(edit input, signature.size) != signature { fail Problem.unknown_version }
+
   var model = LineModel.new(key), checksum = u32(0)
   loop {
     header = read(edit input, header_size)
@@ -116,11 +127,9 @@ pub fn unpack(edit input: io.Reader, add: fn([u8]) fails io.Error) {
     text = unpack_body(edit model, key, read(edit input, body_size), text_size)
     checksum = crc.crc32c(checksum, text)
     if checksum != header.load_le32(8) { fail Problem.damaged }
-    if text.is_empty() { break }
+    if text.is_empty() { return }
     add(text)
   }
-
-  if input.fill(1) > 0 { fail Problem.trailing_bytes }
 }
 
 fn unpack_body(

@@ -103,7 +103,7 @@ test "a size that's too large is refused before its block is read" {
 
 test "blocks can't be dropped, swapped or added" {
   file = packed("a\nb\n", 2)
-  (signature, a, b, end) = (file[..7], file[7..21], file[21..35], file[35..])
+  (a, b, end) = (file[7..21], file[21..35], file[35..])
   expect unpacked(concat([signature, a, b, end])) == "a\nb\n".bytes
   expect unpacked(concat([signature, b, end])) fails Problem.damaged
   expect unpacked(concat([signature, a, end])) fails Problem.damaged
