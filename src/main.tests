@@ -1,7 +1,11 @@
 // These tests run the real main on a simulated machine.
+import file_details
 import server/scenarios {
   CommandResult, check_all_or_nothing, read_file, read_file_bytes, run_command, write_file,
 }
+import sim
+import system { FakeDisk, FakeEnv, FakeLog, FakeStdin, FakeStdout }
+import unix { FakeTerminal }
 import ./record
 
 const log = """
@@ -153,4 +157,27 @@ test "--stats says what was found" with scenarios {
       """
     expect run_command("pack -o packed --stats").stderr.ends_with("bytes in: 0\nbytes out: 19\n")
   })
+}
+
+fn expect_every_file_private() {
+  for name in io.list_names(".") {
+    expect file_details.metadata("./{name}", follow: false)?.mode == 0o600
+  }
+}
+
+// A crash at each step leaves the unfinished file as others would have found it then.
+test "nobody else can ever read what's made from a private file, finished or not"
+    with Fs, Disk, FileInfo, FileControl = FakeDisk.new(),
+      Env = FakeEnv.new(),
+      Stdout = FakeStdout.new(),
+      Terminal = FakeTerminal.new() {
+  io.save_private("in", monday_file)
+  Env.arguments = [each("pack", "unpack"), "in", "-o", "out"]
+  simulate(only: [:crash], () => sim.with_crashes(() => {
+    expect_every_file_private()
+    expect main() == 0
+  }))
+
+  expect Fs.files.has("out")
+  expect_every_file_private()
 }

@@ -1,6 +1,8 @@
 #!/usr/bin/env python3
 """Checks who may read the files that the built program makes."""
+import itertools
 import os
+import shutil
 import stat
 import subprocess
 from pathlib import Path
@@ -23,3 +25,88 @@ shell("flowpack pack log -o log.fp")
 assert mode_of("log.fp") == 0o600, oct(mode_of("log.fp"))
 shell("flowpack unpack log.fp -o back")
 assert mode_of("back") == 0o600, oct(mode_of("back"))
+
+# Every way to give a command a regular file, and some ways to give it something else.
+FILES = (
+    "{run} in",
+    "{run} soft",
+    "{run} < in",
+    "{run} - < in",
+    "{run} /dev/stdin < in",
+    "{run} <> in",
+    "{run} /dev/fd/3 3< in",
+    "(read -r heading; {run}) < headed",
+    "(rm in; {run}) < in",
+    "chmod 600 spare; {run} in < spare",
+    "chmod 644 spare; {run} in < spare",
+)
+STREAMS = (
+    "cat in | {run}",
+    "cat in | {run} /dev/stdin",
+    "mkfifo -m 600 pipe; cat in > pipe & {run} pipe",
+    "mkfifo -m 600 pipe; cat in > pipe & {run} < pipe",
+)
+
+# What -o names, and the file that gets the result. Only `old` is there already.
+OUTPUTS = (
+    ("new", "new"),
+    ("deep/new", "deep/new"),
+    ("to-new", "deep/new"),
+    ("deep/to-link", "deep/new"),
+    ("old", "old"),
+    ("to-old", "old"),
+)
+OLD_MODE = 0o664
+
+
+def set_up(given, mode):
+    shutil.rmtree("work", ignore_errors=True)
+    os.makedirs("work/deep")
+    for name, contents in (("in", given), ("headed", b"skipped\n" + given), ("spare", b"")):
+        Path("work", name).write_bytes(contents)
+        os.chmod(f"work/{name}", mode)
+    Path("work/old").write_bytes(b"")
+    os.chmod("work/old", OLD_MODE)
+    for link, to in (("soft", "in"), ("to-new", "deep/new"), ("deep/to-link", "../to-new"), ("to-old", "old")):
+        os.symlink(to, f"work/{link}")
+
+
+def check(command, given, expected, source, output, mode, umask):
+    named, written = output
+    set_up(given, mode)
+    line = source.format(run=f"flowpack {command} -o {named}")
+    shell(f"cd work; {line}", umask)
+
+    is_private = source in FILES and not mode & stat.S_IROTH
+    wanted = OLD_MODE if written == "old" else 0o600 if is_private else 0o666 & ~umask
+    result = Path("work", written)
+    assert (mode_of(result), result.read_bytes()) == (wanted, expected), (line, oct(mode), oct(umask))
+
+
+def check_written_in_place(command, given, expected):
+    """An output that isn't a file to replace still gets a private input's result."""
+    for line in (
+        "{run} >> old",
+        "{run} -o /dev/stdout >> old",
+        "{run} -o /dev/stdout | cat >> old",
+        "{run} -o /dev/stderr 2>> old",
+        "{run} -o /dev/fd/3 3>> old",
+        "ln -s /dev/stdout screen; {run} -o screen >> old",
+        "mkfifo pipe; cat pipe >> old & {run} -o pipe; wait",
+    ):
+        set_up(given, 0o600)
+        before = os.stat("work/old")
+        shell("cd work; " + line.format(run=f"flowpack {command} in"))
+        assert (mode_of("work/old"), Path("work/old").read_bytes()) == (OLD_MODE, expected), line
+        assert os.path.samestat(before, os.stat("work/old")), line
+    shell(f"flowpack {command} work/in -o /dev/null")
+
+
+packed = Path("log.fp").read_bytes()
+for job in (("pack", LOG, packed), ("unpack", packed, LOG)):
+    for source, output, mode in itertools.product(FILES + STREAMS, OUTPUTS, (0o600, 0o644)):
+        check(*job, source, output, mode, 0o022)
+    modes = (0o400, 0o640, 0o660, 0o773, 0o404, 0o604, 0o777)
+    for source, mode, umask in itertools.product((FILES[0], STREAMS[0]), modes, (0, 0o002, 0o027, 0o077)):
+        check(*job, source, OUTPUTS[0], mode, umask)
+    check_written_in_place(*job)
