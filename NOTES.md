@@ -20,8 +20,6 @@
   describes, at about half the speed. Today that's left to the user's `cmp`.
 - **Should a damaged file be partly recoverable?** One wrong bit loses all that follows it, since each
   block depends on those before. Starting afresh now and then would limit that, and cost some size.
-- **Should a packed file be as private as its log?** A new `-o` file gets the usual permissions, so a
-  log that only its owner can read may pack to a file that anyone can.
 
 ## What must always hold
 1. What `pack` wrote with success comes back exactly and in its original order, every record and any
@@ -34,10 +32,13 @@
 6. Packing takes one pass. Memory doesn't grow with the input, or with the number of joined parts.
 7. Ordinary traffic takes a few bytes per record.
 8. A packed file stays readable. Any change to how a line is coded needs a new format version.
+9. A new `-o` file made from a private input file is never readable by anyone else, even unfinished.
 
 ## Other rules that a user would notice
 - A file named by `-o` is replaced whole or not at all. Ctrl-C or a kill leaves the unfinished part
   in a hidden file beside it, until the next run that writes to that name.
+- An input whose mode can't be seen counts as private. That's so of any standard input, even a pipe,
+  on a system with no /dev/stdin. The umask still applies to mode 600, so it may take more away.
 - A log that's still growing is packed up to the size that it had at the start, with no warning. One
   that shrinks meanwhile is refused as busy.
 - The output can't be the input file, whether each is named, linked to or redirected. That can't be

@@ -10,6 +10,10 @@ With no file it reads standard input, and with no `-o` it writes standard output
 for a packed file that it can't accept, and with 2 for a wrong command line or a file that it can't
 read or write.
 
+If the input is a regular file, named or redirected, that "others" may not read, a new `-o` file has
+mode 600 from its first byte. With any other input, a pipe included, it gets the usual permissions.
+A file that's replaced keeps its mode, and `>` leaves the mode to the shell.
+
 Packed files can be joined end to end, by `cat` or as in `pack tuesday >> month.fp`. They unpack to
 their logs in the same order, with nothing added between them, even after a log with no last line
 end. Each part is checked by itself, so **a whole part that's missing or moved can't be noticed, nor
@@ -73,6 +77,7 @@ only tested, and it's emptied after a block that wouldn't shrink.
 - That every well-formed line is read as a record. One that wasn't would only take more room.
 - That joined files come back as their logs joined.
 - That a damaged or shortened file or part is refused, and that `-o` replaces a file whole or not at all.
+- That a new file made from a private input is private, even while it's unfinished.
 - That the output can't be the input file (test/streams.py).
 - That patterned or hostile addresses don't slow down the search for a waiting request.
 - That the format doesn't change. test/version1/ has a file that must always unpack, and

@@ -1,6 +1,8 @@
 import cli
 import io
+import system
 import ./archive
+import ./output
 import ./sample { Traffic }
 
 // Packs network connection summaries into a few bytes each. A summary is a line of
@@ -67,8 +69,9 @@ fn stat_of_stream(path: Path) -> io.Stat? {
 fn pack(options: Pack) {
   if writes_to_terminal(options.out) { fail Refusal.to_terminal }
   var input = open_input(options.file, options.out)
+  privacy = output.privacy_of(options.file?.path())
   var stats = archive.Stats {}
-  io.save_or_print(options.out?.path(), add => { stats = archive.pack(edit input, add) })
+  output.save(options.out?.path(), privacy, add => { stats = archive.pack(edit input, add) })
   if options.stats { io.print_error(describe(stats)) }
 }
 
@@ -92,12 +95,13 @@ fn describe(stats: archive.Stats) -> Text {
 
 fn unpack(options: Unpack) {
   var input = open_input(options.file, options.out)
-  io.save_or_print(options.out?.path(), add => archive.unpack(edit input, add))
+  privacy = output.privacy_of(options.file?.path())
+  output.save(options.out?.path(), privacy, add => archive.unpack(edit input, add))
 }
 
 fn write_sample(options: Sample) {
   var traffic = Traffic.new(options.seed), line = List<u8>()
-  io.save_or_print(options.out?.path(), add => {
+  output.save(options.out?.path(), :usual, add => {
     for _ in 0..options.records {
       line.clear()
       traffic.next().write(edit line)
@@ -115,6 +119,7 @@ fn run(command: Command) {
 }
 
 fn main() -> u8 {
+  system.private_file_modes()  // Only output.save lets others read a new file.
   command = cli.read<Command>("flowpack") catch e { return cli.report(e) }
   run(command) catch e {
     return match e {

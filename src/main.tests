@@ -46,6 +46,7 @@ test "a log comes back, through files or standard streams" with scenarios {
     piped = read_file_bytes("piped") else panic("it was just saved")
     expect read_file_bytes("packed") == piped
     expect run_command("unpack", input: piped) == CommandResult { stdout: log }
+    expect run_command("unpack packed -o /dev/stdout") == CommandResult { stdout: log }
   })
 }
 
@@ -165,7 +166,7 @@ fn expect_every_file_private() {
   }
 }
 
-// A crash at each step leaves the unfinished file as others would have found it then.
+// A crash at each wait leaves the unfinished file as others would have found it then.
 test "nobody else can ever read what's made from a private file, finished or not"
     with Fs, Disk, FileInfo, FileControl = FakeDisk.new(),
       Env = FakeEnv.new(),

@@ -84,8 +84,8 @@ def check(command, given, expected, source, output, mode, umask):
 
 
 def check_written_in_place(command, given, expected):
-    """An output that isn't a file to replace still gets a private input's result."""
-    for line in (
+    """An output that isn't a file to replace gets the result, whether the input is private or not."""
+    lines = (
         "{run} >> old",
         "{run} -o /dev/stdout >> old",
         "{run} -o /dev/stdout | cat >> old",
@@ -93,13 +93,14 @@ def check_written_in_place(command, given, expected):
         "{run} -o /dev/fd/3 3>> old",
         "ln -s /dev/stdout screen; {run} -o screen >> old",
         "mkfifo pipe; cat pipe >> old & {run} -o pipe; wait",
-    ):
-        set_up(given, 0o600)
+    )
+    for line, mode in itertools.product(lines, (0o600, 0o644)):
+        set_up(given, mode)
         before = os.stat("work/old")
         shell("cd work; " + line.format(run=f"flowpack {command} in"))
         assert (mode_of("work/old"), Path("work/old").read_bytes()) == (OLD_MODE, expected), line
         assert os.path.samestat(before, os.stat("work/old")), line
-    shell(f"flowpack {command} work/in -o /dev/null")
+        shell(f"flowpack {command} work/in -o /dev/null")
 
 
 packed = Path("log.fp").read_bytes()
@@ -110,3 +111,6 @@ for job in (("pack", LOG, packed), ("unpack", packed, LOG)):
     for source, mode, umask in itertools.product((FILES[0], STREAMS[0]), modes, (0, 0o002, 0o027, 0o077)):
         check(*job, source, OUTPUTS[0], mode, umask)
     check_written_in_place(*job)
+
+shell("flowpack sample -o made")
+assert mode_of("made") == 0o644
