@@ -30,6 +30,18 @@ are IPv4, or IPv6 in its standard short form. A line ends with LF or CR LF. Any 
 a heading, comes back exactly too but takes far more room. `--stats` counts those as "other lines".
 A log in another layout is all other lines, and packs worse than with `gzip`.
 
+A record is a reply if its addresses and ports are those of a waiting request, swapped. Times and byte
+counts play no part, and "oldest" means first in the input. Every other record is a request. Up to
+16,384 can wait, with no time limit, and only then does a new one push out the oldest.
+
+## Limits
+- **Damage loses all that follows it,** later parts included. So if `pack >> month.fp` fails partway,
+  cut month.fp back to its old size before adding to it again.
+- **A burst can end pairing.** If replies come in order and over 8,192 requests late, one port scan
+  can stop it for the rest of the log. In a trial, records grew from 3.3 to 5.3 bytes. None is lost.
+- **A small range of ports costs a byte more per request.** That's for a machine that cycles through
+  about 1,024 or fewer, as behind some NATs.
+
 ## How it packs
 | It codes | By | In src/ |
 |-|-|-|
