@@ -104,8 +104,7 @@ fn pack_block(
 pub fn unpack(edit input: io.Reader, add: fn([u8]) fails io.Error) {
   if not is_at_part(edit input) { fail Problem.not_packed }
 
-  key = HashKey.random()
-  while is_at_part(edit input) { unpack_part(edit input, key, add) }
+  while is_at_part(edit input) { unpack_part(edit input, add) }
 
   if input.fill(1) > 0 { fail Problem.trailing_bytes }
 }
@@ -115,21 +114,41 @@ fn is_at_part(edit input: io.Reader) -> Bool {
   input.buffered().starts_with(magic)
 }
 
-fn unpack_part(edit input: io.Reader, key: HashKey, add: fn([u8]) fails io.Error) {
+fn unpack_part(edit input: io.Reader, add: fn([u8]) fails io.Error) {
   if read(edit input, signature.size) != signature { fail Problem.unknown_version }
 
-  var model = LineModel.new(key), checksum = u32(0)
+  var unpacker = Unpacker.new()
   loop {
     header = read(edit input, header_size)
-    (text_size, body_size) = (header.load_le32(0), header.load_le32(4))
-    if text_size > max_block_size or body_size > text_size { fail Problem.damaged }
-
-    text = unpack_body(edit model, key, read(edit input, body_size), text_size)
-    checksum = crc.crc32c(checksum, text)
-    if checksum != header.load_le32(8) { fail Problem.damaged }
+    text = unpacker.unpack_block(header, read(edit input, body_size_of(header)))
     if text.is_empty() { return }
     add(text)
   }
+}
+
+fn body_size_of(header: [u8]) -> Size {
+  require header.size == header_size
+
+  (text_size, body_size) = (header.load_le32(0), header.load_le32(4))
+  if text_size > max_block_size or body_size > text_size { fail Problem.damaged }
+  body_size
+}
+
+// Unpacks the blocks of one part, in order.
+type Unpacker { key: HashKey, model: LineModel, checksum: u32 }
+
+fn Unpacker.new() -> Unpacker {
+  key = HashKey.random()
+  Unpacker { key, model: LineModel.new(key), checksum: 0 }
+}
+
+fn Unpacker.unpack_block(edit self, header: [u8], take body: List<u8>) -> List<u8> {
+  require header.size == header_size
+
+  text = unpack_body(edit @model, @key, body, header.load_le32(0))
+  @checksum = crc.crc32c(@checksum, text)
+  if @checksum != header.load_le32(8) { fail Problem.damaged }
+  text
 }
 
 fn unpack_body(
