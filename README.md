@@ -10,6 +10,9 @@ With no file it reads standard input, and with no `-o` it writes standard output
 for a packed file that it can't accept, and with 2 for a wrong command line or a file that it can't
 read or write.
 
+`pack` unpacks each block before it writes it. If one doesn't come back exactly, it says that its
+output "would not unpack", writes nothing more, leaves an `-o` file as it was and exits with 1.
+
 If the input is a regular file, named or redirected, that "others" may not read, a new `-o` file has
 mode 600 from its first byte. With any other input, a pipe included, it gets the usual permissions.
 A file that's replaced keeps its mode, and `>` leaves the mode to the shell.
@@ -54,8 +57,9 @@ All of those feed one range coder. The top of src/archive.stet describes the fil
 
 The sample's records take 68 bytes each as text, 15.2 with `gzip -9`, 11.7 with `xz -6` and **3.6**
 packed. That traffic is made up to have these habits, so a real log may take more. One core of a
-server packs about 3.5 million of them a second, and unpacks nearly 3 million. Packing 100 million
-(6.8 GB) took 27 MB of memory, and the most seen on any input was 36 MB.
+server packs and checks nearly 2 million of them a second, and unpacks about 3.5 million. Other lines
+pack at about 28 MB a second. Packing 100 million records (6.8 GB) took 48 MB of memory, and the most
+seen on any input was 66 MB.
 
 ## What's proved
 **Pairing.** These are proved for packing one line. That the table is carried from line to line is
@@ -74,18 +78,22 @@ only tested, and it's emptied after a block that wouldn't shrink.
   block holds the text itself, and both ends start afresh after it.
 
 **Damage and memory**
-- No body of a block, however damaged, can crash the decoder or keep it running forever.
+- No body of a block, however damaged, can crash the decoder or keep it running forever. Nor can any
+  block do that to the check that `pack` makes.
 - The tables of requests, machines and services never outgrow their fixed limits.
 
 ## What's checked on every run
+- Packing only writes a block, header and all, once the code that `unpack` uses has turned it back
+  into exactly its text. That's checked in memory, and not read back from the disk.
 - Unpacking only writes a block once its CRC-32C has matched. That's for accidents, not tampering.
 - Packing stops if the fields that it coded don't add up to the record, though that's also proved.
 
 ## What's only tested
 - That a whole log comes back exactly and in order. The proofs leave out the loops over blocks and
   lines, and that the models ask the decoder for the same symbols, with the same odds, as they gave
-  the encoder. Packing doesn't unpack its own output, so run the `cmp` above before you delete a log.
+  the encoder. The check above covers each block, but not the loops that read and write them.
   The tests use generated records and bytes, tables as small as one entry, and five million samples.
+- That `pack` stops at a block that wouldn't unpack. test/slip.py builds the program with a slip in it.
 - That every well-formed line is read as a record. One that wasn't would only take more room.
 - That joined files come back as their logs joined.
 - That a damaged or shortened file or part is refused, and that `-o` replaces a file whole or not at all.
@@ -94,5 +102,6 @@ only tested, and it's emptied after a block that wouldn't shrink.
 - That patterned or hostile addresses don't slow down the search for a waiting request.
 - That the format doesn't change. test/version1/ has a file that must always unpack, and
   test/shapes.py has digests of two large ones. They cover other lines, CR LF and stored blocks.
-- That the program's memory stops growing, and stays under 64 MB (test/memory.py, which needs Linux).
+- That the program's memory stops growing, with more records or more parts, and stays under 64 MB on
+  the logs in test/memory.py, which needs Linux.
 - The packed sizes, and the counts of `--stats`. Speed was measured by hand.

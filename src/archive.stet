@@ -20,17 +20,18 @@ const signature = concat([magic, [version]])
 const header_size = 12
 const max_block_size = 1 << 20
 
-pub table Problem | message: LogLine {
-  not_packed      | "this isn't a packed file"
-  unknown_version | "this file was packed by another version"
-  cut_short       | "the packed file is cut short"
-  damaged         | "the packed file is damaged"
-  trailing_bytes  | "there's more data after the end of the packed file"
+pub table Problem  | message: LogLine {
+  not_packed       | "this isn't a packed file"
+  unknown_version  | "this file was packed by another version"
+  cut_short        | "the packed file is cut short"
+  damaged          | "the packed file is damaged"
+  trailing_bytes   | "there's more data after the end of the packed file"
+  would_not_unpack | "the output would not unpack, which is a bug in flowpack: keep the log"
 }
 
 pub data Stats { lines: Tally = Tally {}, text_bytes: Int = 0, packed_bytes: Int = 0 }
 
-// Tests pass a small `block_size`.
+// Only passes a block to `add` once it has unpacked to its text. Tests pass a small `block_size`.
 pub fn pack(
   edit input: io.Reader,
   add: fn([u8]) fails io.Error,
@@ -41,12 +42,14 @@ pub fn pack(
   add(signature)
   key = HashKey.random()
   var model = LineModel.new(key), checksum = u32(0)
+  var unpacker = Unpacker.new()
   var stats = Stats { packed_bytes: signature.size }
   loop {
     _ = input.fill(block_size)
     text = first_block(input.buffered(), block_size)
     checksum = crc.crc32c(checksum, text)
     block = pack_block(edit model, key, text, checksum, edit stats.lines)
+    if not unpacker.gives_back(block, text) { fail Problem.would_not_unpack }
     add(block)
     stats.text_bytes += text.size
     stats.packed_bytes += block.size
@@ -89,7 +92,7 @@ fn pack_block(
   var body = model.encode(text, edit tally)
   if body.size >= text.size {
     body = copy text
-    model = LineModel.new(key)
+    model.restart(key)
   }
 
   var block = List<u8>()
@@ -151,6 +154,17 @@ fn Unpacker.unpack_block(edit self, header: [u8], take body: List<u8>) -> List<u
   text
 }
 
+// Whether `unpack` would read just these bytes as its next block, and get exactly this text.
+fn Unpacker.gives_back(edit self, block: [u8], text: [u8]) -> Bool {
+  // However wrong the block is, packing gets to say so.
+  claim never panics
+  claim terminates
+
+  if block.size < header_size { return false }
+  (header, body) = (block[..header_size], block[header_size..])
+  (body_size_of(header) == body.size and @unpack_block(header, body) == text) catch _ { false }
+}
+
 fn unpack_body(
   edit model: LineModel,
   key: HashKey,
@@ -167,7 +181,7 @@ fn unpack_body(
   }
 
   if body.size == text_size {
-    model = LineModel.new(key)
+    model.restart(key)
     return body
   }
 

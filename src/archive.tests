@@ -207,3 +207,45 @@ test "a part that's cut short is refused, even with a whole one after it" {
     expect problem is not none and output.starts_with(text) and (text + text).starts_with(output)
   }
 }
+
+fn first_block_of(text: [u8]) -> List<u8> {
+  file = packed(text)
+  copy file[signature.size..file.size - header_size]
+}
+
+fn passes_check(block: [u8], text: [u8]) -> Bool {
+  var unpacker = Unpacker.new()
+  unpacker.gives_back(block, text)
+}
+
+test "pack's check refuses a block, coded or stored, that's changed, cut or lengthened" {
+  text = each(sample_text(4), copy "a note".bytes)
+  block = first_block_of(text)
+  expect passes_check(block, text)
+  expect not passes_check(concat([block, [0]]), text)
+  for at in 0..block.size {
+    var changed = copy block
+    changed[at] ^= u8(1) << (at % 8)
+    expect not passes_check(changed, text)
+    expect not passes_check(block[..at], text)
+  }
+}
+
+test "pack's check refuses a sound block of other text" (pieces: List<Piece>, byte: u8) {
+  text = sample_text(4) + text_of(pieces)
+  block = first_block_of(text)
+  expect not passes_check(block, text[..text.size - 1])
+  expect passes_check(block, concat([[byte], text[1..]])) == (byte == text[0])
+}
+
+test "pack's check follows the checksum from block to block, and into the last" {
+  file = packed("a\nb\n", 2)
+  (a, b, end) = (file[7..21], file[21..35], file[35..])
+  expect not passes_check(b, "b\n")
+  expect not passes_check(end, "")
+
+  var unpacker = Unpacker.new()
+  for (block, text) in [(a, "a\n"), (b, "b\n"), (end, "")] {
+    expect unpacker.gives_back(block, text)
+  }
+}

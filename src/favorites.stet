@@ -11,16 +11,21 @@ const absent = place_count
 
 // A few values, and the odds of each. `used` has a bit for each place that has come up since `hand`
 // last passed it.
-pub type Favorites { values: [u64; place_count], odds: Odds, used: u16, hand: Place }
+pub type Favorites<T> { values: [T; place_count], odds: Odds, used: u16, hand: Place }
 
-pub fn Favorites.new() -> Favorites {
-  Favorites { values: [0; place_count], odds: Odds.new(), used: 0, hand: 0 }
+// Every place holds `zero` until a value is admitted to it.
+pub fn Favorites.new<T: Plain>(zero: T) -> Favorites<T> {
+  Favorites { values: [zero; place_count], odds: Odds.new(), used: 0, hand: 0 }
 }
 
-pub fn Favorites.at(self, place: Place) -> u64 { @values[place] }
+pub fn Favorites.at<T: Plain>(self, place: Place) -> T { @values[place] }
 
 // Codes which place has the value, if any does.
-pub inline fn Favorites.code(edit self, edit coder: any Coder, value: u64?) -> Place? {
+pub inline fn Favorites.code<T: Plain + Equal>(
+  edit self,
+  edit coder: any Coder,
+  value: T?,
+) -> Place? {
   claim never panics
   claim every place: Place { @at(place) == (old self).at(place) }
   claim if coder.is_encoder() {
@@ -34,7 +39,7 @@ pub inline fn Favorites.code(edit self, edit coder: any Coder, value: u64?) -> P
 }
 
 // Puts a value in the next place that hasn't been used lately, so rare values push out each other.
-pub fn Favorites.admit(edit self, value: u64) -> Place {
+pub fn Favorites.admit<T: Plain + Equal>(edit self, value: T) -> Place {
   claim never panics
   claim every place: Place {
     @at(place) == if place == result { value } else { (old self).at(place) }
@@ -54,9 +59,11 @@ pub fn Favorites.admit(edit self, value: u64) -> Place {
 }
 
 // Learns both the exact amounts that keep coming up, and roughly how large the others are.
-pub type Usual { favorites: Favorites, others: Amounts }
+pub type Usual { favorites: Favorites<u64>, others: Amounts }
 
-pub fn Usual.new() -> Usual { Usual { favorites: Favorites.new(), others: Amounts.new() } }
+pub fn Usual.new() -> Usual {
+  Usual { favorites: Favorites.new(u64(0)), others: Amounts.new() }
+}
 
 pub simd fn Usual.code(edit self, edit coder: any Coder, amount: u64) -> u64 {
   claim never panics

@@ -25,7 +25,7 @@ test "four large amounts that keep coming up cost about two bits each" {
 }
 
 test "values that come up once don't push out one that's in use" {
-  var encoder = Encoder.new(), favorites = Favorites.new()
+  var encoder = Encoder.new(), favorites = Favorites.new(u64(0))
   place = favorites.admit(7)
   for rare in 100..200 {
     if rare % 10 == 0 { expect favorites.code(edit encoder, 7) == place }
@@ -34,7 +34,7 @@ test "values that come up once don't push out one that's in use" {
 }
 
 test "there's room for a new value even if every place is in use" {
-  var encoder = Encoder.new(), favorites = Favorites.new()
+  var encoder = Encoder.new(), favorites = Favorites.new(u64(0))
   for value in 1..=place_count { _ = favorites.admit(u64(value)) }
   for value in 1..=place_count { expect favorites.code(edit encoder, u64(value)) is not none }
   expect favorites.at(favorites.admit(99)) == 99

@@ -12,6 +12,9 @@ type Kind = other | request(LineEnd) | reply(LineEnd)
 
 const kinds: [Kind; 5] = [:other, :request(:lf), :request(:cr_lf), :reply(:lf), :reply(:cr_lf)]
 
+// Writing a number asks for more room than it uses, which would double a list that just fits.
+const spare_room = 256
+
 // `forgotten` counts the requests that were pushed out of the table while they were still waiting.
 pub data Tally { requests: Int = 0, replies: Int = 0, forgotten: Int = 0, other_lines: Int = 0 }
 
@@ -48,6 +51,15 @@ pub fn LineModel.new(key: HashKey, capacity: Capacity = max_capacity) -> LineMod
     bytes: List.filled(256, Labels.new(2)),
     predictor: Predictor.new(key, capacity),
   }
+}
+
+pub fn LineModel.restart(edit self, key: HashKey) {
+  claim identical(self, LineModel.new(key))
+
+  @kind_odds = [Odds.new(); 16]
+  @previous_kind = 0
+  @bytes = List.filled(256, Labels.new(2))
+  @predictor.restart(key, max_capacity)
 }
 
 pub simd fn LineModel.encode(edit self, text: [u8], edit tally: Tally) -> List<u8> {
@@ -120,7 +132,7 @@ pub simd fn LineModel.decode(edit self, stream: [u8], text_size: Size) -> List<u
   claim if succeeds { result.size == text_size }
 
   var decoder = Decoder.new(stream), text = List<u8>()
-  text.reserve(text_size)
+  text.reserve(text_size + spare_room)
   while text.size < text_size { @decode_line(edit decoder, edit text, text_size) }
 
   decoder.finish()

@@ -9,14 +9,13 @@ import ./record { Flow }
 
 // A partner is a machine's id and a port. If that id passes to another machine, the partner is only
 // a poor guess from then on, and both ends still agree on what it means.
-type Machine { partners: Favorites, ports: PortHistory }
-  claim every place: Place { @partners.at(place) < 1 << 32 }
+type Machine { partners: Favorites<u32>, ports: PortHistory }
 
 fn Machine.new() -> Machine {
-  Machine { partners: Favorites.new(), ports: PortHistory.new() }
+  Machine { partners: Favorites.new(u32(0)), ports: PortHistory.new() }
 }
 
-fn partner_key(id: u16, port: u16) -> u64 { (u64(id) << 16) | u64(port) }
+fn partner_key(id: u16, port: u16) -> u32 { (u32(id) << 16) | u32(port) }
 
 // `machines` go by the ids that `directory` gives out.
 pub type Machines {
@@ -38,6 +37,15 @@ pub fn Machines.new(capacity: Capacity) -> Machines {
     service_ports: Labels.new(4),
     source_ports: Ports.new(),
   }
+}
+
+// Forgets every machine, but keeps the memory that they took.
+pub fn Machines.restart(edit self, capacity: Capacity) {
+  claim identical(self, Machines.new(capacity))
+
+  var machines = replace(edit @machines, [])
+  machines.clear()
+  self = Machines { ..Machines.new(capacity), machines }
 }
 
 pub simd fn Machines.code(edit self, edit coder: any Coder, flow: Flow) -> Flow {

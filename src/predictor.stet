@@ -37,6 +37,19 @@ pub fn Predictor.new(key: HashKey, capacity: Capacity) -> Predictor {
   }
 }
 
+// The two largest lists keep their memory, since growing them again would take more.
+pub fn Predictor.restart(edit self, key: HashKey, capacity: Capacity) {
+  claim identical(self, Predictor.new(key, capacity))
+
+  @previous = Times { start: 0, end: 0 }
+  @machines.restart(max_machines)
+  @services = Services.new()
+  @habits.clear()
+  @habits.push(Habits.new())
+  @ranks = Amounts.new()
+  @waiting = Waiting.new(key, capacity)
+}
+
 // The line's end isn't coded here, and is returned as it was given.
 pub simd fn Predictor.code_request(edit self, edit coder: any Coder, record: Record) -> Record {
   spec before = old @waiting.listed()
