@@ -32,7 +32,7 @@ None.
 - `pack` won't write packed bytes to standard output if that's a terminal, even by `-o /dev/stdout`.
   Any other device that `-o` names, /dev/tty included, is written to as asked.
 - If a block wouldn't unpack, standard output keeps the signature and the blocks before it. That's a
-  part that's cut short, as is what any failed `pack` leaves there.
+  part that's cut short, so `unpack` refuses it.
 - Output comes a block at a time, which is about 1 MiB of text, so a slow feed is held until then.
 - A block that wouldn't shrink is stored as it is. All that was learned is then dropped, along with
   the waiting requests, which `--stats` doesn't count as forgotten.

@@ -50,6 +50,15 @@ test "a log comes back, through files or standard streams" with scenarios {
   })
 }
 
+test "a sample with replies passes pack's own check, and comes back" with scenarios {
+  with_tool(() => {
+    _ = run_command("sample -n 57 --seed 2 -o made")
+    made = read_file("made") else panic("it was just saved")
+    expect run_command("pack made -o made.fp") == CommandResult {}
+    expect run_command("unpack made.fp") == CommandResult { stdout: made }
+  })
+}
+
 test "a bad packed file exits with 1, and leaves the output file as it was" with scenarios {
   with_tool(() => {
     _ = run_command("pack log -o packed")

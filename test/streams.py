@@ -49,6 +49,13 @@ packed = subprocess.check_output([os.environ["PROGRAM"], "pack"], input=LOG)
 check_every_route("pack", LOG, packed)
 check_every_route("unpack", packed, LOG)
 
+# A day can be added to a packed file.
+Path("monday").write_bytes(LOG)
+Path("tuesday").write_bytes(LOG.upper())
+assert shell("flowpack pack monday > month.fp && flowpack pack tuesday >> month.fp") == (0, b"")
+assert shell("flowpack unpack month.fp > month") == (0, b"")
+assert Path("month").read_bytes() == LOG + LOG.upper()
+
 # Replacing a log that has been partly read would lose its first line.
 Path("log").write_bytes(LOG)
 assert shell("(read -r heading; flowpack pack -o log) < log") == (2, SAME_FILE)
