@@ -1,19 +1,27 @@
 # Notes
 
 ## Open questions about the spec
-None.
+- With `--separator space`, a date with a space in the middle is two columns, since every separator
+  splits. Neither half is one of the forms of a time, so such a log comes back but misses the size
+  of 3.8 bytes. That size is taken to be for dates with a `T`. Should a time of day be a form too?
 
 ## What must always hold
 1. What `pack` wrote with success comes back exactly and in its original order, every record and any
-   other line, alone or joined to other packed files.
-2. A request is paired with at most one reply.
-3. A reply is paired with the oldest waiting request that it mirrors.
+   other line, alone or joined to other packed files. The packed file is all that's needed for that,
+   whatever layout was named, even a wrong one.
+2. In every layout, a request is paired with at most one reply.
+3. In every layout, a reply is paired with the oldest waiting request that it mirrors.
 4. Forgetting an unanswered request to make room never loses a record.
 5. A packed file, or a part of a joined one, that's damaged or cut short is refused, and never
-   unpacks to wrong records.
-6. Packing takes one pass. Memory doesn't grow with the input, or with the number of joined parts.
-7. Ordinary traffic takes a few bytes per record.
-8. A packed file stays readable. Any change to how a line is coded needs a new format version.
+   unpacks to wrong records. That includes damage to its stored layout.
+6. Packing takes one pass. Memory doesn't grow with the input, whatever its columns hold, or with the
+   number of joined parts.
+7. Ordinary traffic takes a few bytes per record. The sample takes at most 3.8 in any order of columns,
+   with any separator, and with times as seconds or dates with three decimals. An `other` column adds
+   at most 0.1 if it's constant or follows from the service, and 0.5 if it's a count of packets. One
+   that's new on every line doesn't make the rest cost more.
+8. A packed file stays readable, alone or joined to newer ones. Any change to how a line is coded needs
+   a new format version. Without `--columns`, `pack` still writes version 1, byte for byte.
 9. A new `-o` file made from a private input file is never readable by anyone else, even unfinished.
 10. `pack` writes a block only once it has unpacked, as `unpack` would read it, to the text given.
 
@@ -38,4 +46,10 @@ None.
   the waiting requests, which `--stats` doesn't count as forgotten.
 - If replies all come in order and 16,384 or more requests late, none is paired.
 - A last line with no line end counts as another line, and not as a record.
-- A line over 1 MiB comes back whole, but `--stats` counts each 1 MiB piece as a line of its own.
+- A line over 1 MiB comes back whole, but `--stats` counts each 1 MiB piece as a line of its own. The
+  warning about lines that aren't records counts it once. With `--columns`, no piece is a record.
+- Names of columns and separators are in lower case, with no spaces around them. One message gives
+  all that's wrong with a list of columns. An option that's given twice takes its last value.
+- A record's 4,096 bytes include its line end.
+- A leap second, February 30, a time with an offset such as `+01:00`, and a number with a leading zero
+  or of 2^64 or more are packed as text. The line is still a record, and only takes more room.
