@@ -20,7 +20,11 @@ pub spec fn Record.line(self) -> [u8] {
     + fields_of(@flow.destination)
     + field(@sent)
     + decimal(@received)
-    + if @line_end is :lf { "\n" } else { "\r\n" }
+    + @line_end.bytes()
+}
+
+pub spec fn LineEnd.bytes(self) -> [u8] {
+  if self is :lf { "\n" } else { "\r\n" }
 }
 
 spec fn field(number: u64) -> [u8] { decimal(number) + "," }
@@ -50,6 +54,26 @@ pub fn parse(text: [u8]) -> (Record, Size)? {
   if not skip_byte('\n', text, edit at) { return none }
 
   (Record { start, end, flow: Flow { source, destination }, sent, received, line_end }, at)
+}
+
+// Reads a whole field, if it's spelled as a record's number is.
+pub fn parse_number(text: [u8]) -> u64? {
+  claim never panics
+  claim if result is some(number) { text == decimal(number) }
+
+  var at: Size = 0
+  number = try read_number(text, edit at)
+  if at == text.size { number } else { none }
+}
+
+// Reads a whole field, if it's spelled as a record's address is.
+pub fn parse_address(text: [u8]) -> Addr? {
+  claim never panics
+  claim if result is some(address) { text == addr.text_of(address) }
+
+  var at: Size = 0
+  address = try (read_ipv4(text, edit at) else read_ipv6(text, edit at))
+  if at == text.size { address } else { none }
 }
 
 inline fn skip_byte(byte: u8, text: [u8], edit at: Size) -> Bool {
@@ -99,20 +123,22 @@ inline fn read_endpoint(text: [u8], edit at: Size) -> Endpoint? {
   claim if result is some(endpoint) { text[..at] == text[..old at] + fields_of(endpoint) }
 
   address = try (read_ipv4(text, edit at) else read_ipv6(text, edit at))
+  if not skip_byte(',', text, edit at) { return none }
   Endpoint { address, port: try u16.of(try read_number_before(',', text, edit at)) }
 }
 
-// Reads an address and its comma, or else leaves `at` alone.
+// Reads an address, or else leaves `at` alone.
 inline fn read_ipv4(text: [u8], edit at: Size) -> Addr? {
   proved require at <= text.size
   claim old at <= at <= text.size and (result is not none or at == old at)
-  claim if result is some(address) { text[..at] == text[..old at] + addr.text_of(address) + "," }
+  claim if result is some(address) { text[..at] == text[..old at] + addr.text_of(address) }
 
   var next = at, bits = u32(0)
-  for separator in "...,".bytes {
+  for separator in "...".bytes {
     bits = (bits <<% 8) | u32(try u8.of(try read_number_before(separator, text, edit next)))
   }
 
+  bits = (bits <<% 8) | u32(try u8.of(try read_number(text, edit next)))
   at = next
   :v4(bits)
 }
@@ -122,12 +148,12 @@ const ipv6_characters = ascii_set("0123456789abcdef:.")
 fn read_ipv6(text: [u8], edit at: Size) -> Addr? {
   proved require at <= text.size
   claim old at <= at <= text.size
-  claim if result is some(address) { text[..at] == text[..old at] + addr.text_of(address) + "," }
+  claim if result is some(address) { text[..at] == text[..old at] + addr.text_of(address) }
 
   spelling = text[at..text.skip(at, ipv6_characters)]
   address = try addr.parse(spelling)
   at += spelling.size
-  if spelling == "{address}".bytes and skip_byte(',', text, edit at) { address } else { none }
+  if spelling == "{address}".bytes { address } else { none }
 }
 
 pub fn Record.write(self, edit text: List<u8>) {
