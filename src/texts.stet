@@ -1,0 +1,124 @@
+// Codes a column that may hold any bytes, such as a protocol's name or a connection's ID.
+import crc
+import ./favorites { Usual }
+import ./numbers { Labels }
+import ./odds { Odds }
+import ./range_coder { Coder, Damaged }
+import ./rows { max_line_size }
+import ./services { max_places }
+
+// The record that a field is in. `place` is that of its service.
+pub data Context { place: u8, is_reply: Bool }
+
+// Each column has a window of its own, so one that's always new can't push out another's values.
+const window_size = 1 << 15
+const slot_count = 1 << 12
+
+// The bytes of a value from this one on share their odds.
+const last_position = 47
+
+// A value in the window. When that fills, it's emptied, and a span from before is then only a poor
+// guess. Both ends still agree on what it means.
+data Span { from: u16 = 0, to: u16 = 0 }
+
+type Origin =
+  | usual     // the last value for this service, in this direction
+  | previous  // the last value of all
+  | seen      // one that's still in the slot for its hash
+  | spelled
+
+data Habit { origins: Odds = Odds.new(), last: Span = Span {} }
+
+// `bytes` go by their position in the value, which suits IDs and anything else with a fixed shape.
+pub type Texts {
+  window: List<u8>,
+  habits: List<Habit>,
+  previous: Span,
+  seen: List<Span>,
+  slots: Labels,
+  sizes: Usual,
+  bytes: List<Labels>,
+}
+  claim @window.size <= window_size and @habits.size == 2 * max_places
+  claim @seen.size == slot_count and @slots.digits == 3
+  claim @bytes.size == last_position + 1 and every labels in @bytes { labels.digits == 2 }
+
+pub fn Texts.new() -> Texts {
+  Texts {
+    window: [],
+    habits: List.filled(2 * max_places, Habit {}),
+    previous: Span {},
+    seen: List.filled(slot_count, Span {}),
+    slots: Labels.new(3),
+    sizes: Usual.new(),
+    bytes: List.filled(last_position + 1, Labels.new(2)),
+  }
+}
+
+// Adds the field that was coded to `text`.
+pub simd fn Texts.code(
+  edit self,
+  edit coder: any Coder,
+  context: Context,
+  field: [u8],
+  edit text: List<u8>,
+) {
+  claim never panics
+  claim if coder.is_encoder() and field.size <= max_line_size {
+    succeeds and text == old text + field
+  }
+
+  habit = 2 * Int(context.place) + Int(context.is_reply)
+  usual = @habits[habit].last
+  planned = if coder.is_encoder() { @origin_of(field, usual) } else { :spelled }
+  symbol = coder.symbol(edit @habits[habit].origins, Int(planned))
+  span = match Origin.all.get(symbol) else fail Damaged {} {
+    :usual => usual
+    :previous => @previous
+    :seen => @seen[@slots.code(edit coder, slot_of(field))]
+    :spelled => @spell(edit coder, field)
+  }
+
+  text.extend(@window.slice(span.from, span.to) else fail Damaged {})
+  @habits[habit].last = span
+  @previous = span
+}
+
+inline fn Texts.origin_of(self, field: [u8], usual: Span) -> Origin {
+  if @holds(usual, field) { return :usual }
+  if @holds(@previous, field) { return :previous }
+  if @holds(@seen[slot_of(field)], field) { :seen } else { :spelled }
+}
+
+inline fn Texts.holds(self, span: Span, field: [u8]) -> Bool {
+  @window.slice(span.from, span.to) is some(value) and value == field
+}
+
+fn slot_of(value: [u8]) -> u16 {
+  claim result < slot_count
+
+  u16(crc.crc32c(0, value) % slot_count)
+}
+
+simd fn Texts.spell(edit self, edit coder: any Coder, field: [u8]) -> Span {
+  claim never panics
+  claim if coder.is_encoder() and field.size <= max_line_size {
+    succeeds
+      and result.from <= result.to <= @window.size
+      and @window[result.from..result.to] == field
+  }
+
+  size = @sizes.code(edit coder, u64(field.size))
+  if size > max_line_size { fail Damaged {} }
+  if @window.size + Int(size) > window_size { @window.clear() }
+
+  from = @window.size
+  for at in 0..Int(size) {
+    byte = if coder.is_encoder() { field[at] } else { 0 }
+    @window.push(u8(@bytes[min(at, last_position)].code(edit coder, byte)))
+  }
+
+  span = Span { from: u16(from), to: u16(@window.size) }
+  @seen[slot_of(@window[from..])] = span
+  span
+}
