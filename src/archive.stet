@@ -41,7 +41,7 @@ pub fn pack(
 
   add(signature)
   key = HashKey.random()
-  var model = LineModel.new(key), checksum = u32(0)
+  var model = LineModel.new(key, none), checksum = u32(0)
   var unpacker = Unpacker.new()
   var stats = Stats { packed_bytes: signature.size }
   loop {
@@ -86,7 +86,7 @@ fn pack_block(
   claim result.le32(0) == text.size and result.le32(4) == result.size - header_size
   claim result.le32(8) == checksum
   claim if result.size == header_size + text.size {
-    result[header_size..] == text and identical(model, LineModel.new(key))
+    result[header_size..] == text and identical(model, LineModel.new(key, (old model).layout()))
   }
 
   var body = model.encode(text, edit tally)
@@ -142,7 +142,7 @@ type Unpacker { key: HashKey, model: LineModel, checksum: u32 }
 
 fn Unpacker.new() -> Unpacker {
   key = HashKey.random()
-  Unpacker { key, model: LineModel.new(key), checksum: 0 }
+  Unpacker { key, model: LineModel.new(key, none), checksum: 0 }
 }
 
 fn Unpacker.unpack_block(edit self, header: [u8], take body: List<u8>) -> List<u8> {
@@ -177,7 +177,7 @@ fn unpack_body(
 
   // Both ends start afresh after a stored block.
   claim if body.size == text_size {
-    succeeds and result == body and identical(model, LineModel.new(key))
+    succeeds and result == body and identical(model, LineModel.new(key, (old model).layout()))
   }
 
   if body.size == text_size {

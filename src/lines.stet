@@ -1,10 +1,14 @@
 // Codes a block of text a line at a time. What it learns carries over to the next block.
 import addr { Endpoint }
+import ./fields { Entry, Fields }
+import ./layout { Layout }
 import ./numbers { Labels }
 import ./odds { Odds }
 import ./predictor { Predictor }
 import ./range_coder { Coder, Damaged, Decoder, Encoder }
 import ./record { Flow, LineEnd, Record }
+import ./rows
+import ./texts { Context }
 import ./waiting { Capacity, HashKey, max_capacity }
 
 // Each line begins with its kind. One that isn't a record is then coded a byte at a time.
@@ -18,12 +22,14 @@ const spare_room = 256
 // `forgotten` counts the requests that were pushed out of the table while they were still waiting.
 pub data Tally { requests: Int = 0, replies: Int = 0, forgotten: Int = 0, other_lines: Int = 0 }
 
-// `kind_odds` go by the kind of the line before, and `bytes` by the byte before.
+// `kind_odds` go by the kind of the line before, and `bytes` by the byte before. Only a named
+// layout has `fields`.
 pub type LineModel {
   kind_odds: [Odds; 16],
   previous_kind: Int,
   bytes: List<Labels>,
   predictor: Predictor,
+  fields: Fields?,
 }
   claim 0 <= @previous_kind < 16
   claim @bytes.size == 256 and every labels in @bytes { labels.digits == 2 }
@@ -44,28 +50,40 @@ spec fn LineModel.requests_after(self, next: Record) -> [Record] {
 }
 
 // Tests pass a small `capacity` for the table of waiting requests.
-pub fn LineModel.new(key: HashKey, capacity: Capacity = max_capacity) -> LineModel {
+pub fn LineModel.new(
+  key: HashKey,
+  layout: Layout?,
+  capacity: Capacity = max_capacity,
+) -> LineModel {
   LineModel {
     kind_odds: [Odds.new(); 16],
     previous_kind: 0,
     bytes: List.filled(256, Labels.new(2)),
     predictor: Predictor.new(key, capacity),
+    fields: layout.map(named => Fields.new(named)),
   }
 }
 
+pub spec fn LineModel.layout(self) -> Layout? { @fields?.layout }
+
 pub fn LineModel.restart(edit self, key: HashKey) {
-  claim identical(self, LineModel.new(key))
+  claim identical(self, LineModel.new(key, (old self).layout()))
 
   @kind_odds = [Odds.new(); 16]
   @previous_kind = 0
   @bytes = List.filled(256, Labels.new(2))
   @predictor.restart(key, max_capacity)
+  if edit @fields is some(fields) { fields.restart() }
 }
 
 pub simd fn LineModel.encode(edit self, text: [u8], edit tally: Tally) -> List<u8> {
   var encoder = Encoder.new(), at: Size = 0
   while at < text.size {
-    at += @encode_line(edit encoder, text[at..], edit tally) catch Damaged {} {
+    at += (if @fields is none {
+      @encode_line(edit encoder, text[at..], edit tally)
+    } else {
+      @encode_row(edit encoder, text[at..], edit tally)
+    }) catch Damaged {} {
       panic("the encoder only codes possible values")
     }
   }
@@ -90,10 +108,39 @@ simd fn LineModel.encode_line(
   }
 
   if record.parse(text) is some((parsed, size)) {
-    @encode_record(edit encoder, parsed, edit tally)
+    _ = @encode_record(edit encoder, parsed, edit tally)
     return size
   }
 
+  @encode_other(edit encoder, text, edit tally)
+}
+
+// The same, for a named layout.
+simd fn LineModel.encode_row(
+  edit self,
+  edit encoder: Encoder,
+  text: [u8],
+  edit tally: Tally,
+) -> Size {
+  fields = @fields else panic("only a named layout has rows")
+  row = rows.parse(fields.layout, text) else return @encode_other(edit encoder, text, edit tally)
+  size = row.size
+  entry = Entry.of(fields.layout, row)
+  is_reply = @encode_record(edit encoder, entry.record, edit tally)
+
+  var coded = List<u8>()
+  coded.reserve(size + spare_room)
+  @finish_record(edit encoder, entry, is_reply, edit coded)
+  if coded != text[..size] { panic("a line would have unpacked differently") }
+  size
+}
+
+simd fn LineModel.encode_other(
+  edit self,
+  edit encoder: Encoder,
+  text: [u8],
+  edit tally: Tally,
+) -> Size {
   tally.other_lines += 1
   _ = @code_kind(edit encoder, :other)
   size = min(text.find_or_end('\n') + 1, text.size)
@@ -102,15 +149,17 @@ simd fn LineModel.encode_line(
   size
 }
 
+// Returns whether it's a reply.
 simd fn LineModel.encode_record(
   edit self,
   edit encoder: Encoder,
   parsed: Record,
   edit tally: Tally,
-) {
+) -> Bool {
   claim succeeds and @requests() == (old self).requests_after(parsed)
 
-  coded = if @predictor.waiting.find_request(parsed.flow) is some(rank) {
+  request = @predictor.waiting.find_request(parsed.flow)
+  coded = if request is some(rank) {
     tally.replies += 1
     _ = @code_kind(edit encoder, :reply(parsed.line_end))
     @predictor.code_reply(edit encoder, rank, parsed)
@@ -125,6 +174,21 @@ simd fn LineModel.encode_record(
   // no record is ever refused, this check is also proved to pass.
   prove coded == parsed
   if coded != parsed { panic("a record would have unpacked differently") }
+  request is not none
+}
+
+// Codes whatever else the record's line has, and adds that line to `text`.
+inline fn LineModel.finish_record(
+  edit self,
+  edit coder: any Coder,
+  entry: Entry,
+  is_reply: Bool,
+  edit text: List<u8>,
+) {
+  edit fields = @fields else return entry.record.write(edit text)
+  Flow { source, destination } = entry.record.flow
+  place = @predictor.place_of(if is_reply { source.port } else { destination.port })
+  fields.code(edit coder, Context { place, is_reply }, entry, edit text)
 }
 
 pub simd fn LineModel.decode(edit self, stream: [u8], text_size: Size) -> List<u8> fails Damaged {
@@ -147,8 +211,14 @@ simd fn LineModel.decode_line(
   text_size: Size,
 ) {
   match @code_kind(edit decoder, :other) {
-    :request(line_end) => @predictor.code_request(edit decoder, blank(line_end)).write(edit text)
-    :reply(line_end) => @predictor.code_reply(edit decoder, 0, blank(line_end)).write(edit text)
+    :request(line_end) => {
+      record = @predictor.code_request(edit decoder, blank(line_end))
+      @finish_record(edit decoder, Entry { record }, false, edit text)
+    }
+    :reply(line_end) => {
+      record = @predictor.code_reply(edit decoder, 0, blank(line_end))
+      @finish_record(edit decoder, Entry { record }, true, edit text)
+    }
     :other => {
       var previous: u8 = '\n'
       while text.size < text_size {

@@ -3,7 +3,7 @@ import ./sample { Traffic }
 
 // Each has a key of its own, as when a file is packed and later unpacked.
 fn new_model(capacity: Capacity = max_capacity) -> LineModel {
-  LineModel.new(HashKey.random(), capacity)
+  LineModel.new(HashKey.random(), none, capacity)
 }
 
 // Returns the size of the streams, having checked that they decode.

@@ -50,6 +50,9 @@ pub fn Predictor.restart(edit self, key: HashKey, capacity: Capacity) {
   @waiting = Waiting.new(key, capacity)
 }
 
+// Returns the place of the service that a request is sent to.
+pub fn Predictor.place_of(self, port: u16) -> u8 { @services.place_of(port) }
+
 // The line's end isn't coded here, and is returned as it was given.
 pub simd fn Predictor.code_request(edit self, edit coder: any Coder, record: Record) -> Record {
   spec before = old @waiting.listed()

@@ -168,11 +168,15 @@ pub fn Record.write(self, edit text: List<u8>) {
   write_number(@sent, edit text)
   text.push(',')
   write_number(@received, edit text)
-  if @line_end is :cr_lf { text.push('\r') }
+  @line_end.write(edit text)
+}
+
+pub inline fn LineEnd.write(self, edit text: List<u8>) {
+  if self is :cr_lf { text.push('\r') }
   text.push('\n')
 }
 
-inline fn write_number(number: u64, edit text: List<u8>) {
+pub inline fn write_number(number: u64, edit text: List<u8>) {
   claim text == old text + decimal(number)
 
   if Int.of(number) is some(small) {
@@ -185,15 +189,20 @@ inline fn write_number(number: u64, edit text: List<u8>) {
 inline fn write_endpoint(endpoint: Endpoint, edit text: List<u8>) {
   claim text == old text + fields_of(endpoint)
 
-  match endpoint.address {
+  write_address(endpoint.address, edit text)
+  text.push(',')
+  text.extend_number(endpoint.port, 10)
+  text.push(',')
+}
+
+pub inline fn write_address(address: Addr, edit text: List<u8>) {
+  claim text == old text + addr.text_of(address)
+
+  match address {
     :v4(bits) => for index, octet in bits.be_bytes() {
       if index > 0 { text.push('.') }
       text.extend_number(octet, 10)
     }
-    :v6(_, _) => text.extend("{endpoint.address}")
+    :v6(_, _) => text.extend("{address}")
   }
-
-  text.push(',')
-  text.extend_number(endpoint.port, 10)
-  text.push(',')
 }

@@ -1,0 +1,115 @@
+import addr { Endpoint }
+import random
+import ./layout { Separator }
+import ./lines { LineModel, Tally }
+import ./range_coder { Damaged }
+import ./record { Flow }
+import ./waiting { Capacity, HashKey }
+
+fn new_model(layout: Layout?, capacity: Capacity = 100) -> LineModel {
+  LineModel.new(HashKey.random(), layout, capacity)
+}
+
+// Returns what the lines were counted as, having checked that they decode.
+fn tally_of(layout: Layout?, text: [u8], capacity: Capacity = 100) -> Tally {
+  var packing = new_model(layout, capacity), unpacking = new_model(layout, capacity)
+  var tally = Tally {}
+  expect unpacking.decode(packing.encode(text, edit tally), text.size) == text
+  tally
+}
+
+// The layout has each of the usual columns that's wanted, in an order that the seed decides.
+data Choices { wanted: [Bool; 4], others: u8, separator: Separator, seed: Int }
+
+fn Choices.layout(self) -> Layout {
+  var columns: List<Column> = [:source, :source_port, :destination, :destination_port]
+  for at, column in [Column.start, :end, :sent, :received] {
+    if @wanted[at] { columns.push(column) }
+  }
+
+  columns.grow_by(Int(@others % 4), :other)
+  var rng = random.new(@seed)
+  rng.shuffle(edit columns)
+  Layout.of(columns, @separator) else panic("it has what it needs")
+}
+
+// What's in a column that may hold anything.
+type Value = number(u64) | small(u8) | odd(u8) | bytes([u8; 3])
+
+const odd_values: List<Text> = [
+  "", "-", "0", "00", "007", "-1", "18446744073709551616", "\r", "1e3",
+]
+
+fn Value.text(self) -> List<u8> {
+  match self {
+    :number(number) => copy "{number}".bytes
+    :small(number) => copy "{number}".bytes
+    :odd(at) => copy odd_values[Int(at) % odd_values.size].bytes
+    :bytes(bytes) => bytes.filter(byte => byte is not '\n' | ',' | '\t' | ' ' | '|')
+  }
+}
+
+fn line_of(layout: Layout, flow: Flow, values: [Value; 4], line_end: Str) -> List<u8> {
+  var line = List<u8>()
+  for at, column in layout.columns {
+    if at > 0 { line.push(layout.separator.byte) }
+    match column {
+      :source => line.extend("{flow.source.address}")
+      :source_port => line.extend("{flow.source.port}")
+      :destination => line.extend("{flow.destination.address}")
+      :destination_port => line.extend("{flow.destination.port}")
+      else => line.extend(values[at % 4].text())
+    }
+  }
+
+  concat([line, line_end])
+}
+
+// Only four flows are in play, so records often mirror each other.
+data Step { from: Bool, to: Bool, values: [Value; 4], has_cr: Bool }
+
+fn text_of(layout: Layout, hosts: [Endpoint; 2], steps: [Step]) -> List<u8> {
+  steps.flat_map(step => {
+    flow = Flow { source: hosts[Int(step.from)], destination: hosts[Int(step.to)] }
+    line_of(layout, flow, step.values, if step.has_cr { "\r\n" } else { "\n" })
+  })
+}
+
+test "in any layout, records come back, and pair as they do in the usual one" (
+  choices: Choices,
+  hosts: [Endpoint; 2],
+  steps: List<Step>,
+) {
+  usual = Layout.named("start,end,source,source_port,destination,destination_port,sent,received")
+  plain = steps.map(step => Step { ..step, values: [:small(1); 4] })
+  capacity = each(2, 100)
+  tally = tally_of(choices.layout(), text_of(choices.layout(), hosts, steps), capacity)
+  expect tally == tally_of(none, text_of(usual, hosts, plain), capacity)
+  expect tally.other_lines == 0
+}
+
+test "a log comes back even if the layout that's named is wrong" (
+  written: Choices,
+  named: Choices,
+  hosts: [Endpoint; 2],
+  steps: List<Step>,
+  more: List<u8>,
+) {
+  _ = tally_of(named.layout(), text_of(written.layout(), hosts, steps) + more)
+}
+
+test "a damaged stream never crashes the decoder" (
+  choices: Choices,
+  hosts: [Endpoint; 2],
+  steps: List<Step>,
+  position: u16,
+  flipped: u8,
+) {
+  text = text_of(choices.layout(), hosts, steps)
+  var packing = new_model(choices.layout()), unpacking = new_model(choices.layout())
+  var tally = Tally {}
+  var stream = packing.encode(text, edit tally)
+  stream[Int(position) % stream.size] ^= flipped
+  is_same = (unpacking.decode(stream, text.size) == text) catch Damaged {} { false }
+  expect is_same == (flipped == 0)
+}
