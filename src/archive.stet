@@ -1,9 +1,13 @@
-// The packed file. It's the signature, and then blocks, of which the last is empty:
+// The packed file. It's an opening, and then blocks, of which the last is empty:
 //
 //   4 bytes   the size of the block's text, at most 1 MiB
 //   4 bytes   the size of its body, which is never more than that
 //   4 bytes   the CRC-32C of all the text so far, so a block can't go missing or change places
 //   the body  the range-coded text, or if the two sizes are equal, the text itself
+//
+// The opening is a signature, which ends with the version. Version 1 is for the usual layout.
+// Version 2 is for a named one, and goes on with that layout's size, in one byte, and then its
+// bytes. The checksum covers those too, as if they came before the text.
 //
 // Numbers are little-endian. The model carries over from block to block, but starts afresh after
 // one that's stored as it is, since the decoder learns nothing from that.
@@ -11,12 +15,13 @@
 // Packed files may be joined end to end. Each is then a part, which owes nothing to those before.
 import crc
 import io
+import ./layout { Layout }
 import ./lines { LineModel, Tally }
 import ./waiting { HashKey }
 
 const magic = "FLOWPK"
-const version: u8 = 1
-const signature = concat([magic, [version]])
+const signature = concat([magic, [1]])
+const layout_signature = concat([magic, [2]])
 const header_size = 12
 const max_block_size = 1 << 20
 
@@ -34,16 +39,18 @@ pub data Stats { lines: Tally = Tally {}, text_bytes: Int = 0, packed_bytes: Int
 // Only passes a block to `add` once it has unpacked to its text. Tests pass a small `block_size`.
 pub fn pack(
   edit input: io.Reader,
+  layout: Layout?,
   add: fn([u8]) fails io.Error,
   block_size: Size = max_block_size,
 ) -> Stats {
   require 1 <= block_size <= max_block_size
 
-  add(signature)
+  opening = opening_of(layout)
+  var unpacker = Unpacker.new(opening) catch _ { fail Problem.would_not_unpack }
+  add(opening)
   key = HashKey.random()
-  var model = LineModel.new(key, none), checksum = u32(0)
-  var unpacker = Unpacker.new()
-  var stats = Stats { packed_bytes: signature.size }
+  var model = LineModel.new(key, layout), checksum = first_checksum(opening)
+  var stats = Stats { packed_bytes: opening.size }
   loop {
     _ = input.fill(block_size)
     text = first_block(input.buffered(), block_size)
@@ -57,6 +64,20 @@ pub fn pack(
     input.skip(text.size)
   }
 }
+
+fn opening_of(layout: Layout?) -> List<u8> {
+  stored = layout?.bytes() else return signature
+  concat([layout_signature, [u8(stored.size)], stored])
+}
+
+fn layout_in(opening: [u8]) -> Layout? {
+  if opening == signature { return none }
+  rest = opening.strip_prefix(layout_signature) else fail Problem.unknown_version
+  if not (rest.first() is some(size) and size == rest.size - 1) { fail Problem.damaged }
+  some(Layout.from_bytes(rest[1..]) else fail Problem.damaged)
+}
+
+fn first_checksum(opening: [u8]) -> u32 { crc.crc32c(0, opening[signature.size..]) }
 
 // Ends a full block after a line, so that no record is split.
 fn first_block(text: [u8], block_size: Size) -> [u8] {
@@ -118,15 +139,20 @@ fn is_at_part(edit input: io.Reader) -> Bool {
 }
 
 fn unpack_part(edit input: io.Reader, add: fn([u8]) fails io.Error) {
-  if read(edit input, signature.size) != signature { fail Problem.unknown_version }
-
-  var unpacker = Unpacker.new()
+  var unpacker = Unpacker.new(read_opening(edit input))
   loop {
     header = read(edit input, header_size)
     text = unpacker.unpack_block(header, read(edit input, body_size_of(header)))
     if text.is_empty() { return }
     add(text)
   }
+}
+
+fn read_opening(edit input: io.Reader) -> List<u8> {
+  first = read(edit input, signature.size)
+  if first != layout_signature { return first }
+  size = read(edit input, 1)
+  concat([first, size, read(edit input, size[0])])
 }
 
 fn body_size_of(header: [u8]) -> Size {
@@ -140,9 +166,9 @@ fn body_size_of(header: [u8]) -> Size {
 // Unpacks the blocks of one part, in order.
 type Unpacker { key: HashKey, model: LineModel, checksum: u32 }
 
-fn Unpacker.new() -> Unpacker {
+fn Unpacker.new(opening: [u8]) -> Unpacker {
   key = HashKey.random()
-  Unpacker { key, model: LineModel.new(key, none), checksum: 0 }
+  Unpacker { key, model: LineModel.new(key, layout_in(opening)), checksum: first_checksum(opening) }
 }
 
 fn Unpacker.unpack_block(edit self, header: [u8], take body: List<u8>) -> List<u8> {

@@ -10,9 +10,9 @@ fn reader_of(bytes: [u8]) -> io.Reader {
   io.reader("in")
 }
 
-fn packed(text: [u8], block_size: Size = max_block_size) -> List<u8> {
+fn packed(text: [u8], block_size: Size = max_block_size, layout: Layout? = none) -> List<u8> {
   var input = reader_of(text), output = List<u8>()
-  _ = pack(edit input, piece => output.extend(piece), block_size)
+  _ = pack(edit input, layout, piece => output.extend(piece), block_size)
   output
 }
 
@@ -109,7 +109,7 @@ test "blocks can't be dropped, swapped or added" {
   expect unpacked(concat([signature, a, end])) fails Problem.damaged
   expect unpacked(concat([signature, b, a, end])) fails Problem.damaged
   expect unpacked(file + end) fails Problem.trailing_bytes
-  expect unpacked(concat(["FLOWPK", [2], a, b, end])) fails Problem.unknown_version
+  expect unpacked(concat(["FLOWPK", [3], a, b, end])) fails Problem.unknown_version
 }
 
 // Version 1 of the program made this file, so never make it again to get a test to pass. Its log
@@ -147,7 +147,7 @@ test "damage to a block, coded or stored, gives just the blocks before it" {
 
 test "a stored block drops the waiting requests, and a line with no end isn't a record" {
   var input = reader_of(version_1_log)
-  expect pack(edit input, _ => {}, 425).lines
+  expect pack(edit input, none, _ => {}, 425).lines
     == Tally { requests: 8, replies: 4, forgotten: 0, other_lines: 6 }
 }
 
@@ -214,7 +214,7 @@ fn first_block_of(text: [u8]) -> List<u8> {
 }
 
 fn passes_check(block: [u8], text: [u8]) -> Bool {
-  var unpacker = Unpacker.new()
+  var unpacker = Unpacker.new(signature)
   unpacker.gives_back(block, text)
 }
 
@@ -244,8 +244,75 @@ test "pack's check follows the checksum from block to block, and into the last" 
   expect not passes_check(b, "b\n")
   expect not passes_check(end, "")
 
-  var unpacker = Unpacker.new()
+  var unpacker = Unpacker.new(signature)
   for (block, text) in [(a, "a\n"), (b, "b\n"), (end, "")] {
     expect unpacker.gives_back(block, text)
+  }
+}
+
+// The sample fits this layout. Its `other` columns are numbers, and its times have changed places.
+fn named_layout() -> Layout {
+  Layout.named("end,start,source,source_port,destination,destination_port,other,other", "comma")
+}
+
+fn wrong_layout() -> Layout {
+  Layout.named("source,source_port,destination,destination_port", "tab")
+}
+
+test "a named layout is stored after the signature, and is in the checksum" {
+  stored: [u8] = [5, 1, 0, 1, 2, 3]
+  expect packed([], layout: wrong_layout())
+    == concat(["FLOWPK", [2], stored, [0; 8], crc.crc32c(0, stored).le_bytes()])
+}
+
+test "parts with different layouts, or none, come back joined" (
+  logs: Logs,
+  choices: [u8; 5],
+  block_size: SmallBlock,
+) {
+  layouts: List<Layout?> = [none, named_layout(), wrong_layout()]
+  var file = copy version_1_file, text = copy version_1_log
+  for at, log in logs {
+    part = sample_text(log.shared_records) + text_of(log.pieces)
+    file += packed(part, block_size, layouts[choices[at] % 3])
+    text += part
+  }
+
+  expect unpacked(file + version_1_file) == text + version_1_log
+}
+
+test "a named layout still holds after a stored block" {
+  var rng = random.new(1)
+  text = concat([sample_text(40), rng.bytes(2000), "\n", sample_text(40)])
+  expect unpacked(packed(text, 500, named_layout())) == text
+
+  var input = reader_of(text)
+  tally = pack(edit input, named_layout(), _ => {}, 500).lines
+  expect tally.requests + tally.replies == 80
+}
+
+// An empty log, or a stored block, would unpack the same in any layout.
+test "any change to a stored layout is refused, before anything is written" {
+  file = packed(each(sample_text(3), copy "a note".bytes, []), layout: named_layout())
+  for at in magic.size..opening_of(named_layout()).size {
+    for byte in [u8(0), 1, 2, 3, 4, 5, 6, 7, 8, 9, 10, 65, 66, 255] {
+      var changed = copy file
+      changed[at] = byte
+      (output, problem) = outcome(changed)
+      expect changed == file or (output.is_empty() and problem is not none)
+    }
+  }
+}
+
+test "a file with a layout is refused if it's cut or changed anywhere" {
+  text = sample_text(4)
+  file = packed(text, 150, named_layout())
+  for at in magic.size..file.size {
+    expect unpacked(file[..at]) fails Problem.cut_short
+
+    var changed = copy file
+    changed[at] ^= u8(1) << (at % 8)
+    (output, problem) = outcome(changed)
+    expect problem is not none and text.starts_with(output)
   }
 }

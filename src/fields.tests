@@ -80,7 +80,8 @@ test "in any layout, records come back, and pair as they do in the usual one" (
   hosts: [Endpoint; 2],
   steps: List<Step>,
 ) {
-  usual = Layout.named("start,end,source,source_port,destination,destination_port,sent,received")
+  usual =
+    Layout.named("start,end,source,source_port,destination,destination_port,sent,received", "comma")
   plain = steps.map(step => Step { ..step, values: [:small(1); 4] })
   capacity = each(2, 100)
   tally = tally_of(choices.layout(), text_of(choices.layout(), hosts, steps), capacity)

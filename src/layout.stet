@@ -36,7 +36,7 @@ pub type Layout { pub readonly columns: List<Column>, pub readonly separator: Se
 pub data BadLayout { mistakes: List<Text> }
 
 // `list` has the names of the columns, with commas between.
-pub fn Layout.named(list: Str, separator_name: Str = "comma") -> Layout {
+pub fn Layout.named(list: Str, separator_name: Str) -> Layout {
   var columns = List<Column>(), mistakes = List<Text>()
   for name in list.split(',') {
     match Column.from_name(name) {

@@ -10,7 +10,7 @@ test "columns keep their order" {
   expect layout.columns
     == [:other, :destination, :source, :end, :destination_port, :other, :source_port]
   expect layout.separator.byte == '|'
-  expect Layout.named(flow).separator.byte == ','
+  expect Layout.named(flow, "comma").separator.byte == ','
 }
 
 test "each address and port is needed, and only `other` can be repeated" {

@@ -2,11 +2,13 @@ import cli
 import io
 import system
 import ./archive
+import ./layout { BadLayout, Layout }
 import ./output
 import ./sample { Traffic }
 
 // Packs network connection summaries into a few bytes each. A summary is a line of
 // start,end,source,source_port,destination,destination_port,sent,received
+// unless --columns names another layout.
 type Command =
   | pack(Pack)      // pack a log
   | unpack(Unpack)  // get a log back, exactly as it was
@@ -15,7 +17,11 @@ type Command =
 data Pack {
   file: cli.FileOrDash?,  // the log, or else standard input
   out: cli.File?,         // write here instead of to standard output
-  stats: Bool,            // say on standard error how well it packed
+  // a line's columns, in order: source, source_port, destination, destination_port, and any of
+  // start, end, sent, received and other
+  columns: Text?,
+  separator: Text?,  // what's between those columns: comma (the default), tab, space or bar
+  stats: Bool,       // say on standard error how well it packed
 }
 
 data Unpack {
@@ -30,13 +36,18 @@ data Sample {
 }
 
 Command is cli.Cli
-Pack is cli.Cli { file as "FILE", out as "-o --out" }
+
+Pack is cli.Cli {
+  file as "FILE", out as "-o --out", columns as "--columns LIST", separator as "--separator NAME"
+}
+
 Unpack is cli.Cli { file as "FILE", out as "-o --out" }
 Sample is cli.Cli { records as "-n --records", out as "-o --out" }
 
 table Refusal | message: LogLine {
   same_file   | "the output would replace the input"
   to_terminal | "packed bytes don't belong on a terminal: use --out, or a pipe"
+  no_columns  | "--separator needs --columns"
 }
 
 fn open_input(file: cli.FileOrDash?, out: cli.File?) -> io.Reader {
@@ -66,12 +77,22 @@ fn stat_of_stream(path: Path) -> io.Stat? {
   io.stat(path) catch _ { none }
 }
 
+fn layout_of(options: Pack) -> Layout? {
+  if options.columns is some(list) { return Layout.named(list, options.separator else "comma") }
+  if options.separator is not none { fail Refusal.no_columns }
+  none
+}
+
 fn pack(options: Pack) {
+  layout = layout_of(options)
   if writes_to_terminal(options.out) { fail Refusal.to_terminal }
   var input = open_input(options.file, options.out)
   privacy = output.privacy_of(options.file?.path())
   var stats = archive.Stats {}
-  output.save(options.out?.path(), privacy, add => { stats = archive.pack(edit input, add) })
+  output.save(options.out?.path(), privacy, add => {
+    stats = archive.pack(edit input, layout, add)
+  })
+
   if options.stats { io.print_error(describe(stats)) }
 }
 
@@ -125,6 +146,7 @@ fn main() -> u8 {
     return match e {
       archive.Problem(problem) => io.report(1, "flowpack: {problem.message}")
       Refusal(refusal) => io.report(2, "flowpack: {refusal.message}")
+      BadLayout(bad) => io.report(2, "flowpack: {system.unquoted_line(bad.mistakes.join("; "))}")
       io.Error(error) => io.report(2, "flowpack: {error}")
     }
   }

@@ -50,7 +50,8 @@ test "a record has at most 4,096 bytes, with its line end" {
 }
 
 test "a record of the usual layout is one when that's named" (usual: Record) {
-  layout = Layout.named("start,end,source,source_port,destination,destination_port,sent,received")
+  layout =
+    Layout.named("start,end,source,source_port,destination,destination_port,sent,received", "comma")
   var line = List<u8>()
   usual.write(edit line)
   row = try parse(layout, line)
