@@ -1,37 +1,65 @@
 // Codes what a line of a named layout has beyond its Record, which has been coded already.
+import ./habits { Times }
 import ./layout { Column, Layout }
 import ./odds { Odds }
 import ./range_coder { Coder, Damaged }
 import ./record { Record }
 import ./rows { Row }
 import ./texts { Context, Texts }
+import ./ticks { Forms, Precision, Stamp }
+import ./times { Time }
 
-// A line as it's given to the models. The decoder has only the record, and no fields.
-pub data Entry { record: Record, fields: List<[u8]> = [] }
+// A line as it's given to the models. The decoder has only the record.
+pub data Entry { record: Record, fields: List<[u8]> = [], start: Stamp? = none, end: Stamp? = none }
 
-// A time or a count is 0 in the record if the layout lacks it, or if its field isn't a number.
-pub fn Entry.of(layout: Layout, take row: Row) -> Entry {
+// Where the row has no time or no count, the record has one that's cheap to code: the time of the
+// record before, or a count of 0.
+pub fn Entry.of(layout: Layout, take row: Row, precision: Precision, previous: Times) -> Entry {
+  start = time_in(layout, row, :start).map(time => precision.stamp(time))
+  end = time_in(layout, row, :end).map(time => precision.stamp(time))
   record = Record {
-    start: number_in(layout, row, :start),
-    end: number_in(layout, row, :end),
+    start: start?.ticks else previous.start,
+    end: end?.ticks else previous.end,
     flow: row.flow,
-    sent: number_in(layout, row, :sent),
-    received: number_in(layout, row, :received),
+    sent: count_in(layout, row, :sent) else 0,
+    received: count_in(layout, row, :received) else 0,
     line_end: row.line_end,
   }
 
-  Entry { record, fields: take row.fields }
+  Entry { record, fields: take row.fields, start, end }
 }
 
-fn number_in(layout: Layout, row: Row, column: Column) -> u64 {
-  at = layout.columns.find(column) else return 0
-  record.parse_number(row.fields[at]) else 0
+fn time_in(layout: Layout, row: Row, column: Column) -> Time? {
+  times.parse(row.fields[try layout.columns.find(column)])
+}
+
+fn count_in(layout: Layout, row: Row, column: Column) -> u64? {
+  record.parse_number(row.fields[try layout.columns.find(column)])
+}
+
+const sampled_lines = 64
+
+// Looks at lines from all over a block, since neighbors may have the very same time.
+pub fn precision_of(layout: Layout, text: [u8]) -> Precision {
+  var sampled = List<Time>(), at: Size = 0
+  while at < text.size {
+    if rows.parse(layout, text[at..]) is some(row) {
+      sampled.extend([Column.start, :end].filter_map(column => time_in(layout, row, column)))
+    }
+
+    at += text.size / sampled_lines
+    if at < text.size { at += text[at..].find_or_end('\n') + 1 }
+  }
+
+  Precision.of(sampled)
 }
 
 // What's known about one column.
-type Habits { is_text: Odds, texts: Texts }
+type Habits { forms: Forms, is_text: Odds, texts: Texts }
 
-fn Habits.new() -> Habits { Habits { is_text: Odds.new(), texts: Texts.new() } }
+fn Habits.new() -> Habits {
+  Habits { forms: Forms.new(), is_text: Odds.new(), texts: Texts.new() }
+}
 
 pub type Fields { pub readonly layout: Layout, habits: List<Habits> }
   claim @habits.size == @layout.columns.size
@@ -67,8 +95,8 @@ pub simd fn Fields.code(
       :source_port => record.write_number(flow.source.port, edit text)
       :destination => record.write_address(flow.destination.address, edit text)
       :destination_port => record.write_number(flow.destination.port, edit text)
-      :start => habits.code_count(edit coder, context, start, field, edit text)
-      :end => habits.code_count(edit coder, context, end, field, edit text)
+      :start => habits.code_time(edit coder, context, start, entry.start, field, edit text)
+      :end => habits.code_time(edit coder, context, end, entry.end, field, edit text)
       :sent => habits.code_count(edit coder, context, sent, field, edit text)
       :received => habits.code_count(edit coder, context, received, field, edit text)
       :other => habits.texts.code(edit coder, context, field, edit text)
@@ -76,6 +104,22 @@ pub simd fn Fields.code(
   }
 
   line_end.write(edit text)
+}
+
+inline fn Habits.code_time(
+  edit self,
+  edit coder: any Coder,
+  context: Context,
+  ticks: u64,
+  stamp: Stamp?,
+  field: [u8],
+  edit text: List<u8>,
+) {
+  if @forms.code(edit coder, ticks, stamp) is some(time) {
+    time.write(edit text)
+  } else {
+    @texts.code(edit coder, context, field, edit text)
+  }
 }
 
 // Only a count of 0 can stand for text.

@@ -1,9 +1,11 @@
 import addr { Endpoint }
 import random
+import time
 import ./layout { Separator }
 import ./lines { LineModel, Tally }
 import ./range_coder { Damaged }
 import ./record { Flow }
+import ./sample { Traffic }
 import ./waiting { Capacity, HashKey }
 
 fn new_model(layout: Layout?, capacity: Capacity = 100) -> LineModel {
@@ -34,16 +36,22 @@ fn Choices.layout(self) -> Layout {
 }
 
 // What's in a column that may hold anything.
-type Value = number(u64) | small(u8) | odd(u8) | bytes([u8; 3])
+type Value = number(u64) | small(u8) | time(u8, u16) | odd(u8) | bytes([u8; 3])
 
 const odd_values: List<Text> = [
   "", "-", "0", "00", "007", "-1", "18446744073709551616", "\r", "1e3",
+]
+
+const time_heads: List<Text> = [
+  "1800000000.", "18446744073709551615.0000", "2027-01-15T08:00:00.", "2027-02-30T00:00:",
 ]
 
 fn Value.text(self) -> List<u8> {
   match self {
     :number(number) => copy "{number}".bytes
     :small(number) => copy "{number}".bytes
+    :time(at, digits) =>
+      concat([time_heads[Int(at) % 4], "{digits}", if at >= 192 { "Z" } else { "" }])
     :odd(at) => copy odd_values[Int(at) % odd_values.size].bytes
     :bytes(bytes) => bytes.filter(byte => byte is not '\n' | ',' | '\t' | ' ' | '|')
   }
@@ -113,4 +121,40 @@ test "a damaged stream never crashes the decoder" (
   stream[Int(position) % stream.size] ^= flipped
   is_same = (unpacking.decode(stream, text.size) == text) catch Damaged {} { false }
   expect is_same == (flipped == 0)
+}
+
+// The size of some of the sample, with its times spelled from their milliseconds.
+fn bytes_per_record(spell: fn(u64) -> Text) -> F64 {
+  var traffic = Traffic.new(1), text = "", tally = Tally {}
+  for _ in 0..3000 {
+    Record { start, end, flow, sent, received, .. } = traffic.next()
+    text.add("{spell(start)}|{spell(end)}|{flow.source.address}|{flow.source.port}|")
+    text.add("{flow.destination.address}|{flow.destination.port}|{sent}|{received}\n")
+  }
+
+  layout =
+    Layout.named("start,end,source,source_port,destination,destination_port,sent,received", "bar")
+  var packing = new_model(layout), unpacking = new_model(layout)
+  stream = packing.encode(text, edit tally)
+  expect unpacking.decode(stream, text.size) == text.bytes
+  F64(stream.size) / 3000.0
+}
+
+fn as_seconds(ms: u64) -> Text { "{ms / 1000}.{Int(ms % 1000).zero_pad(3)}" }
+
+fn as_date(ms: u64) -> Text { time.format(Moment.from_ms(Int(ms))) }
+
+test "times take about as little room in any form" {
+  limit = bytes_per_record(ms => "{ms}") + 0.1
+  expect bytes_per_record(ms => as_seconds(ms)) < limit
+  expect bytes_per_record(ms => as_seconds(ms) + "000000") < limit
+  expect bytes_per_record(ms => as_seconds(ms).without_trailing_zeros()) < limit
+  expect bytes_per_record(ms => as_date(ms)) < limit
+  expect bytes_per_record(ms => as_date(ms).replace("T", " ").replace("Z", "")) < limit
+}
+
+test "mixing forms costs little more than saying which each time has" {
+  var rng = random.new(1)
+  mixed = bytes_per_record(ms => ["{ms}", as_seconds(ms), as_date(ms)][rng.below(3)])
+  expect mixed < bytes_per_record(ms => "{ms}") + 0.55  // The choices alone take 0.4.
 }

@@ -9,6 +9,7 @@ import ./range_coder { Coder, Damaged, Decoder, Encoder }
 import ./record { Flow, LineEnd, Record }
 import ./rows
 import ./texts { Context }
+import ./ticks { Precision }
 import ./waiting { Capacity, HashKey, max_capacity }
 
 // Each line begins with its kind. One that isn't a record is then coded a byte at a time.
@@ -77,12 +78,13 @@ pub fn LineModel.restart(edit self, key: HashKey) {
 }
 
 pub simd fn LineModel.encode(edit self, text: [u8], edit tally: Tally) -> List<u8> {
+  precision = @fields.map(named => fields.precision_of(named.layout, text))
   var encoder = Encoder.new(), at: Size = 0
   while at < text.size {
-    at += (if @fields is none {
-      @encode_line(edit encoder, text[at..], edit tally)
+    at += (if precision is some(chosen) {
+      @encode_row(edit encoder, text[at..], chosen, edit tally)
     } else {
-      @encode_row(edit encoder, text[at..], edit tally)
+      @encode_line(edit encoder, text[at..], edit tally)
     }) catch Damaged {} {
       panic("the encoder only codes possible values")
     }
@@ -120,12 +122,13 @@ simd fn LineModel.encode_row(
   edit self,
   edit encoder: Encoder,
   text: [u8],
+  precision: Precision,
   edit tally: Tally,
 ) -> Size {
   fields = @fields else panic("only a named layout has rows")
   row = rows.parse(fields.layout, text) else return @encode_other(edit encoder, text, edit tally)
   size = row.size
-  entry = Entry.of(fields.layout, row)
+  entry = Entry.of(fields.layout, row, precision, @predictor.previous)
   is_reply = @encode_record(edit encoder, entry.record, edit tally)
 
   var coded = List<u8>()

@@ -17,7 +17,7 @@ fn Habits.new() -> Habits {
 
 // `habits` go by the places that `services` gives out.
 pub type Predictor {
-  previous: Times,
+  pub readonly previous: Times,
   machines: Machines,
   services: Services,
   habits: List<Habits>,
