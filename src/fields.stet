@@ -1,11 +1,12 @@
 // Codes what a line of a named layout has beyond its Record, which has been coded already.
+import ./counts { Counts }
 import ./habits { Times }
 import ./layout { Column, Layout }
 import ./odds { Odds }
 import ./range_coder { Coder, Damaged }
 import ./record { Record }
 import ./rows { Row }
-import ./texts { Context, Texts }
+import ./texts { Context, Texts, context_count }
 import ./ticks { Forms, Precision, Stamp }
 import ./times { Time }
 
@@ -54,11 +55,17 @@ pub fn precision_of(layout: Layout, text: [u8]) -> Precision {
   Precision.of(sampled)
 }
 
-// What's known about one column.
-type Habits { forms: Forms, is_text: Odds, texts: Texts }
+// What's known about one column. `is_text` goes by the context.
+type Habits { forms: Forms, counts: Counts, is_text: List<Odds>, texts: Texts }
+  claim @is_text.size == context_count
 
 fn Habits.new() -> Habits {
-  Habits { forms: Forms.new(), is_text: Odds.new(), texts: Texts.new() }
+  Habits {
+    forms: Forms.new(),
+    counts: Counts.new(),
+    is_text: List.filled(context_count, Odds.new()),
+    texts: Texts.new(),
+  }
 }
 
 pub type Fields { pub readonly layout: Layout, habits: List<Habits> }
@@ -99,7 +106,7 @@ pub simd fn Fields.code(
       :end => habits.code_time(edit coder, context, end, entry.end, field, edit text)
       :sent => habits.code_count(edit coder, context, sent, field, edit text)
       :received => habits.code_count(edit coder, context, received, field, edit text)
-      :other => habits.texts.code(edit coder, context, field, edit text)
+      :other => habits.code_other(edit coder, context, entry.record, field, edit text)
     }
   }
 
@@ -131,15 +138,36 @@ inline fn Habits.code_count(
   field: [u8],
   edit text: List<u8>,
 ) {
-  if count == 0 and @code_is_text(edit coder, field != "0".bytes) {
+  if count == 0 and @code_is_text(edit coder, context, field != "0".bytes) {
     @texts.code(edit coder, context, field, edit text)
   } else {
     record.write_number(count, edit text)
   }
 }
 
-inline fn Habits.code_is_text(edit self, edit coder: any Coder, is_text: Bool) -> Bool {
-  symbol = coder.symbol(edit @is_text, Int(is_text))
+inline fn Habits.code_other(
+  edit self,
+  edit coder: any Coder,
+  context: Context,
+  coded: Record,
+  field: [u8],
+  edit text: List<u8>,
+) {
+  number = record.parse_number(field)
+  if @code_is_text(edit coder, context, number is none) {
+    @texts.code(edit coder, context, field, edit text)
+  } else {
+    record.write_number(@counts.code(edit coder, context, coded, number else 0), edit text)
+  }
+}
+
+inline fn Habits.code_is_text(
+  edit self,
+  edit coder: any Coder,
+  context: Context,
+  is_text: Bool,
+) -> Bool {
+  symbol = coder.symbol(edit @is_text[context.index()], Int(is_text))
   if symbol > 1 { fail Damaged {} }
   symbol == 1
 }

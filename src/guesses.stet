@@ -28,26 +28,40 @@ pub inline fn Misses.code(edit self, edit coder: any Coder, guess: u64, value: u
 // Returns the distance between two numbers, the shorter way around.
 pub inline fn distance(a: u64, b: u64) -> u64 { min(a -% b, b -% a) }
 
-// Follows whichever of several guesses has lately been closest. Both ends can work that out, so the
+// Finds which of several guesses has lately been closest. Both ends can work that out, so the
 // choice costs nothing to send. `errors` are running sums of the widths of each guess's misses.
-pub type BestGuess<n> { errors: [u16; n], misses: Misses }
+pub type Ranking<n> { errors: [u16; n] }
   claim every error in @errors { error <= 64 * 8 * 64 + 63 }
 
-pub fn BestGuess.new<n>() -> BestGuess<n> { BestGuess { errors: [0; n], misses: Misses.new() } }
+pub fn Ranking.new<n>() -> Ranking<n> { Ranking { errors: [0; n] } }
 
-pub simd fn BestGuess.code(edit self, edit coder: any Coder, guesses: [u64; n], value: u64) -> u64 {
-  claim never panics
-  claim if coder.is_encoder() { succeeds and result == value }
-
+pub inline fn Ranking.best(self, guesses: [u64; n]) -> u64 {
   var best = 0
   for index in 1..n {
     if @errors[index] < @errors[best] { best = index }
   }
 
-  coded = @misses.code(edit coder, guesses[best], value)
-  for index, edit error in @errors {
-    error = error - error / 64 + 8 * u16(distance(guesses[index], coded).bit_width())
-  }
+  guesses[best]
+}
 
+pub inline fn Ranking.learn(edit self, guesses: [u64; n], value: u64) {
+  for index, edit error in @errors {
+    error = error - error / 64 + 8 * u16(distance(guesses[index], value).bit_width())
+  }
+}
+
+// Follows the best of several guesses.
+pub type BestGuess<n> { ranking: Ranking<n>, misses: Misses }
+
+pub fn BestGuess.new<n>() -> BestGuess<n> {
+  BestGuess { ranking: Ranking.new<n>(), misses: Misses.new() }
+}
+
+pub simd fn BestGuess.code(edit self, edit coder: any Coder, guesses: [u64; n], value: u64) -> u64 {
+  claim never panics
+  claim if coder.is_encoder() { succeeds and result == value }
+
+  coded = @misses.code(edit coder, @ranking.best(guesses), value)
+  @ranking.learn(guesses, coded)
   coded
 }

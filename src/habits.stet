@@ -71,15 +71,15 @@ pub simd fn ReplyHabits.code(
 
 // Codes a count that the other end has counted too. They may agree, or differ by a few packets, or
 // have nothing in common, as in a log where each record only counts its own direction.
-type Echo { likeness: Odds, near: Misses, unrelated: Usual }
+pub type Echo { likeness: Odds, near: Misses, unrelated: Usual }
 
 type Likeness = same | near | unrelated
 
-fn Echo.new() -> Echo {
+pub fn Echo.new() -> Echo {
   Echo { likeness: Odds.new(), near: Misses.new(), unrelated: Usual.new() }
 }
 
-inline fn Echo.code(edit self, edit coder: any Coder, mirrored: u64, count: u64) -> u64 {
+pub inline fn Echo.code(edit self, edit coder: any Coder, mirrored: u64, count: u64) -> u64 {
   claim never panics
   claim if coder.is_encoder() { succeeds and result == count }
 

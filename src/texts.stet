@@ -10,6 +10,10 @@ import ./services { max_places }
 // The record that a field is in. `place` is that of its service.
 pub data Context { place: u8, is_reply: Bool }
 
+pub const context_count = 2 * max_places
+
+pub inline fn Context.index(self) -> Size { 2 * Int(@place) + Int(@is_reply) }
+
 // Each column has a window of its own, so one that's always new can't push out another's values.
 const window_size = 1 << 15
 const slot_count = 1 << 12
@@ -39,14 +43,14 @@ pub type Texts {
   sizes: Usual,
   bytes: List<Labels>,
 }
-  claim @window.size <= window_size and @habits.size == 2 * max_places
+  claim @window.size <= window_size and @habits.size == context_count
   claim @seen.size == slot_count and @slots.digits == 3
   claim @bytes.size == last_position + 1 and every labels in @bytes { labels.digits == 2 }
 
 pub fn Texts.new() -> Texts {
   Texts {
     window: [],
-    habits: List.filled(2 * max_places, Habit {}),
+    habits: List.filled(context_count, Habit {}),
     previous: Span {},
     seen: List.filled(slot_count, Span {}),
     slots: Labels.new(3),
@@ -68,7 +72,7 @@ pub simd fn Texts.code(
     succeeds and text == old text + field
   }
 
-  habit = 2 * Int(context.place) + Int(context.is_reply)
+  habit = context.index()
   usual = @habits[habit].last
   planned = if coder.is_encoder() { @origin_of(field, usual) } else { :spelled }
   symbol = coder.symbol(edit @habits[habit].origins, Int(planned))
