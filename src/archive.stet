@@ -50,17 +50,19 @@ pub fn pack(
   add(opening)
   key = HashKey.random()
   var model = LineModel.new(key, layout), checksum = first_checksum(opening)
+  var is_mid_line = false
   var stats = Stats { packed_bytes: opening.size }
   loop {
     _ = input.fill(block_size)
     text = first_block(input.buffered(), block_size)
     checksum = crc.crc32c(checksum, text)
-    block = pack_block(edit model, key, text, checksum, edit stats.lines)
+    block = pack_block(edit model, key, text, is_mid_line, checksum, edit stats.lines)
     if not unpacker.gives_back(block, text) { fail Problem.would_not_unpack }
     add(block)
     stats.text_bytes += text.size
     stats.packed_bytes += block.size
     if text.is_empty() { return stats }
+    is_mid_line = text.last() != '\n'
     input.skip(text.size)
   }
 }
@@ -95,6 +97,7 @@ fn pack_block(
   edit model: LineModel,
   key: HashKey,
   text: [u8],
+  is_mid_line: Bool,
   checksum: u32,
   edit tally: Tally,
 ) -> List<u8> {
@@ -110,7 +113,7 @@ fn pack_block(
     result[header_size..] == text and identical(model, LineModel.new(key, (old model).layout()))
   }
 
-  var body = model.encode(text, edit tally)
+  var body = model.encode(text, edit tally, is_mid_line)
   if body.size >= text.size {
     body = copy text
     model.restart(key)

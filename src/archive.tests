@@ -316,3 +316,13 @@ test "a file with a layout is refused if it's cut or changed anywhere" {
     expect problem is not none and text.starts_with(output)
   }
 }
+
+test "the end of a line that's longer than a block isn't a record of a named layout" {
+  record = sample_text(1)
+  text = concat(["7".repeat(each(200, 400)), record, record])
+  expect unpacked(packed(text, 200, named_layout())) == text
+
+  var input = reader_of(text)
+  tally = pack(edit input, named_layout(), _ => {}, 200).lines
+  expect tally.requests + tally.replies == 1
+}

@@ -77,14 +77,21 @@ pub fn LineModel.restart(edit self, key: HashKey) {
   if edit @fields is some(fields) { fields.restart() }
 }
 
-pub simd fn LineModel.encode(edit self, text: [u8], edit tally: Tally) -> List<u8> {
+// If the text begins in the middle of a line, that line is too long to be a record of a named
+// layout. Version 1 takes no notice, and its bytes have to stay as they are.
+pub simd fn LineModel.encode(
+  edit self,
+  text: [u8],
+  edit tally: Tally,
+  is_mid_line: Bool = false,
+) -> List<u8> {
   precision = @fields.map(named => fields.precision_of(named.layout, text))
   var encoder = Encoder.new(), at: Size = 0
   while at < text.size {
-    at += (if precision is some(chosen) {
-      @encode_row(edit encoder, text[at..], chosen, edit tally)
-    } else {
-      @encode_line(edit encoder, text[at..], edit tally)
+    at += (match precision {
+      none => @encode_line(edit encoder, text[at..], edit tally)
+      some(_) if at == 0 and is_mid_line => @encode_other(edit encoder, text, edit tally)
+      some(chosen) => @encode_row(edit encoder, text[at..], chosen, edit tally)
     }) catch Damaged {} {
       panic("the encoder only codes possible values")
     }
