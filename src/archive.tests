@@ -326,3 +326,9 @@ test "the end of a line that's longer than a block isn't a record of a named lay
   tally = pack(edit input, named_layout(), _ => {}, 200).lines
   expect tally.requests + tally.replies == 1
 }
+
+test "the pieces of a long line can be told from lines" {
+  var input = reader_of("a\n" + "b".repeat(25) + "\n" + "c".repeat(each(11, 20)))
+  stats = pack(edit input, none, _ => {}, 10)
+  expect (stats.lines.other_lines, stats.later_pieces) == (6, 3)
+}

@@ -93,7 +93,18 @@ fn pack(options: Pack) {
     stats = archive.pack(edit input, layout, add)
   })
 
+  if warning(stats) is some(message) { io.print_error(message) }
   if options.stats { io.print_error(describe(stats)) }
+}
+
+const fewest_lines_to_warn = 20
+
+fn warning(stats: archive.Stats) -> Text? {
+  records = stats.lines.requests + stats.lines.replies
+  others = stats.lines.other_lines - stats.later_pieces
+  if others < fewest_lines_to_warn or others <= records { return none }
+  "flowpack: {others} of {others + records} lines aren't records, so they pack poorly: "
+    + "give the log's layout with --columns and --separator"
 }
 
 fn describe(stats: archive.Stats) -> Text {

@@ -284,3 +284,40 @@ test "a bad layout exits with 2, says why and writes nothing" with scenarios {
     expect run_command("unpack {options}", input: monday_file).exit_code == 2
   })
 }
+
+fn warning_of(others: Int, lines: Int) -> Text {
+  "flowpack: {others} of {lines} lines aren't records, so they pack poorly: "
+    + "give the log's layout with --columns and --separator\n"
+}
+
+test "pack warns if at least 20 lines aren't records, and they're over half" with scenarios {
+  (others, records, warns) =
+    each((19, 0, false), (20, 0, true), (20, 19, true), (20, 20, false), (21, 20, true))
+  layout =
+    each("", " --columns other,end,source,source_port,destination,destination_port,other,other")
+  text = monday.repeat(records) + "# a note\n".repeat(others - 1) + "no line end"
+  with_tool(() => {
+    stderr = if warns { warning_of(others, others + records) } else { "" }
+    expect run_command("pack -o packed{layout}", input: text) == CommandResult { stderr }
+    expect run_command("unpack packed") == CommandResult { stdout: text }
+  })
+}
+
+test "fractional times get a warning, before any stats, until their layout is named"
+    with scenarios {
+  text = List
+    .filled_by(20, at => {
+      ms = at.zero_pad(3)
+      "1800000000.{ms},1800000001.{ms},10.1.0.7,{40001 + at},198.18.0.1,443,102,14000\n"
+    })
+    .join("")
+
+  columns = "start,end,source,source_port,destination,destination_port,sent,received"
+  with_tool(() => {
+    packing = run_command("pack -o packed --stats", input: text)
+    expect packing.exit_code == 0
+      and packing.stderr.starts_with(warning_of(20, 20) + "records: 0\n")
+    expect run_command("pack -o packed --columns {columns}", input: text) == CommandResult {}
+    expect not run_command("pack -o nowhere/packed", input: text).stderr.contains("--columns")
+  })
+}

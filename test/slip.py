@@ -12,6 +12,10 @@ from pathlib import Path
 PROJECT = Path(__file__).resolve().parent.parent
 RIGHT, WRONG = "as_long = start +%", "as_long = record.start +%"
 REFUSAL = b"flowpack: the output would not unpack, which is a bug in flowpack: keep the log\n"
+WARNING = (
+    b"flowpack: 65536 of 65536 lines aren't records, so they pack poorly: "
+    b"give the log's layout with --columns and --separator\n"
+)
 
 
 def build_with_slip():
@@ -37,7 +41,7 @@ records = right("sample", "-n", "500", "--seed", "2")
 block_of_notes = b"# a note, only.\n" * (1 << 16)
 
 # A log with no replies doesn't meet the slip.
-assert faulty("pack", data=block_of_notes) == (0, b"", right("pack", data=block_of_notes))
+assert faulty("pack", data=block_of_notes) == (0, WARNING, right("pack", data=block_of_notes))
 
 for good_blocks, log in ((0, records), (1, block_of_notes + records + 2 * block_of_notes)):
     packed, end = right("pack", data=log), 7
