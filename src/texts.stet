@@ -21,9 +21,9 @@ const slot_count = 1 << 12
 // The bytes of a value from this one on share their odds.
 const last_position = 47
 
-// A value in the window. When that fills, it's emptied, and a span from before is then only a poor
-// guess. Both ends still agree on what it means.
-data Span { from: u16 = 0, to: u16 = 0 }
+// A value in the window. Once that's full, new values go over the oldest, and a span of those is
+// then only a poor guess. Both ends still agree on what it means.
+data Span { from: u16 = 0, to: u16 = 0 } where from <= to <= window_size
 
 type Origin =
   | usual     // the last value for this service, in this direction
@@ -36,6 +36,7 @@ data Habit { origins: Odds = Odds.new(), last: Span = Span {} }
 // `bytes` go by their position in the value, which suits IDs and anything else with a fixed shape.
 pub type Texts {
   window: List<u8>,
+  next: Size,
   habits: List<Habit>,
   previous: Span,
   seen: List<Span>,
@@ -43,13 +44,14 @@ pub type Texts {
   sizes: Usual,
   bytes: List<Labels>,
 }
-  claim @window.size <= window_size and @habits.size == context_count
+  claim @window.size == window_size and @next <= window_size and @habits.size == context_count
   claim @seen.size == slot_count and @slots.digits == 3
   claim @bytes.size == last_position + 1 and every labels in @bytes { labels.digits == 2 }
 
 pub fn Texts.new() -> Texts {
   Texts {
-    window: [],
+    window: List.filled(window_size, u8(0)),
+    next: 0,
     habits: List.filled(context_count, Habit {}),
     previous: Span {},
     seen: List.filled(slot_count, Span {}),
@@ -83,20 +85,18 @@ pub simd fn Texts.code(
     :spelled => @spell(edit coder, field)
   }
 
-  text.extend(@window.slice(span.from, span.to) else fail Damaged {})
+  text.extend(@value_at(span))
   @habits[habit].last = span
   @previous = span
 }
 
 inline fn Texts.origin_of(self, field: [u8], usual: Span) -> Origin {
-  if @holds(usual, field) { return :usual }
-  if @holds(@previous, field) { return :previous }
-  if @holds(@seen[slot_of(field)], field) { :seen } else { :spelled }
+  if @value_at(usual) == field { return :usual }
+  if @value_at(@previous) == field { return :previous }
+  if @value_at(@seen[slot_of(field)]) == field { :seen } else { :spelled }
 }
 
-inline fn Texts.holds(self, span: Span, field: [u8]) -> Bool {
-  @window.slice(span.from, span.to) is some(value) and value == field
-}
+inline fn Texts.value_at(self, span: Span) -> [u8] { @window[span.from..span.to] }
 
 fn slot_of(value: [u8]) -> u16 {
   claim result < slot_count
@@ -107,22 +107,20 @@ fn slot_of(value: [u8]) -> u16 {
 simd fn Texts.spell(edit self, edit coder: any Coder, field: [u8]) -> Span {
   claim never panics
   claim if coder.is_encoder() and field.size <= max_line_size {
-    succeeds
-      and result.from <= result.to <= @window.size
-      and @window[result.from..result.to] == field
+    succeeds and @value_at(result) == field
   }
 
   size = @sizes.code(edit coder, u64(field.size))
   if size > max_line_size { fail Damaged {} }
-  if @window.size + Int(size) > window_size { @window.clear() }
 
-  from = @window.size
+  from = if @next + Int(size) <= window_size { @next } else { 0 }
   for at in 0..Int(size) {
     byte = if coder.is_encoder() { field[at] } else { 0 }
-    @window.push(u8(@bytes[min(at, last_position)].code(edit coder, byte)))
+    @window[from + at] = u8(@bytes[min(at, last_position)].code(edit coder, byte))
   }
 
-  span = Span { from: u16(from), to: u16(@window.size) }
-  @seen[slot_of(@window[from..])] = span
+  @next = from + Int(size)
+  span = Span { from: u16(from), to: u16(@next) }
+  @seen[slot_of(@value_at(span))] = span
   span
 }

@@ -44,13 +44,35 @@ def noise(piece):
     return hashlib.shake_256(str(piece).encode()).digest(16 * LINES)
 
 
+FLOW = "source,source_port,destination,destination_port"
+
+
+def always_new(piece):
+    """Every time, count and other column is new on every line, and none is a time or a count."""
+    return "".join(
+        f"10.0.0.1,{piece},10.0.0.2,{n % 65536},s{n},e{n},-{n},0{n},{n * n},id{n * n:x}\n"
+        for n in range(piece * LINES // 2, (piece + 1) * LINES // 2)
+    ).encode()
+
+
+def widest(piece):
+    """Lines have the most columns and the most bytes, which move from column to column."""
+    lines = []
+    for n in range(piece * 4, (piece + 1) * 4):
+        others = [f"{n:x}"] * 60
+        room = 4096 - len(",".join(["::1,1,::2,2", *others]) + "\n")
+        others[n % 60] += hashlib.shake_256(str(n).encode()).hexdigest(room)[:room]
+        lines.append(",".join(["::1,1,::2,2", *others]) + "\n")
+    return "".join(lines).encode()
+
+
 def peak_of(process):
     with open(f"/proc/{process.pid}/status") as status:
         return next(int(line.split()[1]) * 1024 for line in status if line.startswith("VmHWM:"))
 
 
-def check(make_piece):
-    pack = subprocess.Popen([PROGRAM, "pack"], stdin=subprocess.PIPE, stdout=subprocess.PIPE)
+def check(make_piece, *options):
+    pack = subprocess.Popen([PROGRAM, "pack", *options], stdin=subprocess.PIPE, stdout=subprocess.PIPE)
     unpack = subprocess.Popen([PROGRAM, "unpack"], stdin=pack.stdout, stdout=subprocess.PIPE)
     pack.stdout.close()
     sent, returned = hashlib.sha256(), hashlib.sha256()
@@ -116,5 +138,7 @@ if not os.path.exists("/proc/self/status"):
 
 for make_piece in (strangers, answered, one_line, noise):
     check(make_piece)
+check(always_new, "--columns", FLOW + ",start,end,sent,received,other,other")
+check(widest, "--columns", FLOW + ",other" * 60)
 check_files()
 check_parts()
