@@ -44,9 +44,9 @@ def plain_counts(records):
     return paired, forgotten
 
 
-def check(name, records, max_bytes_per_record, line_end="\n"):
+def check(name, records, max_bytes_per_record, line_end="\n", options=()):
     text = "".join(",".join(map(str, record)) + line_end for record in records).encode()
-    packed = run(["pack", "--stats"], text)
+    packed = run(["pack", "--stats", *options], text)
     stats = dict(line.split(": ") for line in packed.stderr.decode().splitlines())
     print(f"{name}: {stats['bytes per record']} bytes per record")
     assert run(["unpack"], packed.stdout).stdout == text
@@ -140,6 +140,24 @@ packed = run(["pack"], text).stdout
 assert run(["unpack"], packed).stdout == text
 assert "csc" in storage_of(packed).replace("ss", "s"), storage_of(packed)
 pin(packed, "c273c858d3e015176398e8139b91926b90fd80dfbe374363783ae22215ce51d4")
+
+
+def collected(records):
+    """Each form of a time, and each way to code another column, at precisions that change."""
+    for at, (start, end, *flow, sent, received) in enumerate(records):
+        clock = f"{at // 3600 % 24:02}:{at // 60 % 60:02}:{at % 60:02}"
+        fraction = f".{below(10**9):09}"[: 2 + at // 20_000]
+        start = [start, f"{start}{fraction}", f"2027-02-28T{clock}{fraction}Z", "-"][at // 50 % 4]
+        end = [f"{end}.50", f"2028-02-29 {clock}", f"2027-02-30 {clock}"][below(3)]
+        label = ["", f"port {flow[3]}", f"id-{below(5000):x}", "x" * below(70), str(at)][below(5)]
+        yield (start, end, *flow, [sent, "-", "007"][at // 7 % 3], received, 1 + received // 1400, label)
+
+
+columns = "start,end,source,source_port,destination,destination_port,sent,received,other,other"
+pin(
+    check("more than the tables hold, in a named layout", list(collected(churn())), 16, options=["--columns", columns]),
+    "21a7b57ca62e40d3abdaf6ba296d3b4f28e34cb847cb1c9c3d405441f2fef6ea",
+)
 
 for text in (rng.randbytes(3 << 20), b"x" * (3 << 20), b"\n" * (1 << 20)):
     packed = run(["pack"], text).stdout

@@ -43,6 +43,10 @@ block_of_notes = b"# a note, only.\n" * (1 << 16)
 # A log with no replies doesn't meet the slip.
 assert faulty("pack", data=block_of_notes) == (0, WARNING, right("pack", data=block_of_notes))
 
+columns = "start,end,source,source_port,destination,destination_port,other,other"
+code, message, printed = faulty("pack", "--columns", columns, data=records)
+assert (code, message, printed) == (1, REFUSAL, right("pack", "--columns", columns)[:17])
+
 for good_blocks, log in ((0, records), (1, block_of_notes + records + 2 * block_of_notes)):
     packed, end = right("pack", data=log), 7
     for _ in range(good_blocks):
