@@ -13,9 +13,33 @@ import ./times { Time }
 // A line as it's given to the models. The decoder has only the record.
 pub data Entry { record: Record, fields: List<[u8]> = [], start: Stamp? = none, end: Stamp? = none }
 
+// Whether a field is what its column's part of the record stands for.
+spec fn Entry.explains(self, field: [u8], column: Column) -> Bool {
+  match column {
+    :start => @start is none
+      or (@start is some(stamp) and stamp.ticks == @record.start and field == stamp.time.text())
+    :end => @end is none
+      or (@end is some(stamp) and stamp.ticks == @record.end and field == stamp.time.text())
+    :sent => @record.sent == 0 or field == decimal(@record.sent)
+    :received => @record.received == 0 or field == decimal(@record.received)
+    else => rows.spells(field, column, @record.flow)
+  }
+}
+
+pub spec fn Entry.fits(self, layout: Layout) -> Bool {
+  @fields.size == layout.columns.size and every at, field in @fields {
+    field.size <= rows.max_line_size and @explains(field, layout.columns[at])
+  }
+}
+
 // Where the row has no time or no count, the record has one that's cheap to code: the time of the
 // record before, or a count of 0.
 pub fn Entry.of(layout: Layout, take row: Row, precision: Precision, previous: Times) -> Entry {
+  proved require row.fits(layout)
+  claim never panics
+  claim result.fits(layout) and result.fields == (old row).fields
+  claim result.record.flow == (old row).flow and result.record.line_end == (old row).line_end
+
   start = time_in(layout, row, :start).map(time => precision.stamp(time))
   end = time_in(layout, row, :end).map(time => precision.stamp(time))
   record = Record {
@@ -31,21 +55,34 @@ pub fn Entry.of(layout: Layout, take row: Row, precision: Precision, previous: T
 }
 
 fn time_in(layout: Layout, row: Row, column: Column) -> Time? {
-  times.parse(row.fields[try layout.columns.find(column)])
+  proved require row.fits(layout) and column is not :other
+  claim if result is some(time) {
+    every at, each in layout.columns { each != column or row.fields[at] == time.text() }
+  }
+
+  times.parse(row.fields[try layout.position(column)])
 }
 
 fn count_in(layout: Layout, row: Row, column: Column) -> u64? {
-  record.parse_number(row.fields[try layout.columns.find(column)])
+  proved require row.fits(layout) and column is not :other
+  claim if result is some(count) {
+    every at, each in layout.columns { each != column or row.fields[at] == decimal(count) }
+  }
+
+  record.parse_number(row.fields[try layout.position(column)])
 }
 
 const sampled_lines = 64
 
 // Looks at lines from all over a block, since neighbors may have the very same time.
 pub fn precision_of(layout: Layout, text: [u8]) -> Precision {
+  claim never panics
+
   var sampled = List<Time>(), at: Size = 0
   while at < text.size {
     if rows.parse(layout, text[at..]) is some(row) {
-      sampled.extend([Column.start, :end].filter_map(column => time_in(layout, row, column)))
+      if time_in(layout, row, :start) is some(time) { sampled.push(time) }
+      if time_in(layout, row, :end) is some(time) { sampled.push(time) }
     }
 
     at += text.size / sampled_lines
@@ -70,6 +107,7 @@ fn Habits.new() -> Habits {
 
 pub type Fields { pub readonly layout: Layout, habits: List<Habits> }
   claim @habits.size == @layout.columns.size
+  claim every method { @layout == old @layout }
 
 pub fn Fields.new(layout: Layout) -> Fields {
   Fields { layout, habits: List.filled(layout.columns.size, Habits.new()) }
@@ -90,10 +128,24 @@ pub simd fn Fields.code(
   entry: Entry,
   edit text: List<u8>,
 ) {
+  proved require not coder.is_encoder() or entry.fits(@layout)
   claim never panics
+  claim if succeeds { text.size > old text.size }
+  claim if coder.is_encoder() {
+    succeeds
+      and text
+        == old text
+          + rows.joined(entry.fields, @layout.separator.byte)
+          + entry.record.line_end.bytes()
+  }
 
   Record { start, end, flow, sent, received, line_end } = entry.record
   for at, column in @layout.columns {
+    invariant text.size >= old text.size and @layout == old @layout
+    invariant if coder.is_encoder() {
+      text == old text + rows.joined(entry.fields[..at], @layout.separator.byte)
+    }
+
     if at > 0 { text.push(@layout.separator.byte) }
     field = if coder.is_encoder() { entry.fields[at] } else { "".bytes }
     edit habits = @habits[at]
@@ -122,6 +174,14 @@ inline fn Habits.code_time(
   field: [u8],
   edit text: List<u8>,
 ) {
+  claim text.size >= old text.size
+  claim if coder.is_encoder()
+      and field.size <= rows.max_line_size
+      and (stamp is none
+        or (stamp is some(given) and given.ticks == ticks and field == given.time.text())) {
+    succeeds and text == old text + field
+  }
+
   if @forms.code(edit coder, ticks, stamp) is some(time) {
     time.write(edit text)
   } else {
@@ -138,6 +198,13 @@ inline fn Habits.code_count(
   field: [u8],
   edit text: List<u8>,
 ) {
+  claim text.size >= old text.size
+  claim if coder.is_encoder()
+      and field.size <= rows.max_line_size
+      and (count == 0 or field == decimal(count)) {
+    succeeds and text == old text + field
+  }
+
   if count == 0 and @code_is_text(edit coder, context, field != "0".bytes) {
     @texts.code(edit coder, context, field, edit text)
   } else {
@@ -153,6 +220,11 @@ inline fn Habits.code_other(
   field: [u8],
   edit text: List<u8>,
 ) {
+  claim text.size >= old text.size
+  claim if coder.is_encoder() and field.size <= rows.max_line_size {
+    succeeds and text == old text + field
+  }
+
   number = record.parse_number(field)
   if @code_is_text(edit coder, context, number is none) {
     @texts.code(edit coder, context, field, edit text)

@@ -64,6 +64,10 @@ pub fn Layout.named(list: Str, separator_name: Str) -> Layout {
 }
 
 pub fn Layout.of(columns: [Column], separator: Separator) -> Layout? {
+  claim every layout: Layout {
+    if layout.columns == columns and layout.separator == separator { result == layout }
+  }
+
   if columns.size > max_columns { return none }
   for column in Column.all {
     if not (column.fewest <= columns.count(each => each == column) <= column.most) { return none }
@@ -72,18 +76,30 @@ pub fn Layout.of(columns: [Column], separator: Separator) -> Layout? {
   Layout { columns, separator }
 }
 
+// Returns the only place that a column other than `other` has.
+pub fn Layout.position(self, column: Column) -> Size? {
+  proved require column is not :other
+  claim if result is some(at) { at < @columns.size }
+  claim every at, each in @columns { (each == column) == (result == at) }
+
+  @columns.find(column)
+}
+
 // A byte for the separator, and one for each column.
 pub fn Layout.bytes(self) -> List<u8> {
-  claim result.size == 1 + @columns.size
+  claim result.size == 1 + @columns.size and result[0] == Int(@separator)
+  claim every at, column in @columns { result[1 + at] == Int(column) }
 
   concat([[u8(Int(@separator))], @columns.map(column => u8(Int(column)))])
 }
+
+// The layout that's stored is the one that was named.
+pub proof fn reads_back(layout: Layout) { claim Layout.from_bytes(layout.bytes()) == layout }
 
 pub fn Layout.from_bytes(bytes: [u8]) -> Layout? {
   claim never panics
 
   separator = try Separator.all.get(try bytes.first())
-  var columns = List<Column>()
-  for byte in bytes[1..] { columns.push(try Column.all.get(byte)) }
-  Layout.of(columns, separator)
+  if bytes[1..].any(byte => byte >= Column.all.size) { return none }
+  Layout.of(bytes[1..].map(byte => Column.all[byte]), separator)
 }

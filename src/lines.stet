@@ -34,6 +34,7 @@ pub type LineModel {
 }
   claim 0 <= @previous_kind < 16
   claim @bytes.size == 256 and every labels in @bytes { labels.digits == 2 }
+  claim every method { @layout() == (old self).layout() }
 
 // The requests that are waiting, oldest first.
 spec fn LineModel.requests(self) -> [Record] { @predictor.waiting.listed() }
@@ -132,6 +133,18 @@ simd fn LineModel.encode_row(
   precision: Precision,
   edit tally: Tally,
 ) -> Size {
+  require @fields is not none
+  claim succeeds and result <= text.size and (result > 0 or text.is_empty())
+  claim if @layout() is some(layout) and rows.parse(layout, text) is some(row) {
+    parsed = Entry.of(layout, row, precision, old @predictor.previous).record
+    succeeds
+      and result == row.size
+      and parsed.flow == row.flow
+      and @requests() == (old self).requests_after(parsed)
+  } else {
+    @requests() == (old self).requests()
+  }
+
   fields = @fields else panic("only a named layout has rows")
   row = rows.parse(fields.layout, text) else return @encode_other(edit encoder, text, edit tally)
   size = row.size
@@ -141,6 +154,7 @@ simd fn LineModel.encode_row(
   var coded = List<u8>()
   coded.reserve(size + spare_room)
   @finish_record(edit encoder, entry, is_reply, edit coded)
+  prove coded == text[..size]
   if coded != text[..size] { panic("a line would have unpacked differently") }
   size
 }
@@ -151,6 +165,9 @@ simd fn LineModel.encode_other(
   text: [u8],
   edit tally: Tally,
 ) -> Size {
+  claim succeeds and result <= text.size and (result > 0 or text.is_empty())
+  claim @requests() == (old self).requests()
+
   tally.other_lines += 1
   _ = @code_kind(edit encoder, :other)
   size = min(text.find_or_end('\n') + 1, text.size)
@@ -195,6 +212,8 @@ inline fn LineModel.finish_record(
   is_reply: Bool,
   edit text: List<u8>,
 ) {
+  proved require not coder.is_encoder() or (@layout() is some(layout) and entry.fits(layout))
+
   edit fields = @fields else return entry.record.write(edit text)
   Flow { source, destination } = entry.record.flow
   place = @predictor.place_of(if is_reply { source.port } else { destination.port })

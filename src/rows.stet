@@ -30,16 +30,19 @@ pub spec fn spells(field: [u8], column: Column, flow: Flow) -> Bool {
   }
 }
 
+pub spec fn Row.fits(self, layout: Layout) -> Bool {
+  @fields.size == layout.columns.size and every at, field in @fields {
+    field.size <= max_line_size and spells(field, layout.columns[at], @flow)
+  }
+}
+
 // Reads the record on the first line of `text`.
 pub fn parse(layout: Layout, text: [u8]) -> Row? {
   claim never panics
   claim if result is some(row) {
     0 < row.size <= min(text.size, max_line_size)
       and text[..row.size] == joined(row.fields, layout.separator.byte) + row.line_end.bytes()
-      and row.fields.size == layout.columns.size
-      and every at, field in row.fields {
-        field.size <= max_line_size and spells(field, layout.columns[at], row.flow)
-      }
+      and row.fits(layout)
   }
 
   line = text[..try text.first_items(max_line_size).find('\n')]
@@ -73,10 +76,16 @@ fn split(line: [u8], separator: u8) -> List<[u8]> {
 }
 
 fn parse_endpoint(layout: Layout, fields: [[u8]], address: Column, port: Column) -> Endpoint? {
-  proved require fields.size == layout.columns.size
+  proved require fields.size == layout.columns.size and address is not :other and port is not :other
+  claim if result is some(endpoint) {
+    every at, column in layout.columns {
+      (column != address or fields[at] == addr.text_of(endpoint.address))
+        and (column != port or fields[at] == decimal(endpoint.port))
+    }
+  }
 
   Endpoint {
-    address: try record.parse_address(fields[try layout.columns.find(address)]),
-    port: try u16.of(try record.parse_number(fields[try layout.columns.find(port)])),
+    address: try record.parse_address(fields[try layout.position(address)]),
+    port: try u16.of(try record.parse_number(fields[try layout.position(port)])),
   }
 }

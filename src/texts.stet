@@ -70,6 +70,7 @@ pub simd fn Texts.code(
   edit text: List<u8>,
 ) {
   claim never panics
+  claim text.size >= old text.size
   claim if coder.is_encoder() and field.size <= max_line_size {
     succeeds and text == old text + field
   }
