@@ -158,3 +158,10 @@ test "mixing forms costs little more than saying which each time has" {
   mixed = bytes_per_record(ms => ["{ms}", as_seconds(ms), as_date(ms)][rng.below(3)])
   expect mixed < bytes_per_record(ms => "{ms}") + 0.55  // The choices alone take 0.4.
 }
+
+test "a few dates among milliseconds take little room, and so does the reverse" {
+  var rng = random.new(1)
+  share = each(0.05, 0.95)
+  mixed = bytes_per_record(ms => if rng.chance(share) { as_date(ms) } else { "{ms}" })
+  expect mixed < bytes_per_record(ms => "{ms}") + 0.2
+}

@@ -17,6 +17,17 @@ fn Stamp.of(time: Time, scale: Decimals) -> Stamp? {
   Stamp { time, scale, ticks: try whole.checked_add(leading_digits(time, scale)) }
 }
 
+// Takes a coarser scale if it has to.
+fn Stamp.nearest(time: Time, wanted: Decimals) -> Stamp {
+  claim result.time == time
+
+  for scale in reverse 1..=wanted {
+    if Stamp.of(time, scale) is some(stamp) { return stamp }
+  }
+
+  Stamp { time, scale: 0, ticks: time.whole }
+}
+
 // Returns the first `count` decimals, with zeros for any that aren't written.
 inline fn leading_digits(time: Time, count: Decimals) -> u64 {
   if time.decimals <= count {
@@ -44,28 +55,36 @@ pub data Precision { scale: Decimals = 0, typical: u64 = 0 }
 pub fn Precision.of(sampled: [Time]) -> Precision {
   var fine = sampled.filter_map(time => {
     if time.fraction == 0 { return none }
-    Precision { scale: needed_decimals(time.fraction, time.decimals) }.stamp(time)
+    Stamp.nearest(time, needed_decimals(time.fraction, time.decimals))
   })
 
-  if 8 * fine.size <= sampled.size { return Precision {} }
+  if 8 * fine.size <= sampled.size {
+    // If whole numbers come in two units, only the smaller can count both.
+    wholes = sampled.map(time => time.whole).sorted()
+    return Precision { scale: 0, typical: wholes.get(7 * wholes.size / 8) else 0 }
+  }
+
   fine.sort_by(stamp => (stamp.scale, stamp.ticks))
   middle = fine[fine.size / 2]
   Precision { scale: middle.scale, typical: middle.ticks }
 }
 
+// A whole number may be in any unit, such as milliseconds among dates. So a time takes another
+// scale if that brings it close to the rest.
 pub fn Precision.stamp(self, time: Time) -> Stamp {
   claim result.time == time
 
-  var best = Stamp { time, scale: 0, ticks: time.whole }
-  for scale in reverse 1..=@scale {
-    stamp = Stamp.of(time, scale) else continue
-    if time.decimals > 0 or time.style is not :number { return stamp }
-
-    // A whole number may be in seconds like the others, or in a smaller unit.
-    if distance(stamp.ticks, @typical) < distance(best.ticks, @typical) { best = stamp }
+  usual = Stamp.nearest(time, @scale)
+  if @is_typical(usual) { return usual }
+  for scale in 0..=max_decimals {
+    if Stamp.of(time, scale) is some(stamp) and @is_typical(stamp) { return stamp }
   }
 
-  best
+  usual
+}
+
+inline fn Precision.is_typical(self, stamp: Stamp) -> Bool {
+  distance(stamp.ticks, @typical) <= @typical / 64
 }
 
 // None stands for a field that isn't a time.

@@ -18,7 +18,7 @@ test "a few finer times don't change the scale" {
 }
 
 test "one moment has the same ticks in every form" {
-  precision = precision_of(["1800000000.532"])
+  precision = precision_of([each("1800000000.532", "1800000000532")])
   text = each(
     "1800000001",
     "1800000001000",

@@ -156,7 +156,7 @@ def collected(records):
 columns = "start,end,source,source_port,destination,destination_port,sent,received,other,other"
 pin(
     check("more than the tables hold, in a named layout", list(collected(churn())), 16, options=["--columns", columns]),
-    "21a7b57ca62e40d3abdaf6ba296d3b4f28e34cb847cb1c9c3d405441f2fef6ea",
+    "3965e3c4d08a5e9b419e63527749a364de62130a92160c7c51fefa180a7a56e2",
 )
 
 for text in (rng.randbytes(3 << 20), b"x" * (3 << 20), b"\n" * (1 << 20)):
