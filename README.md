@@ -23,7 +23,7 @@ end. Each part is checked by itself, so **a whole part that's missing or moved c
 can a cut exactly between two parts.**
 
 ## Records
-A record is a line of `start,end,source,source_port,destination,destination_port,sent,received`:
+Without `--columns`, a record is a line of `start,end,source,source_port,destination,destination_port,sent,received`:
 
     1800000000000,1800000000532,10.1.0.169,34776,198.18.0.14,443,2087,15050
     1800000000013,1800000000532,198.18.0.14,443,10.1.0.169,34776,15050,2087
@@ -31,11 +31,43 @@ A record is a line of `start,end,source,source_port,destination,destination_port
 Times, in any unit, and byte counts are whole numbers below 2^64, with no leading zeros. Addresses
 are IPv4, or IPv6 in its standard short form. A line ends with LF or CR LF. Any other line, such as
 a heading, comes back exactly too but takes far more room. `--stats` counts those as "other lines".
-A log in another layout is all other lines, and packs worse than with `gzip`.
+If there are at least 20, and they're over half of all lines, `pack` warns on standard error and
+still exits with 0. That usually means that the log has another layout, which needs naming.
 
 A record is a reply if its addresses and ports are those of a waiting request, swapped. Times and byte
 counts play no part, and "oldest" means first in the input. Every other record is a request. Up to
 16,384 can wait, with no time limit, and only then does a new one push out the oldest.
+
+## Other layouts
+`--columns` names a line's columns in order, 64 at most: `source`, `source_port`, `destination` and
+`destination_port` once each, `start`, `end`, `sent` and `received` at most once each, and `other` for
+each of the rest. `--separator` is `comma` (the default), `tab`, `space` or `bar`. This log is the
+sample with tabs, times in seconds, a protocol and a count of packets:
+
+    1800000000.000	1800000000.532	10.1.0.169	198.18.0.14	34776	443	TCP	2	2087	15050
+
+    tmp/main pack log.tsv -o log.fp --separator tab \
+      --columns start,end,source,destination,source_port,destination_port,other,other,sent,received
+    tmp/main unpack log.fp | cmp - log.tsv
+
+A million such records take 76 bytes each as text, 17.7 with `gzip -9`, 24.5 packed with no
+`--columns`, and **3.67** with it. The layout is stored in the packed file, so `unpack` needs no option,
+and parts with different layouts can be joined. A wrong layout only takes more room.
+
+A line is then a record if it ends with LF or CR LF, has at most 4,096 bytes, has just those columns,
+and spells its addresses and ports as above. Every separator splits, with no quoting. The remaining
+columns may hold anything or nothing, and records pair as above.
+
+A `start` or an `end` takes little room as a whole number, as a number with 1 to 9 decimals, or as a
+date from 1970 on, such as `2027-01-15 08:00:00` or `2027-01-15T08:00:00.532Z`. Forms may be mixed, and
+each comes back as it was written. These sizes were measured on a million sample records:
+
+| With | Bytes per record |
+|-|-|
+| times as seconds or dates with three decimals | 3.61 |
+| an `other` column that's constant, or that's `TCP` or `UDP` by the service | 0.002 more |
+| a count of packets, 1 + sent / 1400 | 0.06 more |
+| a random ID of 16 hexadecimal digits, which is 8 bytes | 8.05 more |
 
 ## Limits
 - **Damage loses all that follows it,** later parts included. So if `pack >> month.fp` fails partway,
@@ -44,6 +76,8 @@ counts play no part, and "oldest" means first in the input. Every other record i
   can stop it for the rest of the log. In a trial, records grew from 3.3 to 5.3 bytes. None is lost.
 - **A small range of ports costs a byte more per request.** That's for a machine that cycles through
   about 1,024 or fewer, as behind some NATs.
+- **With `--separator space`, only a date with a `T` is packed as a time.** A space would split it.
+- **A file packed with `--columns` is format version 2,** which older programs refuse.
 
 ## How it packs
 | It codes | By | In src/ |
@@ -52,6 +86,9 @@ counts play no part, and "oldest" means first in the input. Every other record i
 | A request's addresses | how busy each machine is, and its usual partners | directory.stet, machines.stet |
 | Its source port | the step from that machine's last one | ports.stet |
 | Times and byte counts | the habits of its service | services.stet, habits.stet |
+| A fractional time or a date | counting it in ticks as fine as the log's clock | times.stet, ticks.stet |
+| A number in an `other` column | its service, the line before or the byte counts | counts.stet |
+| Any other field | its service, or what its column has held lately | texts.stet |
 
 All of those feed one range coder. The top of src/archive.stet describes the file.
 
@@ -59,32 +96,37 @@ The sample's records take 68 bytes each as text, 15.2 with `gzip -9`, 11.7 with 
 packed. That traffic is made up to have these habits, so a real log may take more. One core of a
 server packs and checks nearly 2 million of them a second, and unpacks about 3.5 million. Other lines
 pack at about 28 MB a second. Packing 100 million records (6.8 GB) took 48 MB of memory, and the most
-seen on any input was 66 MB.
+seen on any input was 66 MB. Packing with `--columns` takes about 1.5 times as long for the same
+columns, and each column takes some memory of its own. The most seen with 64 of them was 83 MB.
 
 ## What's proved
-**Pairing.** These are proved for packing one line. That the table is carried from line to line is
+**Pairing.** These are proved for packing one line, in any layout. That the table is carried from line to line is
 only tested, and it's emptied after a block that wouldn't shrink.
 - A record takes the oldest waiting request whose addresses and ports it swaps, if there is one.
   Just that request leaves the table, so it can't be answered again.
 - Any other record waits. It only pushes out a request when the table is full, and then the oldest.
 
 **Coming back exactly.** These parts are proved one by one. That they fit together is only tested.
-- If a line is read as a record, writing that record gives the very same bytes.
+- If a line is read as a record, writing that record gives the very same bytes. So does
+  writing a field that's read as a time.
+- A layout's stored bytes read back as that layout.
 - The range decoder gives back any series of symbols and bits that the encoder was given, if it's
   asked for them in the same order and with the same odds. Both learn the same from each symbol.
 - Whatever has been learned or forgotten, packing a record's fields can't fail or crash, and the
-  fields that were coded add up to that record.
+  fields that were coded add up to that record. In a named layout, they add up to its very line.
 - A block's header has its true sizes, and a block grows by no more than those 12 bytes. A stored
   block holds the text itself, and both ends start afresh after it.
 
 **Damage and memory**
 - No body of a block, however damaged, can crash the decoder or keep it running forever. Nor can any
   block do that to the check that `pack` makes.
-- The tables of requests, machines and services never outgrow their fixed limits.
+- The tables of requests, machines and services, and each column's recent values, never
+  outgrow their fixed limits.
 
 ## What's checked on every run
 - Packing only writes a block, header and all, once the code that `unpack` uses has turned it back
-  into exactly its text. That's checked in memory, and not read back from the disk.
+  into exactly its text, by the layout as it's stored. That's checked in memory, and not read
+  back from the disk.
 - Unpacking only writes a block once its CRC-32C has matched. That's for accidents, not tampering.
 - Packing stops if the fields that it coded don't add up to the record, though that's also proved.
 
@@ -94,14 +136,18 @@ only tested, and it's emptied after a block that wouldn't shrink.
   the encoder. The check above covers each block, but not the loops that read and write them.
   The tests use generated records and bytes, tables as small as one entry, and five million samples.
 - That `pack` stops at a block that wouldn't unpack. test/slip.py builds the program with a slip in it.
-- That every well-formed line is read as a record. One that wasn't would only take more room.
+- That every well-formed line is read as a record, and every time as a time. One that wasn't would
+  only take more room.
 - That joined files come back as their logs joined.
-- That a damaged or shortened file or part is refused, and that `-o` replaces a file whole or not at all.
+- That a damaged or shortened file, part or layout is refused, and that `-o` replaces a file whole
+  or not at all.
 - That a new file made from a private input is private, even while it's unfinished.
 - That the output can't be the input file (test/streams.py).
 - That patterned or hostile addresses don't slow down the search for a waiting request.
 - That the format doesn't change. test/version1/ has a file that must always unpack, and
-  test/shapes.py has digests of two large ones. They cover other lines, CR LF and stored blocks.
+  test/shapes.py has digests of two large ones. They cover other lines, CR LF and stored blocks. It has
+  a third for version 2.
 - That the program's memory stops growing, with more records or more parts, and stays under 64 MB on
   the logs in test/memory.py, which needs Linux.
-- The packed sizes, and the counts of `--stats`. Speed was measured by hand.
+- The packed sizes, the counts of `--stats`, the warning, and what's said of a bad `--columns`.
+  Speed was measured by hand.
