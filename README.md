@@ -23,7 +23,8 @@ end. Each part is checked by itself, so **a whole part that's missing or moved c
 can a cut exactly between two parts.**
 
 ## Records
-Without `--columns`, a record is a line of `start,end,source,source_port,destination,destination_port,sent,received`:
+Without `--columns`, a record is a line of
+`start,end,source,source_port,destination,destination_port,sent,received`:
 
     1800000000000,1800000000532,10.1.0.169,34776,198.18.0.14,443,2087,15050
     1800000000013,1800000000532,198.18.0.14,443,10.1.0.169,34776,15050,2087
@@ -96,12 +97,12 @@ The sample's records take 68 bytes each as text, 15.2 with `gzip -9`, 11.7 with 
 packed. That traffic is made up to have these habits, so a real log may take more. One core of a
 server packs and checks nearly 2 million of them a second, and unpacks about 3.5 million. Other lines
 pack at about 28 MB a second. Packing 100 million records (6.8 GB) took 48 MB of memory, and the most
-seen on any input was 66 MB. Packing with `--columns` takes about 1.5 times as long for the same
-columns, and each column takes some memory of its own. The most seen with 64 of them was 83 MB.
+seen without `--columns` was 66 MB. With it, the same columns take about 1.5 times as long to pack,
+and each takes some memory of its own. The most seen with 64 columns was 83 MB.
 
 ## What's proved
-**Pairing.** These are proved for packing one line, in any layout. That the table is carried from line to line is
-only tested, and it's emptied after a block that wouldn't shrink.
+**Pairing.** These are proved for packing one line, in any layout. That the table is carried from
+line to line is only tested, and it's emptied after a block that wouldn't shrink.
 - A record takes the oldest waiting request whose addresses and ports it swaps, if there is one.
   Just that request leaves the table, so it can't be answered again.
 - Any other record waits. It only pushes out a request when the table is full, and then the oldest.
