@@ -1,9 +1,10 @@
 # Notes
 
 ## Open questions about the spec
-- With `--separator space`, a date with a space in the middle is two columns, since every separator
-  splits. Neither half is one of the forms of a time, so such a log comes back but misses the size
-  of 3.8 bytes. That size is taken to be for dates with a `T`. Should a time of day be a form too?
+- Should `--delete` remove a log that another program still has open for writing, as `rm` and gzip
+  do? What it wrote next would be lost, so for now the log is packed and kept, and `pack` exits with 2.
+- Should `--delete` trust an `-o` that's a pipe, a device or `/dev/stdout`? `pack` can't tell that those
+  bytes were kept, so for now the log is packed and kept there too.
 
 ## What must always hold
 1. What `pack` wrote with success comes back exactly and in its original order, every record and any
@@ -17,21 +18,29 @@
 6. Packing takes one pass. Memory doesn't grow with the input, whatever its columns hold, or with the
    number of joined parts.
 7. Ordinary traffic takes a few bytes per record. The sample takes at most 3.8 in any order of columns,
-   with any separator, and with times as seconds or dates with three decimals. An `other` column adds
-   at most 0.1 if it's constant or follows from the service, and 0.5 if it's a count of packets. One
-   that's new on every line doesn't make the rest cost more.
+   with any separator, and with times as seconds or dates with three decimals (and a `T`, if the
+   separator is a space). An `other` column adds at most 0.1 if it's constant or follows from the
+   service, and 0.5 if it's a count of packets. One that's new on every line doesn't make the rest
+   cost more.
 8. A packed file stays readable, alone or joined to newer ones. Any change to how a line is coded needs
    a new format version. Without `--columns`, `pack` still writes version 1, byte for byte.
 9. A new `-o` file made from a private input file is never readable by anyone else, even unfinished.
 10. `pack` writes a block only once it has unpacked, as `unpack` would read it, to the text given.
+11. When `pack` fails, the log is left as it was. Without `--delete`, nothing is deleted.
+12. `--delete` only deletes a log once all that it holds is in the `-o` file, and that's on the disk.
+    That file has the same bytes and mode as without the option.
+13. With `--delete`, exit code 0 means that the log is packed and gone. If it's packed and not deleted,
+    the `-o` file stays, one line names the log and says why, and the exit code is 2.
 
 ## Other rules that a user would notice
 - A file named by `-o` is replaced whole or not at all. Ctrl-C or a kill leaves the unfinished part
   in a hidden file beside it, until the next run that writes to that name.
 - An input whose mode can't be seen counts as private. That's so of any standard input, even a pipe,
   on a system with no /dev/stdin. The umask still applies to mode 600, so it may take more away.
-- A log that's still growing is packed up to the size that it had at the start, with no warning. One
-  that shrinks meanwhile is refused as busy.
+- A log that's still growing is packed up to the size that it had at the start, with no warning
+  unless `--delete` has to keep it. One that shrinks meanwhile is refused as busy.
+- `--delete` removes only the name that it's given, so a log's other hard links stay. A read-only log
+  is deleted if its folder allows that. The warning and `--stats` come before the line about a kept log.
 - The output can't be the input file, whether each is named, linked to or redirected. That can't be
   seen through a pipe, as in `cat log | flowpack pack -o log`, and `> log` empties the log first.
 - Unpacking a damaged file to standard output prints the blocks before the damage, and then fails.
@@ -51,5 +60,6 @@
 - Names of columns and separators are in lower case, with no spaces around them. One message gives
   all that's wrong with a list of columns. An option that's given twice takes its last value.
 - A record's 4,096 bytes include its line end.
-- A leap second, February 30, a time with an offset such as `+01:00`, and a number with a leading zero
-  or of 2^64 or more are packed as text. The line is still a record, and only takes more room.
+- A leap second, February 30, a time of day alone, a time with an offset such as `+01:00`, and a number
+  with a leading zero or of 2^64 or more are packed as text. The line is still a record, and only takes
+  more room.
