@@ -2,6 +2,7 @@ import cli
 import io
 import system
 import ./archive
+import ./deletion
 import ./layout { BadLayout, Layout }
 import ./output
 import ./sample { Traffic }
@@ -22,6 +23,7 @@ data Pack {
   columns: Text?,
   separator: Text?,  // what's between those columns: comma (the default), tab, space or bar
   stats: Bool,       // say on standard error how well it packed
+  delete: Bool,      // then delete FILE, if it's a regular file and -o has saved all of it
 }
 
 data Unpack {
@@ -48,6 +50,7 @@ table Refusal | message: LogLine {
   same_file   | "the output would replace the input"
   to_terminal | "packed bytes don't belong on a terminal: use --out, or a pipe"
   no_columns  | "--separator needs --columns"
+  no_files    | "--delete needs both -o and a named FILE"
 }
 
 fn open_input(file: cli.FileOrDash?, out: cli.File?) -> io.Reader {
@@ -83,8 +86,16 @@ fn layout_of(options: Pack) -> Layout? {
   none
 }
 
+fn deletion_of(options: Pack) -> deletion.Plan? {
+  if not options.delete { return none }
+  log = options.file?.path() else fail Refusal.no_files
+  if options.out is none { fail Refusal.no_files }
+  deletion.Plan.new(log)
+}
+
 fn pack(options: Pack) {
   layout = layout_of(options)
+  to_delete = deletion_of(options)
   if writes_to_terminal(options.out) { fail Refusal.to_terminal }
   var input = open_input(options.file, options.out)
   privacy = output.privacy_of(options.file?.path())
@@ -95,6 +106,7 @@ fn pack(options: Pack) {
 
   if warning(stats) is some(message) { io.print_error(message) }
   if options.stats { io.print_error(describe(stats)) }
+  if to_delete is some(plan) { plan.carry_out(stats.text_bytes) }
 }
 
 const fewest_lines_to_warn = 20
@@ -158,6 +170,9 @@ fn main() -> u8 {
       archive.Problem(problem) => io.report(1, "flowpack: {problem.message}")
       Refusal(refusal) => io.report(2, "flowpack: {refusal.message}")
       BadLayout(bad) => io.report(2, "flowpack: {system.unquoted_line(bad.mistakes.join("; "))}")
+      deletion.NotRegular(odd) =>
+        io.report(2, "flowpack: --delete needs a regular file, and {odd.log} isn't one")
+      deletion.Kept(kept) => io.report(2, "flowpack: {kept}")
       io.Error(error) => io.report(2, "flowpack: {error}")
     }
   }

@@ -321,3 +321,103 @@ test "fractional times get a warning, before any stats, until their layout is na
     expect not run_command("pack -o nowhere/packed", input: text).stderr.contains("--columns")
   })
 }
+
+const day_log = """
+  start,end,source,source_port,destination,destination_port,sent,received
+  1800000000000,1800000000532,10.1.0.169,34776,198.18.0.14,443,2087,15050
+  1800000000013,1800000000532,198.18.0.14,443,10.1.0.169,34776,15050,2087
+
+  """
+
+const needs_files = "--delete needs both -o and a named FILE"
+
+test "--delete packs a log and deletes it, and a second run does no harm" with scenarios {
+  text = each(day_log, "")
+  with_tool(() => {
+    write_file("day.log", text)
+    expect run_command("pack day.log -o plain.fp") == CommandResult {}
+    expect run_command("pack day.log -o day.fp --delete") == CommandResult {}
+    expect read_file("day.log") is none
+    expect run_command("pack day.log -o day.fp --delete")
+      == refusal(2, "\"day.log\": no such file or folder")
+    expect read_file_bytes("day.fp") == read_file_bytes("plain.fp")
+    expect run_command("unpack day.fp") == CommandResult { stdout: text }
+  })
+}
+
+test "--delete works with a layout and --stats, once it has an output" with scenarios {
+  text = "1800000000.120\t10.1.0.7\t50001\t10.0.0.53\t53\tUDP\r\n"
+    + "1800000000.124\t10.0.0.53\t53\t10.1.0.7\t50001\tUDP\r\n# closed"
+  options =
+    "--delete --columns start,source,source_port,destination,destination_port,other --separator tab"
+  with_tool(() => {
+    write_file("logs/dns.tsv", text)
+    expect run_command("pack logs/dns.tsv {options}") == refusal(2, needs_files)
+    lost = run_command("pack logs/dns.tsv -o nowhere/dns.fp {options}")
+    expect lost.exit_code == 2 and lost.stderr.contains("nowhere")
+    expect read_file("logs/dns.tsv") == text
+
+    packing = run_command("pack logs/dns.tsv -o dns.fp --stats {options}")
+    expect packing.exit_code == 0 and packing.stdout.is_empty()
+    expect packing.stderr.contains("paired replies: 1")
+    expect read_file("logs/dns.tsv") is none
+    expect run_command("pack - -o dns.fp --delete", input: day_log) == refusal(2, needs_files)
+    expect run_command("unpack dns.fp") == CommandResult { stdout: text }
+  })
+}
+
+test "the warning about other lines doesn't stop the deletion" with scenarios {
+  with_tool(() => {
+    write_file("notes", "# a note\n".repeat(20))
+    expect run_command("pack notes -o packed --delete")
+      == CommandResult { stderr: warning_of(20, 20) }
+    expect read_file("notes") is none
+  })
+}
+
+test "a --delete that's refused writes and deletes nothing" with scenarios {
+  (arguments, message) = each(
+    ("log", needs_files),
+    ("-o packed", needs_files),
+    ("- -o packed", needs_files),
+    ("logs -o packed", "--delete needs a regular file, and logs isn't one"),
+    ("log -o ./log", "the output would replace the input"),
+    ("log -o packed --separator tab", "--separator needs --columns"),
+  )
+
+  with_tool(() => {
+    write_file("logs/old", log)
+    expect run_command("pack {arguments} --delete", input: log) == refusal(2, message)
+    expect read_file("log") == log and read_file("packed") is none
+  })
+}
+
+test "only pack takes --delete" with scenarios {
+  with_tool(() => {
+    write_file("monday.fp", monday_file)
+    expect run_command("unpack monday.fp -o made --delete").exit_code == 2
+    expect run_command("sample -o made --delete").exit_code == 2
+    expect read_file_bytes("monday.fp") == monday_file and read_file("made") is none
+    expect run_command("pack --help").stdout.contains("--delete")
+  })
+}
+
+test "whatever fails, the log is there or it's packed, and the exit code says which"
+    with scenarios {
+  out = each("packed", "old/packed")
+  with_tool(() => {
+    write_file("old/packed", monday_file)
+    exit_code = simulate(() => {
+      packing = run_command("pack log -o {out} --delete")
+
+      // This is asked at once, since `simulate` follows a failed sync with a power cut. If that
+      // sync was the deletion's, the log is then back, as it would be after `rm`.
+      if packing.exit_code == 0 { expect read_file("log") is none }
+      packing.exit_code
+    })
+
+    if exit_code is 1 | 2 { expect read_file("log") == log }
+    scenarios.power_loss()
+    expect read_file("log") == log or run_command("unpack {out}") == CommandResult { stdout: log }
+  })
+}
