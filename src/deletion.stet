@@ -4,16 +4,19 @@ import file_details
 import io
 import system
 import unix { Metadata }
+import ./archive { Stats }
 
 pub data NotRegular { log: Text }
 
 // The log was packed, but not deleted.
 pub data Kept { log: Text, why: Why }
-pub type Why = changed | failed(system.FsError)
+pub type Why = not_saved | in_use | changed | failed(system.FsError)
 
 pub Kept is Shown {
   fn text(self) -> LogLine {
     why: LogLine = match @why {
+      :not_saved => "--delete can't rely on an output that's a stream or a device, or has changed"
+      :in_use => "a program still has it open for writing"
       :changed => "it changed while it was being packed"
       :failed(reason) => "{reason}"
     }
@@ -22,21 +25,21 @@ pub Kept is Shown {
   }
 }
 
-// A log to delete, as it was before any of it was read.
-pub type Plan { log: Path, seen: Metadata }
+// A log to delete and its output, as they were before any of it was read.
+pub type Plan { log: Path, seen: Metadata, out: Path, old_out: io.Stat? }
 
-pub fn Plan.new(log: Path) -> Plan {
+pub fn Plan.new(log: Path, out: Path) -> Plan {
   if file_details.metadata(log, follow: false) is some(found) and found.kind is not :file {
     fail NotRegular { log: log.display() }
   }
 
   // A log that can't be opened is reported as it is without --delete.
-  Plan { log, seen: file_details.metadata_of(io.open(log)) }
+  Plan { log, seen: file_details.metadata_of(io.open(log)), out, old_out: io.stat(out) }
 }
 
 // Call this once the packed file is saved, and do nothing after it that could fail.
-pub fn Plan.carry_out(self, text_bytes: Int) {
-  why = @try_to_delete(text_bytes) catch e { some(Why.failed(e.reason)) }
+pub fn Plan.carry_out(self, stats: Stats) {
+  why = @try_to_delete(stats) catch e { some(Why.failed(e.reason)) }
   if why is some(reason) { fail Kept { log: @log.display(), why: reason } }
 
   // The log is gone, so it's too late to fail. At worst, a power cut would bring it back.
@@ -44,10 +47,25 @@ pub fn Plan.carry_out(self, text_bytes: Int) {
 }
 
 // Returns why the log has to stay, or none if it's deleted.
-fn Plan.try_to_delete(self, text_bytes: Int) -> Why? {
-  if text_bytes != @seen.size or not @is_unchanged() { return :changed }
+fn Plan.try_to_delete(self, stats: Stats) -> Why? {
+  if @new_output()?.size != stats.packed_bytes { return :not_saved }
+
+  // What a writer added later would go to a file with no name. Not every system can tell.
+  if io.is_open_for_writing(@log) == true { return :in_use }
+  if stats.text_bytes != @seen.size or not @is_unchanged() { return :changed }
   file_changes.remove_file(@log, durable: false)
   none
+}
+
+// A save syncs a new file and gives it the output's name. A pipe, a device or a redirected stream
+// is written in place instead, with no sync, so that's none here.
+fn Plan.new_output(self) -> io.Stat? {
+  now = try io.stat(@out)
+  if now.kind is not :file or (@old_out is some(before) and before.is_same_file(now)) {
+    return none
+  }
+
+  now
 }
 
 fn Plan.is_unchanged(self) -> Bool {

@@ -2,15 +2,23 @@ import system { FakeDisk }
 
 with Fs, Disk, FileInfo, FileControl = FakeDisk.new()
 
-fn planned() -> Plan {
+const stats = Stats { text_bytes: 4, packed_bytes: 6 }
+
+// A log that has just been packed.
+fn planned(mode: Int = 0o644) -> Plan {
+  require 0 <= mode <= 0o777
+
   io.save("log", "text")
-  Plan.new("log")
+  file_details.chmod("log", mode)
+  plan = Plan.new("log", "out")
+  io.save("out", "packed")
+  plan
 }
 
 test "a link is refused, wherever it leads" {
   io.save("log", "text")
   file_details.make_symlink(each("log", "nowhere"), "link")
-  expect Plan.new("link") fails NotRegular { log: "link" }
+  expect Plan.new("link", "out") fails NotRegular { log: "link" }
 }
 
 type Meddling = add_to | rewrite | rewrite_and_backdate | replace | rotate | swap_for_link
@@ -37,13 +45,17 @@ test "a log that has changed in any way is kept" {
   plan = planned()
   meddle(each(Meddling.all), plan.seen)
   names = io.list_names(".")
-  expect plan.carry_out(4) fails Kept { log: "log", why: :changed }
+  expect plan.carry_out(stats) fails Kept { log: "log", why: :changed }
   expect io.list_names(".") == names
 }
 
 test "a log is kept unless just as many bytes were packed as it has" {
   plan = planned()
-  expect plan.carry_out(each(0, 3, 5)) fails Kept { log: "log", why: :changed }
+  expect plan.carry_out(Stats { ..stats, text_bytes: each(0, 3, 5) }) fails Kept {
+    log: "log",
+    why: :changed,
+  }
+
   expect io.exists("log")
 }
 
@@ -51,7 +63,7 @@ test "a log in a read-only folder is kept, and the message says why" {
   plan = planned()
   file_details.chmod(".", 0o555)
   message = {
-    plan.carry_out(4)
+    plan.carry_out(stats)
     ""
   } catch e {
     "{e}"
@@ -62,16 +74,40 @@ test "a log in a read-only folder is kept, and the message says why" {
 }
 
 test "a log is deleted even if it's read-only and its disk is full" {
-  io.save("log", "text")
-  file_details.chmod("log", 0o444)
+  plan = planned(0o444)
   Fs.free_bytes = 0
-  Plan.new("log").carry_out(4)
+  plan.carry_out(stats)
   expect not io.exists("log")
 }
 
 test "once the log is gone, a failing disk isn't reported as if it had been kept" {
   plan = planned()
   Fs.failing_syncs = 9
-  plan.carry_out(4)
+  plan.carry_out(stats)
+  expect not io.exists("log")
+}
+
+test "a log is kept if its packed file has gone, or is another" {
+  plan = planned()
+  if each(true, false) { io.remove("out") } else { io.save("out", "other") }
+  expect plan.carry_out(stats) fails Kept { log: "log", why: :not_saved }
+  expect io.exists("log")
+}
+
+test "a log is kept if its output was written in place" {
+  io.save("log", "text")
+  io.save("out", "")
+  plan = Plan.new("log", "out")
+  io.open_to_write("out").add("packed")
+  expect plan.carry_out(stats) fails Kept { log: "log", why: :not_saved }
+  expect io.exists("log")
+}
+
+test "a log is kept for as long as it's open for writing" {
+  plan = planned()
+  writer = io.open_to_write("log")
+  expect plan.carry_out(stats) fails Kept { log: "log", why: :in_use }
+  writer.close()
+  plan.carry_out(stats)
   expect not io.exists("log")
 }

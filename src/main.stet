@@ -89,8 +89,8 @@ fn layout_of(options: Pack) -> Layout? {
 fn deletion_of(options: Pack) -> deletion.Plan? {
   if not options.delete { return none }
   log = options.file?.path() else fail Refusal.no_files
-  if options.out is none { fail Refusal.no_files }
-  deletion.Plan.new(log)
+  out = options.out else fail Refusal.no_files
+  deletion.Plan.new(log, out.path())
 }
 
 fn pack(options: Pack) {
@@ -106,7 +106,7 @@ fn pack(options: Pack) {
 
   if warning(stats) is some(message) { io.print_error(message) }
   if options.stats { io.print_error(describe(stats)) }
-  if to_delete is some(plan) { plan.carry_out(stats.text_bytes) }
+  if to_delete is some(plan) { plan.carry_out(stats) }
 }
 
 const fewest_lines_to_warn = 20

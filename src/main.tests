@@ -421,3 +421,14 @@ test "whatever fails, the log is there or it's packed, and the exit code says wh
     expect read_file("log") == log or run_command("unpack {out}") == CommandResult { stdout: log }
   })
 }
+
+test "a log that's packed to a device or a stream is kept" with scenarios {
+  out = each("/dev/null", "/dev/stdout")
+  why = "--delete can't rely on an output that's a stream or a device, or has changed"
+  with_tool(() => {
+    stdout = run_command("pack log -o {out}").stdout
+    expect run_command("pack log -o {out} --delete")
+      == CommandResult { ..refusal(2, "\"log\" was packed, but not deleted: {why}"), stdout }
+    expect read_file("log") == log
+  })
+}
