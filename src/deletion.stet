@@ -7,6 +7,7 @@ import unix { Metadata }
 import ./archive { Stats }
 
 pub data NotRegular { log: Text }
+pub data Taken { log: Text }
 
 // The log was packed, but not deleted.
 pub data Kept { log: Text, why: Why }
@@ -26,7 +27,7 @@ pub Kept is Shown {
 }
 
 // A log to delete and its output, as they were before any of it was read.
-pub type Plan { log: Path, seen: Metadata, out: Path, old_out: io.Stat? }
+pub type Plan { log: Path, marked: io.File, seen: Metadata, out: Path, old_out: io.Stat? }
 
 pub fn Plan.new(log: Path, out: Path) -> Plan {
   if file_details.metadata(log, follow: false) is some(found) and found.kind is not :file {
@@ -34,7 +35,24 @@ pub fn Plan.new(log: Path, out: Path) -> Plan {
   }
 
   // A log that can't be opened is reported as it is without --delete.
-  Plan { log, seen: file_details.metadata_of(io.open(log)), out, old_out: io.stat(out) }
+  file = io.open(log)
+  mark_as_taken(file)
+  seen = file_details.metadata_of(file)
+  Plan { log, marked: file, seen, out, old_out: io.stat(out) }
+}
+
+const byte_past_any_log = 1 << 61
+
+// Keeps other runs away until the file is closed. Otherwise one could delete a log that has grown,
+// and an earlier one could then replace its output with less.
+//
+// The lock is a shared one, since only a writer may take the other kind. So each run looks for
+// another's, and on a disk with no locks they all go ahead.
+fn mark_as_taken(log: io.File) {
+  is_marked = Disk.lock(log.handle, byte_past_any_log, 1, :shared) is :done
+  if is_marked and Disk.is_locked(log.handle, byte_past_any_log, 1) is :locked {
+    fail Taken { log: log.name }
+  }
 }
 
 // Call this once the packed file is saved, and do nothing after it that could fail.

@@ -111,3 +111,15 @@ test "a log is kept for as long as it's open for writing" {
   plan.carry_out(stats)
   expect not io.exists("log")
 }
+
+test "a log is taken by one run at a time, unless its disk has no locks" {
+  first = planned()
+  expect Plan.new("log", "other") fails Taken { log: "log" }
+  _ = take first
+
+  Disk.lock.answer_next(:failed(:unsupported))
+  plan = Plan.new("log", "out")
+  io.save("out", "packed")
+  plan.carry_out(stats)
+  expect not io.exists("log")
+}

@@ -172,6 +172,8 @@ fn main() -> u8 {
       BadLayout(bad) => io.report(2, "flowpack: {system.unquoted_line(bad.mistakes.join("; "))}")
       deletion.NotRegular(odd) =>
         io.report(2, "flowpack: --delete needs a regular file, and {odd.log} isn't one")
+      deletion.Taken(taken) =>
+        io.report(2, "flowpack: {taken.log} is locked, as by another pack --delete")
       deletion.Kept(kept) => io.report(2, "flowpack: {kept}")
       io.Error(error) => io.report(2, "flowpack: {error}")
     }

@@ -5,6 +5,7 @@ import server/scenarios {
 }
 import sim
 import system { FakeDisk, FakeEnv, FakeLog, FakeStdin, FakeStdout }
+import tasks
 import unix { FakeTerminal }
 import ./record
 
@@ -430,5 +431,73 @@ test "a log that's packed to a device or a stream is kept" with scenarios {
     expect run_command("pack log -o {out} --delete")
       == CommandResult { ..refusal(2, "\"log\" was packed, but not deleted: {why}"), stdout }
     expect read_file("log") == log
+  })
+}
+
+test "two runs at once leave the log packed and gone" with scenarios {
+  with_tool(() => {
+    runs =
+      simulate(only: [], () => tasks.map_index(2, _ => run_command("pack log -o packed --delete")))
+    expect runs.map(run => run.exit_code).sorted() == [0, 2]
+    expect read_file("log") is none
+    expect run_command("unpack packed") == CommandResult { stdout: log }
+  })
+}
+
+fn add_to_log(line: Str) { write_file("log", ((read_file("log") else "").bytes) + line) }
+
+type Fate = packed | kept | lost | in_next_log
+
+test "a line that's added meanwhile is only lost if it comes during the removal itself"
+    with scenarios {
+  with_tool(() => {
+    var fates = List<Fate>()
+    loop {
+      write_file("log", log)
+      (packing, some(_)) = sim.pause_at_file_operation(
+        fates.size + 1,
+        1m,
+        () => run_command("pack log -o packed --delete"),
+        _ => add_to_log(monday),
+      ) else break
+
+      left = read_file("log")
+      unpacked = run_command("unpack packed").stdout
+      expect packing.exit_code == if left == log + monday { 2 } else { 0 }
+      expect unpacked == log or unpacked == log + monday
+      fates.push(match left {
+        none => if unpacked == log { :lost } else { :packed }
+        some(text) => if text == monday { :in_next_log } else { :kept }
+      })
+    }
+
+    // No system can look at a file and remove it in one step.
+    expect fates.count(fate => fate is :lost) <= 2
+    fates.dedup()
+    expect fates == [:packed, :kept, :lost, :in_next_log]
+  })
+}
+
+test "a run that starts later can't delete a log that the first would save less of" with scenarios {
+  operation = each(1..=40)
+  with_tool(() => {
+    (_, second) = sim.pause_at_file_operation(
+      operation,
+      1m,
+      () => run_command("pack log -o packed --delete"),
+      _ => {
+        if read_file("log") is not none { add_to_log(monday) }
+        run_command("pack log -o packed --delete")
+      },
+    )
+
+    if operation == 40 { expect second is none }  // So no operation was left out.
+    later = second else return
+    if later.exit_code == 0 {
+      expect run_command("unpack packed") == CommandResult { stdout: log + monday }
+    } else {
+      expect later == refusal(2, "log is locked, as by another pack --delete")
+        or later == refusal(2, "\"log\": no such file or folder")
+    }
   })
 }
