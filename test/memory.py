@@ -2,7 +2,7 @@
 """Checks that neither packing nor unpacking takes more memory as the input gets longer.
 
 Each log is piped through both commands at once. Their peaks are read when the tables have filled,
-and again after three times as much input has followed.
+and again after 1,500 more pieces of input.
 """
 import filecmp
 import hashlib
@@ -15,7 +15,7 @@ PROGRAM = os.environ["PROGRAM"]
 MB = 1 << 20
 MAX_PEAK = 64 * MB
 MAX_GROWTH = 2 * MB  # Keeping just two bytes for each record would be more.
-PIECES = 2000
+PIECES = 1500  # Between the two readings.
 LINES = 1000  # In each piece.
 ROUNDS = 2000  # Of joined parts. That's more than a pipe holds.
 
@@ -71,7 +71,7 @@ def peak_of(process):
         return next(int(line.split()[1]) * 1024 for line in status if line.startswith("VmHWM:"))
 
 
-def check(make_piece, *options):
+def check(make_piece, *options, warm_up=500):
     pack = subprocess.Popen([PROGRAM, "pack", *options], stdin=subprocess.PIPE, stdout=subprocess.PIPE)
     unpack = subprocess.Popen([PROGRAM, "unpack"], stdin=pack.stdout, stdout=subprocess.PIPE)
     pack.stdout.close()
@@ -84,8 +84,8 @@ def check(make_piece, *options):
     reader = threading.Thread(target=read_back)
     reader.start()
     with pack.stdin:
-        for piece in range(PIECES):
-            if piece == PIECES // 4:
+        for piece in range(warm_up + PIECES):
+            if piece == warm_up:
                 early = peak_of(pack), peak_of(unpack)
             text = make_piece(piece)
             sent.update(text)
@@ -139,6 +139,8 @@ if not os.path.exists("/proc/self/status"):
 for make_piece in (strangers, answered, one_line, noise):
     check(make_piece)
 check(always_new, "--columns", FLOW + ",start,end,sent,received,other,other")
-check(widest, "--columns", FLOW + ",other" * 60)
+
+# These blocks take about 5,000 pieces to touch all of the heap that the first few have mapped.
+check(widest, "--columns", FLOW + ",other" * 60, warm_up=6000)
 check_files()
 check_parts()
