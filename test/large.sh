@@ -19,3 +19,9 @@ code=0
 [ "$code" = 1 ]
 grep -q 'cut short' error
 [ ! -e back ]
+
+# A large log is deleted, and packs to the same bytes as it did through a pipe.
+"$PROGRAM" unpack packed -o log
+"$PROGRAM" pack log -o log.fp --delete
+[ ! -e log ]
+cmp log.fp packed
