@@ -66,6 +66,14 @@ pub fn Plan.carry_out(self, stats: Stats) {
 
 // Returns why the log has to stay, or none if it's deleted.
 fn Plan.try_to_delete(self, stats: Stats) -> Why? {
+  claim before file_changes.remove_file(removed, _) {
+    removed == @log and stats.text_bytes == @seen.size and last Plan.is_unchanged returned true
+  }
+
+  claim before file_changes.remove_file(_, _) {
+    last Plan.new_output returned some(saved) and saved.size == stats.packed_bytes
+  }
+
   if @new_output()?.size != stats.packed_bytes { return :not_saved }
 
   // What a writer added later would go to a file with no name. Not every system can tell.

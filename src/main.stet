@@ -1,4 +1,5 @@
 import cli
+import file_changes
 import io
 import system
 import ./archive
@@ -94,6 +95,13 @@ fn deletion_of(options: Pack) -> deletion.Plan? {
 }
 
 fn pack(options: Pack) {
+  // Nothing is deleted until all of the input has been packed, and the save has succeeded.
+  claim before file_changes.remove_file(_, _) { archive.pack returned _ and output.save returned _ }
+
+  // It only fails if it has deleted nothing, and with --delete it only succeeds if it has.
+  claim if fails { file_changes.remove_file never returned _ }
+  claim if succeeds and options.delete { file_changes.remove_file returned _ }
+
   layout = layout_of(options)
   to_delete = deletion_of(options)
   if writes_to_terminal(options.out) { fail Refusal.to_terminal }
@@ -155,6 +163,19 @@ fn write_sample(options: Sample) {
 }
 
 fn run(command: Command) {
+  claim if not (command is :pack(options) and options.delete) {
+    file_changes.remove_file never called
+  }
+
+  // Nothing else can delete a file, or change one other than by saving the output.
+  claim never uses files except [
+    files.read,
+    output.save,
+    file_changes.remove_file,
+    io.sync_parent,
+    Disk.lock,
+  ]
+
   match command {
     :pack(options) => pack(options)
     :unpack(options) => unpack(options)
