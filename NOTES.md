@@ -41,6 +41,11 @@
   unless `--delete` has to keep it. One that shrinks meanwhile is refused as busy.
 - `--delete` removes only the name that it's given, so a log's other hard links stay. A read-only log
   is deleted if its folder allows that. The warning and `--stats` come before the line about a kept log.
+- For `--delete`, a new mode, owner or hard link while a log is being packed counts as a change to it.
+- Runs of `--delete` keep apart by a shared `fcntl` lock on the log, so another program's read lock on
+  all of it gets the same refusal, though flock(1)'s doesn't. On a disk with no locks, all go ahead.
+- If the disk fails just after a log is deleted, `pack` still exits with 0. A power cut may then bring
+  the log back, beside its packed file.
 - The output can't be the input file, whether each is named, linked to or redirected. That can't be
   seen through a pipe, as in `cat log | flowpack pack -o log`, and `> log` empties the log first.
 - Unpacking a damaged file to standard output prints the blocks before the damage, and then fails.

@@ -22,6 +22,23 @@ their logs in the same order, with nothing added between them, even after a log 
 end. Each part is checked by itself, so **a whole part that's missing or moved can't be noticed, nor
 can a cut exactly between two parts.**
 
+## Deleting the log
+    tmp/main pack day.log -o day.fp --delete
+
+This packs as usual, to the same bytes and mode, and deletes day.log once day.fp is on the disk. Exit
+code 0 means that the log is packed and gone. If packing fails, the log stays. Running it again reports
+the missing log and leaves day.fp alone, but **a new day.log replaces day.fp,** as it always does.
+
+`--delete` needs both `-o` and a named regular file, and not a symbolic link, a pipe or a device.
+Otherwise, or if another `pack --delete` is at work on that log, it exits with 2 and writes nothing.
+
+In these cases `pack` keeps both the log and its output, says why in one line, and exits with 2:
+- The log can't be deleted, as in a read-only folder.
+- The log grew, changed or was replaced while it was being packed.
+- A program still has it open for writing. Only Linux can tell, for a local file that's yours, or any
+  if you're root.
+- `-o` names a pipe, a device or a stream such as /dev/stdout, so the packed bytes may not be saved.
+
 ## Records
 Without `--columns`, a record is a line of
 `start,end,source,source_port,destination,destination_port,sent,received`:
@@ -73,6 +90,8 @@ each comes back as it was written. These sizes were measured on a million sample
 ## Limits
 - **Damage loses all that follows it,** later parts included. So if `pack >> month.fp` fails partway,
   cut month.fp back to its old size before adding to it again.
+- **Stop or rotate a log's writer before `--delete`.** No system can look at a file and delete it in
+  one step, so a line that's added between the two is lost.
 - **A burst can end pairing.** If replies come in order and over 8,192 requests late, one port scan
   can stop it for the rest of the log. In a trial, records grew from 3.3 to 5.3 bytes. None is lost.
 - **A small range of ports costs a byte more per request.** That's for a machine that cycles through
@@ -124,6 +143,13 @@ line to line is only tested, and it's emptied after a block that wouldn't shrink
 - The tables of requests, machines and services, and each column's recent values, never
   outgrow their fixed limits.
 
+**Deleting.** These are about the calls that the program makes, and not what other programs do.
+- Only `pack --delete` deletes a file. Apart from that, files are only changed by saving the output.
+- It only deletes once packing and the save have succeeded, as many bytes were packed as the log had,
+  and its last looks found the log unchanged and a new output of the right size. That those looks
+  notice a change, or a stream, is only tested.
+- If `pack --delete` succeeds, a deletion succeeded, and if it fails, none did.
+
 ## What's checked on every run
 - Packing only writes a block, header and all, once the code that `unpack` uses has turned it back
   into exactly its text, by the layout as it's stored. That's checked in memory, and not read
@@ -143,6 +169,8 @@ line to line is only tested, and it's emptied after a block that wouldn't shrink
 - That a damaged or shortened file, part or layout is refused, and that `-o` replaces a file whole
   or not at all.
 - That a new file made from a private input is private, even while it's unfinished.
+- That with `--delete` the log is whole or is packed after a kill, a power cut or a failing disk, or
+  two runs at once. Also its refusals, messages and exit codes, and that an open log is kept.
 - That the output can't be the input file (test/streams.py).
 - That patterned or hostile addresses don't slow down the search for a waiting request.
 - That the format doesn't change. test/version1/ has a file that must always unpack, and
