@@ -120,47 +120,47 @@ seen without `--columns` was 66 MB. With it, the same columns take about 1.5 tim
 and each takes some memory of its own. The most seen with 64 columns was 83 MB.
 
 ## What's proved
-**Pairing.** These are proved for packing one line, in any layout. That the table is carried from
-line to line is only tested, and it's emptied after a block that wouldn't shrink.
+**Pairing.** These are proved for packing one line, in any layout. That the table of waiting requests
+is carried from line to line is only tested, and it's emptied after a block that wouldn't shrink.
 - A record takes the oldest waiting request whose addresses and ports it swaps, if there is one.
   Just that request leaves the table, so it can't be answered again.
 - Any other record waits. It only pushes out a request when the table is full, and then the oldest.
 
-**Coming back exactly.** These parts are proved one by one. That they fit together is only tested.
-- If a line is read as a record, writing that record gives the very same bytes. So does
-  writing a field that's read as a time.
-- A layout's stored bytes read back as that layout.
-- The range decoder gives back any series of symbols and bits that the encoder was given, if it's
-  asked for them in the same order and with the same odds. Both learn the same from each symbol.
-- Whatever has been learned or forgotten, packing a record's fields can't fail or crash, and the
-  fields that were coded add up to that record. In a named layout, they add up to its very line.
-- A block's header has its true sizes, and a block grows by no more than those 12 bytes. A stored
-  block holds the text itself, and both ends start afresh after it.
+**Coming back exactly.** Only the steps below are proved, and not that the packed bytes give back the
+record. Instead, `pack` unpacks and checks each block (about 1 MiB of the log) before it writes it.
+- A record or a time that has been read is written back as the very same text.
+- The layout that's stored reads back as the one that was named.
+- The range coder, which turns symbols into packed bytes, gives back every symbol, if they're asked
+  for in the same order and with the same odds.
+- Packing a record's fields can't fail or crash, whatever has been learned or forgotten.
+- A block's 12-byte header has its true sizes, and no block grows by more than that header. One that
+  wouldn't shrink is stored as it is, and packing and unpacking both start afresh after it.
 
 **Damage and memory**
-- No body of a block, however damaged, can crash the decoder or keep it running forever. Nor can any
-  block do that to the check that `pack` makes.
+- However damaged a block's contents are, they can't crash `unpack` or keep it running forever. Nor can
+  they do that to the check that `pack` makes.
 - The tables of requests, machines and services, and each column's recent values, never
   outgrow their fixed limits.
 
-**Deleting.** These are about the calls that the program makes, and not what other programs do.
-- Only `pack --delete` deletes a file. Apart from that, files are only changed by saving the output.
-- It only deletes once packing and the save have succeeded, as many bytes were packed as the log had,
-  and its last looks found the log unchanged and a new output of the right size. That those looks
-  notice a change, or a stream, is only tested.
-- If `pack --delete` succeeds, a deletion succeeded, and if it fails, none did.
+**Deleting.** It's proved *when* `pack` deletes, but not *which file*. That it deletes your log and
+nothing else, and that saving the output harms no other file, is only tested.
+- Apart from saving the output, the only change to any file is a deletion by `pack --delete`.
+- Nothing is deleted until packing and saving have both succeeded.
+- Before the log is deleted, `pack` checks that as many bytes were packed as it had, that it hasn't
+  changed, and that the output is a new file of the right size. That these checks notice every change,
+  or an output that's a stream, is only tested.
+- If `pack --delete` succeeds, it has deleted a file. If it fails, no deletion succeeded.
 
 ## What's checked on every run
 - Packing only writes a block, header and all, once the code that `unpack` uses has turned it back
   into exactly its text, by the layout as it's stored. That's checked in memory, and not read
   back from the disk.
 - Unpacking only writes a block once its CRC-32C has matched. That's for accidents, not tampering.
-- Packing stops if the fields that it coded don't add up to the record, though that's also proved.
 
 ## What's only tested
 - That a whole log comes back exactly and in order. The proofs leave out the loops over blocks and
-  lines, and that the models ask the decoder for the same symbols, with the same odds, as they gave
-  the encoder. The check above covers each block, but not the loops that read and write them.
+  lines, that a record's symbols hold all of it, and that unpacking asks for them in the same order and
+  with the same odds. The check above covers each block, but not the loops that read and write them.
   The tests use generated records and bytes, tables as small as one entry, and five million samples.
 - That `pack` stops at a block that wouldn't unpack. test/slip.py builds the program with a slip in it.
 - That every well-formed line is read as a record, and every time as a time. One that wasn't would
@@ -170,7 +170,7 @@ line to line is only tested, and it's emptied after a block that wouldn't shrink
   or not at all.
 - That a new file made from a private input is private, even while it's unfinished.
 - That with `--delete` the log is whole or is packed after a kill, a power cut or a failing disk, or
-  two runs at once. Also its refusals, messages and exit codes, and that an open log is kept.
+  two runs on it at once. Also its refusals, messages and exit codes, and that an open log is kept.
 - That the output can't be the input file (test/streams.py).
 - That patterned or hostile addresses don't slow down the search for a waiting request.
 - That the format doesn't change. test/version1/ has a file that must always unpack, and
