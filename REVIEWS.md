@@ -81,3 +81,58 @@ In a copy, I made these four slips together, and `stet prove` still passed. READ
 - `Plan.new` keeps the output's path as the log's.
 - `Plan.carry_out` deletes the output as well as the log.
 - `RequestHabits.code` codes 0 for `sent`, and returns the `sent` that it was given.
+
+## 2027-01-09, a second review, of 1cd5a90
+One new bug, which is small and loses nothing. The code hasn't changed since the review above, so its
+three bugs are still open. I saw the third again, and didn't retry the others.
+
+### 4. `-o` refuses a device that isn't a terminal or /dev/null
+    flowpack sample -o log
+    flowpack pack log -o /dev/zero
+
+- **Right answer:** the bytes are written, with exit code 0, as they are by `> /dev/zero`. NOTES.md says
+  that "any other device that `-o` names" is "written to as asked". With `--delete`, README.md has it
+  pack, keep the log and say why.
+- **What it did:** `flowpack: "/dev/zero": access is denied`, and exit code 2, even as root. It's the
+  same with `--delete`, and for `unpack` and `sample`. The device that would matter is a tape drive,
+  and I had none to try.
+
+`-o /dev/full` gets that message too, where `> /dev/full` says "the disk is full". So that case in
+test/delete.py passes without meeting a full disk.
+
+### For the owner to decide
+NOTES.md names each of these. I saw each happen.
+- **Should Ctrl-C or SIGTERM finish the packed file of a piped feed?** A feed has no other copy, and may
+  have no other way to end. I fed 100,000 records to `pack -o day.fp` and interrupted it while it
+  waited for more. There was no day.fp, and the hidden file held 76,957 of them. With `>> month.fp`
+  and SIGTERM, the last 7,641 were lost, and the next day's part couldn't be reached.
+- **Should that hidden file outlast the next run?** Restarting the job deletes it without a word, and so
+  can an attempt to rescue it. `unpack .day.fp.* | pack -o day.fp` lost every record in 5 runs of 8.
+  `unpack .day.fp.* -o day.fp` deletes its own input, fails, and leaves neither file. Rule 11 and the
+  ticket say that nothing is deleted without `--delete`, and README.md doesn't mention the hidden file.
+- **Should README.md warn against repacking in place, as one might to add `--columns`?** With a part cut
+  short in the middle of month.fp, `unpack month.fp | pack -o month.fp` printed "damaged", but `pack`
+  exited with 0 and replaced it. The three sound parts after the cut could have been got out by hand,
+  and were gone.
+- **Should a plain `pack` warn that the log grew?** I added 2,000 records meanwhile. It left them out and
+  said nothing, so a job that still runs `pack … && rm` would lose them.
+
+### What else I tried, and found right
+- The built program under `strace`, with each call on a file made to fail or be killed in turn: 1,233
+  runs of `--delete`, for a new, a private and a replaced OUT. The log was always whole or packed, and
+  exit code 0 always meant packed and gone. OUT and its folder are synced before the deletion.
+- 60 logs of 250,000 records, with up to a million machines and thousands of changing services. Half had
+  random bytes, lines of about 1 or 2 MiB, or packed files inside them. All came back, and the other
+  half had the `--stats` of a separate model of pairing. `stet release` packed them to the same bytes,
+  and so did 74de373 and 785efe7 without `--columns`.
+- Every one-bit change to five small files of both versions, and every value of a body's last bytes.
+  All of about 11,000 copies were refused.
+- A million records in 38 forms, such as times from 0 or in the year 9999, two forms of time in a line,
+  and long or numeric columns that follow from the service. The sizes in rule 7 hold. A duration named
+  as `end` takes 3.95 bytes, and an `end` of 0 on 30% of the lines 5.09.
+- A log of 4.4 GB with `--delete`, and 43,200 joined parts, which took from 2.5 s to 27 s to unpack.
+- Named pipes with a late reader or writer, a reset socket, Ctrl-D, a partly read standard input, and one
+  that grows or shrinks. Also names that aren't UTF-8, default ACLs, limits on open files and file size,
+  and a link, a pipe or a folder planted at the hidden file's name.
+- `--delete` on a log that's mapped for writing, locked or leased, or that's being opened over and over
+  (4,600 runs).
