@@ -18,3 +18,12 @@ test "an unfinished file has its mode before its first byte" {
     add("text")
   })
 }
+
+test "a new file is saved in a drop folder, which may be written but not listed" {
+  system.private_file_modes()
+  file_details.make_folder("drop", 0o700)
+  file_details.chmod("drop", 0o333)
+  save("drop/out", :usual, add => add("text"))
+  expect io.read_text("drop/out") == "text"
+  expect file_details.metadata("drop/out", follow: false)?.mode == 0o644
+}
