@@ -9,9 +9,13 @@ from pathlib import Path
 
 LOG = b"a heading\n1,2,10.0.0.1,40001,10.0.0.2,443,1800,14000\n"
 
+# Modes don't stop root unless it gives up its capabilities.
+IS_ROOT = os.geteuid() == 0
+OBEYING_MODES = "setpriv --bounding-set -all --inh-caps -all" if IS_ROOT else ""
 
-def shell(line, umask=0o022):
-    script = f'flowpack() {{ "$PROGRAM" "$@"; }}; {line}'
+
+def shell(line, umask=0o022, prefix=""):
+    script = f'flowpack() {{ {prefix} "$PROGRAM" "$@"; }}; {line}'
     subprocess.run(["sh", "-ec", script], stdin=subprocess.DEVNULL, umask=umask, check=True)
 
 
@@ -114,3 +118,23 @@ for job in (("pack", LOG, packed), ("unpack", packed, LOG)):
 
 shell("flowpack sample -o made")
 assert mode_of("made") == 0o644
+
+
+def left_in_folder(folder_mode, command, out, mode, umask):
+    """Returns each file that a command leaves in a folder, which is another user's if it can be."""
+    set_up(packed, mode)
+    if IS_ROOT:
+        os.chown("work/deep", 1234, 1234)
+    os.chmod("work/deep", folder_mode)
+    shell(f"cd work; flowpack {command} -o {out}", umask, OBEYING_MODES)
+    os.chmod("work/deep", 0o755)
+    return {path.name: (mode_of(path), path.read_bytes()) for path in Path("work/deep").iterdir()}
+
+
+# Any folder that may be written gets just what an ordinary one does.
+commands = ("pack in", "pack in --delete", "pack < in", "unpack in", "sample")
+for case in itertools.product(commands, ("deep/new", "to-new"), (0o600, 0o644), (0o002, 0o027)):
+    ordinary = left_in_folder(0o777, *case)
+    assert "new" in ordinary, case
+    for folder_mode in (0o333, 0o1333, 0o1777) + ((0o733, 0o1733) if IS_ROOT else ()):
+        assert left_in_folder(folder_mode, *case) == ordinary, (oct(folder_mode), case)
