@@ -2,6 +2,7 @@
 //
 // main makes every new file private, and the usual permissions have to be asked for. So if the
 // output changes between a look and the save, the mistake is on the private side.
+import file_changes
 import file_details
 import io
 
@@ -21,10 +22,7 @@ pub fn privacy_of(input: Path?) -> Privacy {
 // mode.
 pub fn save<E>(out: Path?, privacy: Privacy, fill: fn(fn([u8]) fails io.Error) fails E | io.Error) {
   if privacy is :usual and out is some(path) and is_new(path) {
-    // Only a Folder's save takes a mode, and that follows no link.
-    file_details.with_parent(file_details.resolve_link(path), (folder, name) => {
-      folder.save_with(name, mode: usual_mode, fill)
-    })
+    create(path, usual_mode, fill)
   } else {
     io.save_or_print(out, fill)
   }
@@ -33,4 +31,42 @@ pub fn save<E>(out: Path?, privacy: Privacy, fill: fn(fn([u8]) fails io.Error) f
 // Standard output can be named even on a system that has no file for it.
 fn is_new(path: Path) -> Bool {
   path.display() is not "/dev/stdout" | "/dev/fd/1" and io.stat(path) is none
+}
+
+// Like `io.save_with`, with a mode for the new file. A Folder's save takes one too, but a drop
+// folder, which may be written but not listed, can't be opened as a Folder.
+fn create<E>(path: Path, mode: Int, fill: fn(fn([u8]) fails io.Error) fails E | io.Error) {
+  target = file_details.resolve_link(path)
+  name = target.name() else fail io.error(path, :missing)
+  if target.display().ends_with("/") { fail io.error(path, :missing) }  // It names a folder.
+  folder = match Disk.open_to_change(:path(target)) {
+    :ok(handle) => handle
+    :failed(reason) => fail io.error(path, reason)
+  }
+
+  draft = match Disk.draft(folder, name.bytes, :writable, mode) {
+    :ok(handle) => io.File.of(handle, path.display())
+    :failed(reason) => fail io.error(path, reason)
+  }
+
+  {
+    file_changes.write_from(draft, 0, (edit writer) => fill(bytes => writer.add(bytes)))
+    draft.sync()
+    match Disk.publish(draft.handle, even_if_canceled: false, stays_open: false) {
+      :done => {}
+      :failed(reason) => fail draft.error(reason)
+      :timed_out | :canceled | :malformed => fail draft.error(:other)
+    }
+  } catch e {
+    _ = Disk.unlink(draft.handle)
+    fail e
+  }
+
+  match Disk.sync(folder, whole: true) {
+    :done | :failed(:invalid) => {}  // Some disks can't sync a folder.
+
+    // Nor can a drop folder be synced, but most disks save a file's name along with the file.
+    :failed(:unsupported) => io.sync(target)
+    :failed(reason) => fail io.error(path, reason)
+  }
 }

@@ -27,3 +27,9 @@ test "a new file is saved in a drop folder, which may be written but not listed"
   expect io.read_text("drop/out") == "text"
   expect file_details.metadata("drop/out", follow: false)?.mode == 0o644
 }
+
+test "a missing folder's name isn't taken for a new file's" {
+  out: Path = each("new/", "new/.", "new/out")
+  expect save(out, :usual, add => add("text")) fails io.Error { reason: :missing, .. }
+  expect io.list_names(".").is_empty()
+}
