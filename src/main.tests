@@ -501,3 +501,45 @@ test "a run that starts later can't delete a log that the first would save less 
     }
   })
 }
+
+fn refusal_to_replace(out: Str) -> CommandResult {
+  refusal(2, "--delete won't replace {out}, which already exists")
+}
+
+test "--delete doesn't replace an earlier day, or even an empty file, as a plain pack does"
+    with scenarios {
+  mon = """
+    1800000000000,1800000000532,10.1.0.169,34776,198.18.0.14,443,2087,15050
+    1800000000013,1800000000532,198.18.0.14,443,10.1.0.169,34776,15050,2087
+
+    """
+  tue = """
+    1800086400000,1800086400004,10.1.0.7,50001,10.0.0.53,53,61,140
+    1800086400001,1800086400004,10.0.0.53,53,10.1.0.7,50001,140,61
+    1800086400950,1800086401200,10.1.0.7,50002,198.18.0.14,443,900,0
+
+    """
+  columns = "start,end,source,source_port,destination,destination_port,sent,received"
+  files: List<(Text, Text)> = [
+    ("mon.log", mon),
+    ("tue.log", tue),
+    ("empty.log", ""),
+    ("blank.fp", ""),
+  ]
+  with_tool(() => {
+    for (name, text) in files { write_file(name, text) }
+    expect run_command("pack mon.log -o day.fp --delete") == CommandResult {}
+    expect run_command("pack empty.log -o day.fp --delete") == refusal_to_replace("day.fp")
+    expect run_command("pack tue.log -o day.fp --delete --columns {columns}")
+      == refusal_to_replace("day.fp")
+    expect run_command("pack mon.log -o day.fp --delete")
+      == refusal(2, "\"mon.log\": no such file or folder")
+    expect run_command("unpack day.fp") == CommandResult { stdout: mon }
+    expect run_command("pack tue.log -o blank.fp --delete") == refusal_to_replace("blank.fp")
+    for (name, text) in files[1..] { expect read_file(name) == text }
+
+    packing = run_command("pack tue.log -o day.fp --stats")
+    expect packing.exit_code == 0 and packing.stderr.starts_with("records: 3\n")
+    expect run_command("unpack day.fp") == CommandResult { stdout: tue }
+  })
+}
