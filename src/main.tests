@@ -543,3 +543,86 @@ test "--delete doesn't replace an earlier day, or even an empty file, as a plain
     expect run_command("unpack day.fp") == CommandResult { stdout: tue }
   })
 }
+
+// What the output's name leads to when a run starts.
+type Vacancy = nothing | dangling_link | device
+
+fn set_up(vacancy: Vacancy, mode: Int) {
+  require 0 <= mode <= 0o777
+
+  file_details.chmod("log", mode)
+  match vacancy {
+    :nothing => {}
+    :dangling_link => file_details.make_symlink("far", "packed")
+    :device => file_details.make_symlink("/dev/null", "packed")
+  }
+}
+
+test "--delete never replaces a file, whenever that appears" with scenarios {
+  (vacancy, mode, text) = each(
+    (Vacancy.nothing, 0o644, "theirs"),
+    (Vacancy.nothing, 0o600, ""),
+    (Vacancy.dangling_link, 0o600, "theirs"),
+    (Vacancy.device, 0o644, "theirs"),
+  )
+
+  with_tool(() => {
+    for operation in 1..100 {
+      for name in ["packed", "far"] { io.remove("./{name}") }
+      write_file("log", log)
+      write_file("theirs", text)
+      set_up(vacancy, mode)
+      (packing, some(has_appeared)) = sim.pause_at_file_operation(
+        operation,
+        1m,
+        () => run_command("pack log -o packed --delete"),
+        _ => {
+          if vacancy is :device { io.remove("packed") }
+          io.rename_new(
+            "theirs",
+            if vacancy is :dangling_link { "far" } else { "packed" },
+          ) catch _ {
+            return false
+          }
+
+          true
+        },
+      ) else return
+
+      if has_appeared {
+        expect packing.exit_code == 2
+        expect read_file(if vacancy is :dangling_link { "far" } else { "packed" }) == text
+        expect read_file("log") == log
+      } else {
+        expect packing == CommandResult {} and read_file("log") is none
+        expect run_command("unpack packed") == CommandResult { stdout: log }
+      }
+    }
+
+    panic("some operations were left out")
+  })
+}
+
+test "of two logs that are packed to one file at once, one is in it and the other stays"
+    with scenarios {
+  with_tool(() => {
+    for operation in 1..100 {
+      io.remove("packed")
+      write_file("log", log)
+      write_file("other", monday)
+      (first, some(second)) = sim.pause_at_file_operation(
+        operation,
+        1m,
+        () => run_command("pack log -o packed --delete"),
+        _ => run_command("pack other -o packed --delete"),
+      ) else return
+
+      expect [first.exit_code, second.exit_code].sorted() == [0, 2]
+      expect (first.stderr + second.stderr).contains("packed")
+      expect (run_command("unpack packed").stdout, read_file("log"), read_file("other"))
+        == if first.exit_code == 0 { (log, none, monday) } else { (monday, log, none) }
+    }
+
+    panic("some operations were left out")
+  })
+}

@@ -61,6 +61,35 @@ for arguments in ("log -o soft", "log -o hard", "log -o folder", "log -o /dev/fu
     assert failure[0] == 2 and shell(f"flowpack pack {arguments} --delete") == failure, arguments
     assert files() == before, arguments
 
+# A regular file is never replaced, however it's reached.
+for set_up in (
+    "echo older > out",
+    ": > out",
+    "echo older > out; chmod 444 out",
+    "echo older > far; ln far out",
+    "echo older > far; ln -s far out",
+    ': > far; ln -s "$PWD/far" near; ln -s near out',
+):
+    for mode, redirection in itertools.product((0o600, 0o644), ("", "< out", "3>> out")):
+        start_afresh()
+        os.chmod("log", mode)
+        assert shell(set_up) == (0, "")
+        before = files()
+        refusal = (2, "flowpack: --delete won't replace out, which already exists\n")
+        assert (shell(f"flowpack pack log -o out --delete {redirection}"), files()) == (refusal, before), set_up
+
+# Of several logs that are packed to one file at once, one is in it and the rest stay.
+for _ in range(20):
+    start_afresh()
+    logs = {name: name.encode() + LOG * 5000 for name in "abcd"}
+    for name, text in logs.items():
+        Path(name).write_bytes(text)
+    runs = [subprocess.Popen([PROGRAM, "pack", name, "-o", "out", "--delete"], stderr=subprocess.DEVNULL) for name in logs]
+    codes = [run.wait() for run in runs]
+    assert sorted(codes) == [0, 2, 2, 2], codes
+    assert subprocess.check_output([PROGRAM, "unpack", "out"]) == logs.pop("abcd"[codes.index(0)])
+    assert {name: Path(name).read_bytes() for name in os.listdir() if name not in ("log", "out")} == logs
+
 # An output that's written in place gets the packed bytes, and the log stays.
 for line in (
     "{run} -o /dev/stdout > got",
