@@ -26,11 +26,14 @@
    a new format version. Without `--columns`, `pack` still writes version 1, byte for byte.
 9. A new `-o` file made from a private input file is never readable by anyone else, even unfinished.
 10. `pack` writes a block only once it has unpacked, as `unpack` would read it, to the text given.
-11. When `pack` fails, the log is left as it was. Without `--delete`, nothing is deleted.
+11. When `pack` fails, the log and any existing `-o` file are as they were. Without `--delete`, nothing
+    is deleted but an earlier run's hidden unfinished file.
 12. `--delete` only deletes a log once all that it holds is in the `-o` file, and that's on the disk.
     That file has the same bytes and mode as without the option.
 13. With `--delete`, exit code 0 means that the log is packed and gone. If it's packed and not deleted,
     the `-o` file stays, one line names the log and says why, and the exit code is 2.
+14. `pack --delete` never destroys what an earlier or a simultaneous run has packed. It replaces no
+    regular file, even an empty one, one behind a link or one that appears meanwhile.
 
 ## Other rules that a user would notice
 - A file named by `-o` is replaced whole or not at all. Ctrl-C or a kill leaves the unfinished part
@@ -44,6 +47,8 @@
 - For `--delete`, a new mode, owner or hard link while a log is being packed counts as a change to it.
 - Runs of `--delete` keep apart by a shared `fcntl` lock on the log, so another program's read lock on
   all of it gets the same refusal, though flock(1)'s doesn't. On a disk with no locks, all go ahead.
+- While `pack --delete` is writing an `-o` file, any other run to that name is refused as busy, even one
+  without `--delete`. So is a `pack --delete` to a name that another run is writing.
 - If the disk fails just after a log is deleted, `pack` still exits with 0. A power cut may then bring
   the log back, beside its packed file.
 - The output can't be the input file, whether each is named, linked to or redirected. That can't be

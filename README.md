@@ -27,7 +27,11 @@ can a cut exactly between two parts.**
 
 This packs as usual, to the same bytes and mode, and deletes day.log once day.fp is on the disk. Exit
 code 0 means that the log is packed and gone. If packing fails, the log stays. Running it again reports
-the missing log and leaves day.fp alone, but **a new day.log replaces day.fp,** as it always does.
+the missing log.
+
+**`--delete` never replaces a regular file,** even an empty one, one behind a link or one that appears
+meanwhile. It names that file, leaves both alone and exits with 2. So after a run that packed the log
+but kept it, move day.fp away or choose another name. Without `--delete`, day.fp is replaced.
 
 `--delete` needs both `-o` and a named regular file, and not a symbolic link, a pipe or a device.
 Otherwise, or if another `pack --delete` is at work on that log, it exits with 2 and writes nothing.

@@ -27,7 +27,13 @@ pub Kept is Shown {
 }
 
 // A log to delete and its output, as they were before any of it was read.
-pub type Plan { log: Path, marked: io.File, seen: Metadata, out: Path, old_out: io.Stat? }
+pub type Plan {
+  log: Path,
+  marked: io.File,
+  seen: Metadata,
+  pub readonly out: Path,
+  old_out: io.Stat?,
+}
 
 pub fn Plan.new(log: Path, out: Path) -> Plan {
   if file_details.metadata(log, follow: false) is some(found) and found.kind is not :file {

@@ -24,7 +24,8 @@ data Pack {
   columns: Text?,
   separator: Text?,  // what's between those columns: comma (the default), tab, space or bar
   stats: Bool,       // say on standard error how well it packed
-  delete: Bool,      // then delete FILE, if it's a regular file and -o has saved all of it
+  // then delete FILE, if it's a regular file and -o has saved all of it in a new file
+  delete: Bool,
 }
 
 data Unpack {
@@ -96,7 +97,12 @@ fn deletion_of(options: Pack) -> deletion.Plan? {
 
 fn pack(options: Pack) {
   // Nothing is deleted until all of the input has been packed, and the save has succeeded.
-  claim before file_changes.remove_file(_, _) { archive.pack returned _ and output.save returned _ }
+  claim before file_changes.remove_file(_, _) {
+    archive.pack returned _ and output.save_new returned _
+  }
+
+  // With --delete, it never uses the save that replaces a file.
+  claim if options.delete { output.save never called }
 
   // It only fails if it has deleted nothing, and with --delete it only succeeds if it has.
   claim if fails { file_changes.remove_file never returned _ }
@@ -108,9 +114,13 @@ fn pack(options: Pack) {
   var input = open_input(options.file, options.out)
   privacy = output.privacy_of(options.file?.path())
   var stats = archive.Stats {}
-  output.save(options.out?.path(), privacy, add => {
-    stats = archive.pack(edit input, layout, add)
-  })
+  if to_delete is some(plan) {
+    output.save_new(plan.out, privacy, add => { stats = archive.pack(edit input, layout, add) })
+  } else {
+    output.save(options.out?.path(), privacy, add => {
+      stats = archive.pack(edit input, layout, add)
+    })
+  }
 
   if warning(stats) is some(message) { io.print_error(message) }
   if options.stats { io.print_error(describe(stats)) }
@@ -171,6 +181,7 @@ fn run(command: Command) {
   claim never uses files except [
     files.read,
     output.save,
+    output.save_new,
     file_changes.remove_file,
     io.sync_parent,
     Disk.lock,
@@ -184,7 +195,7 @@ fn run(command: Command) {
 }
 
 fn main() -> u8 {
-  system.private_file_modes()  // Only output.save lets others read a new file.
+  system.private_file_modes()  // Only src/output.stet lets others read a new file.
   command = cli.read<Command>("flowpack") catch e { return cli.report(e) }
   run(command) catch e {
     return match e {
@@ -195,6 +206,8 @@ fn main() -> u8 {
         io.report(2, "flowpack: --delete needs a regular file, and {odd.log} isn't one")
       deletion.Taken(taken) =>
         io.report(2, "flowpack: {taken.log} is locked, as by another pack --delete")
+      output.Exists(found) =>
+        io.report(2, "flowpack: --delete won't replace {found.out}, which already exists")
       deletion.Kept(kept) => io.report(2, "flowpack: {kept}")
       io.Error(error) => io.report(2, "flowpack: {error}")
     }

@@ -420,6 +420,7 @@ test "whatever fails, the log is there or it's packed, and the exit code says wh
     if exit_code is 1 | 2 { expect read_file("log") == log }
     scenarios.power_loss()
     expect read_file("log") == log or run_command("unpack {out}") == CommandResult { stdout: log }
+    expect read_file_bytes("old/packed") == monday_file
   })
 }
 
@@ -453,6 +454,7 @@ test "a line that's added meanwhile is only lost if it comes during the removal 
   with_tool(() => {
     var fates = List<Fate>()
     loop {
+      io.remove("packed")
       write_file("log", log)
       (packing, some(_)) = sim.pause_at_file_operation(
         fates.size + 1,

@@ -5,10 +5,13 @@
 import file_changes
 import file_details
 import io
+import system { Overwrite }
 
 pub type Privacy = private | usual
+pub data Exists { out: Text }
 
 const readable_by_others = 0o004
+const private_mode = 0o600
 const usual_mode = 0o666  // The umask is taken from this.
 
 // With no path, the input is standard input. One that can't be looked at might be private.
@@ -22,10 +25,37 @@ pub fn privacy_of(input: Path?) -> Privacy {
 // mode.
 pub fn save<E>(out: Path?, privacy: Privacy, fill: fn(fn([u8]) fails io.Error) fails E | io.Error) {
   if privacy is :usual and out is some(path) and is_new(path) {
-    create(path, usual_mode, fill)
+    create(path, usual_mode, :writable, fill)
   } else {
     io.save_or_print(out, fill)
   }
+}
+
+// Like `save`, but never replaces a regular file, even one that appears meanwhile.
+pub fn save_new<E>(
+  out: Path,
+  privacy: Privacy,
+  fill: fn(fn([u8]) fails io.Error) fails E | io.Error,
+) {
+  exists = Exists { out: out.display() }
+  if is_file(out) { fail exists }
+
+  if is_new(out) {
+    mode = if privacy is :usual { usual_mode } else { private_mode }
+    create(out, mode, :nothing, fill) catch io.Error { reason: :exists, .. } { fail exists }
+  } else {
+    // It was a stream or a device, but a file may have taken its place before that was opened.
+    io.save_or_print(out, add => {
+      fill(add)
+      if is_file(out) { fail exists }
+    })
+  }
+}
+
+// Whether a save would replace a regular file. It doesn't follow a link to a redirected stream.
+fn is_file(path: Path) -> Bool {
+  target = file_details.resolve_link(path) catch io.Error { reason: :denied, .. } { return false }
+  file_details.metadata(target, follow: false)?.kind == :file
 }
 
 // Standard output can be named even on a system that has no file for it.
@@ -35,7 +65,12 @@ fn is_new(path: Path) -> Bool {
 
 // Like `io.save_with`, with a mode for the new file. A Folder's save takes one too, but a drop
 // folder, which may be written but not listed, can't be opened as a Folder.
-fn create<E>(path: Path, mode: Int, fill: fn(fn([u8]) fails io.Error) fails E | io.Error) {
+fn create<E>(
+  path: Path,
+  mode: Int,
+  overwrite: Overwrite,
+  fill: fn(fn([u8]) fails io.Error) fails E | io.Error,
+) {
   target = file_details.resolve_link(path)
   name = target.name() else fail io.error(path, :missing)
   if target.display().ends_with("/") { fail io.error(path, :missing) }  // It names a folder.
@@ -44,7 +79,7 @@ fn create<E>(path: Path, mode: Int, fill: fn(fn([u8]) fails io.Error) fails E | 
     :failed(reason) => fail io.error(path, reason)
   }
 
-  draft = match Disk.draft(folder, name.bytes, :writable, mode) {
+  draft = match Disk.draft(folder, name.bytes, overwrite, mode) {
     :ok(handle) => io.File.of(handle, path.display())
     :failed(reason) => fail io.error(path, reason)
   }

@@ -31,8 +31,8 @@ def files():
     return {name: (os.lstat(name).st_mode, os.path.isfile(name) and Path(name).read_bytes()) for name in os.listdir()}
 
 
-# The option changes nothing but the log, whether the output is new, replaced or linked to.
-SET_UPS = ("true", "echo older > out; chmod 664 out", "ln -s far out", "ln log twin")
+# The option changes nothing but the log, whether the output is new or linked to.
+SET_UPS = ("true", "ln -s far out", "ln log twin")
 for set_up, mode, umask in itertools.product(SET_UPS, ("400", "600", "644"), ("022", "077")):
     results = []
     for ending in ("--delete", "&& rm -f log"):

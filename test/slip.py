@@ -59,7 +59,7 @@ for good_blocks, log in ((0, records), (1, block_of_notes + records + 2 * block_
     Path("old").write_bytes(b"older")
     for name in ("old", "new"):
         assert faulty("pack", "log", "-o", name) == (1, REFUSAL, b"")
-        assert faulty("pack", "log", "-o", name, "--delete") == (1, REFUSAL, b"")
+    assert faulty("pack", "log", "-o", "new", "--delete") == (1, REFUSAL, b"")
     assert Path("log").read_bytes() == log
     assert Path("old").read_bytes() == b"older"
     assert sorted(os.listdir()) == ["faulty", "log", "old"]
