@@ -21,8 +21,8 @@ def start_afresh():
     Path("log").write_bytes(LOG)
 
 
-def shell(line):
-    script = f'flowpack() {{ "$PROGRAM" "$@"; }}; {line}'
+def shell(line, prefix=""):
+    script = f'flowpack() {{ {prefix} "$PROGRAM" "$@"; }}; {line}'
     done = subprocess.run(["sh", "-c", script], stdin=subprocess.DEVNULL, capture_output=True, text=True)
     return done.returncode, done.stderr
 
@@ -108,6 +108,19 @@ if os.geteuid() != 0:
     line = "chmod 555 .; flowpack pack log -o ../kept.fp --delete; code=$?; chmod 755 .; exit $code"
     assert shell(line) == (2, KEPT + "access is denied\n")
     assert (Path("log").read_bytes(), Path("../kept.fp").read_bytes()) == (LOG, PACKED)
+
+# Without CAP_LEASE, root can't tell whether another user's log is open for writing.
+UNSURE = "it was written in the last ten minutes, and there's no telling if it's still open for writing\n"
+if os.geteuid() == 0:
+    start_afresh()
+    os.chown("log", 1234, 1234)
+    with open("log", "ab"):
+        assert shell("flowpack pack log -o out --delete", "setpriv --bounding-set -lease") == (2, KEPT + UNSURE)
+    assert (Path("log").read_bytes(), Path("out").read_bytes()) == (LOG, PACKED)
+
+    os.utime("log", (time.time() - 601,) * 2)
+    assert shell("flowpack pack log -o later --delete", "setpriv --bounding-set -lease") == (0, "")
+    assert sorted(os.listdir()) == ["later", "out"]
 
 # A job that guards the log with flock(1) isn't taken for another run.
 start_afresh()
