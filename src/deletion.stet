@@ -80,6 +80,16 @@ fn Plan.try_to_delete(self, stats: Stats) -> Why? {
     last Plan.new_output returned some(saved) and saved.size == stats.packed_bytes
   }
 
+  // Either no program has it open for writing, or there's no telling and it has long been quiet.
+  claim before file_changes.remove_file(_, _) {
+    last io.is_open_for_writing(asked) returned answer
+      and asked == @log
+      and (answer == false
+        or (answer is none
+          and last Clock.now returned now
+          and now - @seen.modified.moment() >= 10m))
+  }
+
   if @new_output()?.size != stats.packed_bytes { return :not_saved }
 
   // What a writer added later would go to a file with no name. Not every system can tell.
