@@ -1,10 +1,9 @@
 # Notes
 
 ## Open questions about the spec
-- Should `--delete` remove a log that another program still has open for writing, as `rm` and gzip
-  do? What it wrote next would be lost, so for now the log is packed and kept, and `pack` exits with 2.
-- Should `--delete` trust an `-o` that's a pipe, a device or `/dev/stdout`? `pack` can't tell that those
-  bytes were kept, so for now the log is packed and kept there too.
+- Should a plain `pack` be able to write to a name that a `pack --delete` is still writing? The save
+  that replaces nothing holds that name, so for now any other run to it is refused as busy. That keeps
+  it from replacing what is about to be a log's only copy.
 
 ## What must always hold
 1. What `pack` wrote with success comes back exactly and in its original order, every record and any
@@ -34,6 +33,8 @@
     the `-o` file stays, one line names the log and says why, and the exit code is 2.
 14. `pack --delete` never destroys what an earlier or a simultaneous run has packed. It replaces no
     regular file, even an empty one, one behind a link or one that appears meanwhile.
+15. `--delete` keeps a log that's open for writing. Where it can't tell, it keeps one that was last
+    written less than ten minutes ago.
 
 ## Other rules that a user would notice
 - A file named by `-o` is replaced whole or not at all. Ctrl-C or a kill leaves the unfinished part
@@ -47,8 +48,9 @@
 - For `--delete`, a new mode, owner or hard link while a log is being packed counts as a change to it.
 - Runs of `--delete` keep apart by a shared `fcntl` lock on the log, so another program's read lock on
   all of it gets the same refusal, though flock(1)'s doesn't. On a disk with no locks, all go ahead.
-- While `pack --delete` is writing an `-o` file, any other run to that name is refused as busy, even one
-  without `--delete`. So is a `pack --delete` to a name that another run is writing.
+- A `pack --delete` to a name that another run is still writing is refused as busy.
+- The ten minutes run from the log's modification time until its deletion. A time in the future counts
+  as recent.
 - If the disk fails just after a log is deleted, `pack` still exits with 0. A power cut may then bring
   the log back, beside its packed file.
 - The output can't be the input file, whether each is named, linked to or redirected. That can't be

@@ -39,9 +39,14 @@ Otherwise, or if another `pack --delete` is at work on that log, it exits with 2
 In these cases `pack` keeps both the log and its output, says why in one line, and exits with 2:
 - The log can't be deleted, as in a read-only folder.
 - The log grew, changed or was replaced while it was being packed.
-- A program still has it open for writing. Only Linux can tell, for a local file that's yours, or any
-  if you're root.
+- A program still has it open for writing.
+- `pack` can't tell whether one has, and the log was last written less than ten minutes ago.
 - `-o` names a pipe, a device or a stream such as /dev/stdout, so the packed bytes may not be saved.
+
+`pack` can only tell whether a log is open for writing on Linux, on a local disk, and if the log is yours
+or you have CAP_LEASE. So it can't for another user's log if you're an ordinary user, or root in a usual
+Docker container. There, **a collector that has been quiet for ten minutes goes unnoticed,** and what it
+writes after the deletion is lost.
 
 ## Records
 Without `--columns`, a record is a line of
@@ -153,6 +158,8 @@ nothing else, and that saving the output harms no other file, is only tested.
 - Before the log is deleted, `pack` checks that as many bytes were packed as it had, that it hasn't
   changed, and that the output is a new file of the right size. That these checks notice every change,
   or an output that's a stream, is only tested.
+- It also checks that no program has the log open for writing or, if the system can't tell, that it was
+  last written at least ten minutes ago.
 - If `pack --delete` succeeds, it has deleted a file. If it fails, no deletion succeeded.
 
 ## What's checked on every run

@@ -11,13 +11,14 @@ pub data Taken { log: Text }
 
 // The log was packed, but not deleted.
 pub data Kept { log: Text, why: Why }
-pub type Why = not_saved | in_use | changed | failed(system.FsError)
+pub type Why = not_saved | in_use | maybe_in_use | changed | failed(system.FsError)
 
 pub Kept is Shown {
   fn text(self) -> LogLine {
     why: LogLine = match @why {
       :not_saved => "--delete can't rely on an output that's a stream or a device, or has changed"
       :in_use => "a program still has it open for writing"
+      :maybe_in_use => "it was written in the last ten minutes, and there's no telling if it's still open for writing"
       :changed => "it changed while it was being packed"
       :failed(reason) => "{reason}"
     }
@@ -70,6 +71,10 @@ pub fn Plan.carry_out(self, stats: Stats) {
   io.sync_parent(@log) catch _ {}
 }
 
+// Where nothing shows whether a log has a writer, one that's been quiet this long is taken to have
+// none.
+const quiet_time = 10m
+
 // Returns why the log has to stay, or none if it's deleted.
 fn Plan.try_to_delete(self, stats: Stats) -> Why? {
   claim before file_changes.remove_file(removed, _) {
@@ -93,8 +98,13 @@ fn Plan.try_to_delete(self, stats: Stats) -> Why? {
   if @new_output()?.size != stats.packed_bytes { return :not_saved }
 
   // What a writer added later would go to a file with no name. Not every system can tell.
-  if io.is_open_for_writing(@log) == true { return :in_use }
+  has_writer = io.is_open_for_writing(@log)
+  if has_writer == true { return :in_use }
   if stats.text_bytes != @seen.size or not @is_unchanged() { return :changed }
+  if has_writer is none and Clock.now() - @seen.modified.moment() < quiet_time {
+    return :maybe_in_use
+  }
+
   file_changes.remove_file(@log, durable: false)
   none
 }

@@ -1,4 +1,5 @@
-import system { FakeDisk }
+import clock { FakeClock }
+import system { FakeDisk, FileTime }
 
 with Fs, Disk, FileInfo, FileControl = FakeDisk.new()
 
@@ -110,6 +111,25 @@ test "a log is kept for as long as it's open for writing" {
   writer.close()
   plan.carry_out(stats)
   expect not io.exists("log")
+}
+
+test "where a writer can't be seen, a log is kept until ten minutes after its last write"
+    with Clock = FakeClock { frozen: true } {
+  (age, is_kept) = each((0s, true), (10m - 1ms, true), (10m, false), (9000h, false), (-9000h, true))
+  written = FileTime.of(Clock.now() - age)
+  io.save("log", "text")
+  file_details.set_times("log", written, written)
+  plan = Plan.new("log", "out")
+  io.save("out", "packed")
+
+  FileInfo.has_writer_in.answer_next(:unknown)
+  if is_kept {
+    expect plan.carry_out(stats) fails Kept { log: "log", why: :maybe_in_use }
+  } else {
+    plan.carry_out(stats)
+  }
+
+  expect io.exists("log") == is_kept
 }
 
 test "a log is taken by one run at a time, unless its disk has no locks" {
