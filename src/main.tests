@@ -628,3 +628,38 @@ test "of two logs that are packed to one file at once, one is in it and the othe
     panic("some operations were left out")
   })
 }
+
+test "whenever a log is written over, pack saves some of one log, or else changes nothing"
+    with scenarios {
+  (lines, out) = each((400, "packed"), (400, "new --delete"), (2, "packed"))
+  (before, after) = (monday.repeat(lines), tuesday.repeat(lines + 1))
+  with_tool(() => {
+    var refusals = 0
+    for operation in 1..100 {
+      io.remove("new")
+      write_file("log", before)
+      write_file("packed", "older")
+      (packing, some(_)) = sim.pause_at_file_operation(
+        operation,
+        1m,
+        () => run_command("pack log -o {out}"),
+        _ => io.open_to_write("log").write_at(0, after),
+      ) else {
+        expect refusals > 0
+        return
+      }
+
+      if packing == refusal(2, "\"log\": it's busy") {
+        refusals += 1
+        expect read_file("log") == after and read_file("packed") == "older"
+        expect read_file_bytes("new") is none
+      } else {
+        // A log that's written over before its first read is packed as one that has grown.
+        unpacked = run_command("unpack {out.cut(' ').0}").stdout
+        expect unpacked == before or unpacked == after or unpacked == after[..before.size]
+      }
+    }
+
+    panic("some operations were left out")
+  })
+}
