@@ -23,6 +23,7 @@
    cost more.
 8. A packed file stays readable, alone or joined to newer ones. Any change to how a line is coded needs
    a new format version. Without `--columns`, `pack` still writes version 1, byte for byte.
+   A log that doesn't change packs to the same bytes as it always has.
 9. A new `-o` file made from a private input file is never readable by anyone else, even unfinished.
 10. `pack` writes a block only once it has unpacked, as `unpack` would read it, to the text given.
 11. When `pack` fails, the log and any existing `-o` file are as they were. Without `--delete`, nothing
@@ -35,14 +36,17 @@
     regular file, even an empty one, one behind a link or one that appears meanwhile.
 15. `--delete` keeps a log that's open for writing. Where it can't tell, it keeps one that was last
     written less than ten minutes ago.
+16. A regular file, named or redirected, is refused as busy if it has shrunk or no longer has the first
+    4,096 bytes that `pack` read, once it's been read. Standard output then has no finished part.
 
 ## Other rules that a user would notice
 - A file named by `-o` is replaced whole or not at all. Ctrl-C or a kill leaves the unfinished part
   in a hidden file beside it, until the next run that writes to that name.
 - An input whose mode can't be seen counts as private. That's so of any standard input, even a pipe,
   on a system with no /dev/stdin. The umask still applies to mode 600, so it may take more away.
-- A log that's still growing is packed up to the size that it had at the start, with no warning
-  unless `--delete` has to keep it. One that shrinks meanwhile is refused as busy.
+- A log that's still growing is packed up to the size that it had at the start. Standard input that's
+  partly read, or open for writing too, is read on to its new end instead.
+- A log that's refused as busy is refused with `--delete` too, so no `-o` file is made.
 - `--delete` removes only the name that it's given, so a log's other hard links stay. A read-only log
   is deleted if its folder allows that. The warning and `--stats` come before the line about a kept log.
 - For `--delete`, a new mode, owner or hard link while a log is being packed counts as a change to it.

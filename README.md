@@ -22,6 +22,21 @@ their logs in the same order, with nothing added between them, even after a log 
 end. Each part is checked by itself, so **a whole part that's missing or moved can't be noticed, nor
 can a cut exactly between two parts.**
 
+## A log that changes meanwhile
+Once `pack` has read a regular file, named or redirected, it looks at it again. If it has shrunk, or no
+longer has the first 4,096 bytes that were read, as after `copytruncate` or `cp`, `pack` says that it's
+busy and exits with 2. An `-o` file stays as it was, and standard output gets no finished part. A log
+that only grows or is renamed packs as usual.
+
+**These changes go unnoticed,** though `--delete` has stricter checks of its own before it deletes:
+- Lines that are added meanwhile. Plain `pack` silently leaves them out, so don't run `pack … && rm`.
+- Any change after those 4,096 bytes that leaves the log no shorter. So a log that's emptied and
+  refilled with the same first 4,096 bytes can be packed as a mix of the two.
+- A change that's undone before `pack` looks again, or that's made after it has.
+- Any change behind a pipe, as in `cat log | flowpack pack`, or to a file whose size was 0, as in /proc.
+- Any change to standard input that's partly read or open for writing too, as by `<>`, unless you're
+  on Linux and may open that file yourself.
+
 ## Deleting the log
     tmp/main pack day.log -o day.fp --delete
 
@@ -182,6 +197,7 @@ nothing else, and that saving the output harms no other file, is only tested.
 - That a new file made from a private input is private, even while it's unfinished.
 - That with `--delete` the log is whole or is packed after a kill, a power cut or a failing disk, or
   two runs on it at once. Also its refusals, messages and exit codes, and that an open log is kept.
+- That a log that shrinks or loses its first bytes is refused (test/changing.py).
 - That the output can't be the input file (test/streams.py).
 - That patterned or hostile addresses don't slow down the search for a waiting request.
 - That the format doesn't change. test/version1/ has a file that must always unpack, and

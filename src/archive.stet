@@ -17,6 +17,7 @@ import crc
 import io
 import ./layout { Layout }
 import ./lines { LineModel, Tally }
+import ./log_reader { LogReader }
 import ./waiting { HashKey }
 
 const magic = "FLOWPK"
@@ -45,7 +46,7 @@ pub data Stats {
 
 // Only passes a block to `add` once it has unpacked to its text. Tests pass a small `block_size`.
 pub fn pack(
-  edit input: io.Reader,
+  edit input: LogReader,
   layout: Layout?,
   add: fn([u8]) fails io.Error,
   block_size: Size = max_block_size,
@@ -60,7 +61,7 @@ pub fn pack(
   var is_mid_line = false
   var stats = Stats { packed_bytes: opening.size }
   loop {
-    _ = input.fill(block_size)
+    input.fill(block_size)
     text = first_block(input.buffered(), block_size)
     checksum = crc.crc32c(checksum, text)
     block = pack_block(edit model, key, text, is_mid_line, checksum, edit stats.lines)

@@ -10,8 +10,13 @@ fn reader_of(bytes: [u8]) -> io.Reader {
   io.reader("in")
 }
 
+fn log_of(text: [u8]) -> LogReader {
+  Fs.files["log"] = copy text
+  LogReader.of(io.open("log"))
+}
+
 fn packed(text: [u8], block_size: Size = max_block_size, layout: Layout? = none) -> List<u8> {
-  var input = reader_of(text), output = List<u8>()
+  var input = log_of(text), output = List<u8>()
   _ = pack(edit input, layout, piece => output.extend(piece), block_size)
   output
 }
@@ -146,7 +151,7 @@ test "damage to a block, coded or stored, gives just the blocks before it" {
 }
 
 test "a stored block drops the waiting requests, and a line with no end isn't a record" {
-  var input = reader_of(version_1_log)
+  var input = log_of(version_1_log)
   expect pack(edit input, none, _ => {}, 425).lines
     == Tally { requests: 8, replies: 4, forgotten: 0, other_lines: 6 }
 }
@@ -286,7 +291,7 @@ test "a named layout still holds after a stored block" {
   text = concat([sample_text(40), rng.bytes(2000), "\n", sample_text(40)])
   expect unpacked(packed(text, 500, named_layout())) == text
 
-  var input = reader_of(text)
+  var input = log_of(text)
   tally = pack(edit input, named_layout(), _ => {}, 500).lines
   expect tally.requests + tally.replies == 80
 }
@@ -322,13 +327,13 @@ test "the end of a line that's longer than a block isn't a record of a named lay
   text = concat(["7".repeat(each(200, 400)), record, record])
   expect unpacked(packed(text, 200, named_layout())) == text
 
-  var input = reader_of(text)
+  var input = log_of(text)
   tally = pack(edit input, named_layout(), _ => {}, 200).lines
   expect tally.requests + tally.replies == 1
 }
 
 test "the pieces of a long line can be told from lines" {
-  var input = reader_of("a\n" + "b".repeat(25) + "\n" + "c".repeat(each(11, 20)))
+  var input = log_of("a\n" + "b".repeat(25) + "\n" + "c".repeat(each(11, 20)))
   stats = pack(edit input, none, _ => {}, 10)
   expect (stats.lines.other_lines, stats.later_pieces) == (6, 3)
 }

@@ -5,6 +5,7 @@ import system
 import ./archive
 import ./deletion
 import ./layout { BadLayout, Layout }
+import ./log_reader { LogReader }
 import ./output
 import ./sample { Traffic }
 
@@ -55,16 +56,13 @@ table Refusal | message: LogLine {
   no_files    | "--delete needs both -o and a named FILE"
 }
 
-fn open_input(file: cli.FileOrDash?, out: cli.File?) -> io.Reader {
-  path = file?.path()
+fn refuse_same_file(path: Path?, out: cli.File?) {
   source = if path is some(named) { io.stat(named) } else { stat_of_stream("/dev/stdin") }
 
   // What's written to a terminal or a socket doesn't touch what's read from it.
   if source is some(input) and input.kind is not :char_device | :socket and writes_to(input, out) {
     fail Refusal.same_file
   }
-
-  io.reader_or_stdin(path)
 }
 
 fn writes_to(file: io.Stat, out: cli.File?) -> Bool {
@@ -111,20 +109,31 @@ fn pack(options: Pack) {
   layout = layout_of(options)
   to_delete = deletion_of(options)
   if writes_to_terminal(options.out) { fail Refusal.to_terminal }
-  var input = open_input(options.file, options.out)
+  refuse_same_file(options.file?.path(), options.out)
+  var named = options.file?.path().map(path => LogReader.of(io.open(path)))
   privacy = output.privacy_of(options.file?.path())
   var stats = archive.Stats {}
   if to_delete is some(plan) {
-    output.save_new(plan.out, privacy, add => { stats = archive.pack(edit input, layout, add) })
+    output.save_new(plan.out, privacy, add => { stats = pack_input(named.take(), layout, add) })
   } else {
     output.save(options.out?.path(), privacy, add => {
-      stats = archive.pack(edit input, layout, add)
+      stats = pack_input(named.take(), layout, add)
     })
   }
 
   if warning(stats) is some(message) { io.print_error(message) }
   if options.stats { io.print_error(describe(stats)) }
   if to_delete is some(plan) { plan.carry_out(stats) }
+}
+
+// Standard input isn't touched until the output is open, so a script can try another one.
+fn pack_input(
+  take named: LogReader?,
+  layout: Layout?,
+  add: fn([u8]) fails io.Error,
+) -> archive.Stats {
+  var input = named else LogReader.stdin()
+  archive.pack(edit input, layout, add)
 }
 
 const fewest_lines_to_warn = 20
@@ -156,7 +165,8 @@ fn describe(stats: archive.Stats) -> Text {
 }
 
 fn unpack(options: Unpack) {
-  var input = open_input(options.file, options.out)
+  refuse_same_file(options.file?.path(), options.out)
+  var input = io.reader_or_stdin(options.file?.path())
   privacy = output.privacy_of(options.file?.path())
   output.save(options.out?.path(), privacy, add => archive.unpack(edit input, add))
 }

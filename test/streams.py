@@ -61,6 +61,10 @@ Path("log").write_bytes(LOG)
 assert shell("(read -r heading; flowpack pack -o log) < log") == (2, SAME_FILE)
 assert Path("log").read_bytes() == LOG
 
+# If the output can't be opened, a redirected log is still unread.
+assert shell("(flowpack pack -o nowhere/log.fp || flowpack pack -o log.fp) < log")[0] == 0
+assert Path("log.fp").read_bytes() == packed
+
 # Here the shell has emptied the log already, so all that's left is to say so.
 assert shell("flowpack pack log > log") == (2, SAME_FILE)
 

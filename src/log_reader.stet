@@ -1,0 +1,64 @@
+// Reads a log in order. A regular file is refused at its end if it no longer has the first bytes
+// that were read, since those and the rest may then be from two different logs.
+import io
+
+const checked_size = 4096
+
+pub unique type LogReader { reader: io.Reader, origin: Origin?, first_bytes: List<u8> = [] }
+  claim @first_bytes.size <= checked_size
+
+// The file that's being read, as it was before the first read, and that read's offset.
+type Origin { file: io.File, seen: io.Stat, start: Size }
+
+fn Origin.new(take file: io.File, start: Size) -> Origin {
+  seen = file.stat()
+  Origin { file, seen, start }
+}
+
+pub fn LogReader.of(take file: io.File) -> LogReader {
+  reader = file.reader()
+  LogReader { reader, origin: Origin.new(file, 0) }
+}
+
+// This uses up a redirected file, even if none of it is then read.
+pub fn LogReader.stdin() -> LogReader {
+  if io.open_stdin() is some(file) { return LogReader.of(file) }
+  LogReader { reader: io.stdin(), origin: origin_of_stream() }
+}
+
+// A redirected file comes as a stream if it's partly read, or open for writing too. Only Linux says
+// where that has got to, and the file has to be one that this user may open again.
+fn origin_of_stream() -> Origin? {
+  stat = try (io.stat("/dev/stdin") catch _ { none })
+  if stat.kind is not :file { return none }
+  {
+    details = io.read_text("/proc/self/fdinfo/0")
+    digits = try details.cut('\n').0.strip_prefix("pos:")
+    Origin.new(io.open("/dev/stdin"), try Size.of(try digits.trim().to_int()))
+  } catch io.Error { reason: :missing | :denied, .. } {
+    none
+  }
+}
+
+// Reads until `size` bytes are buffered or the log ends. Once none are left, it checks the file.
+pub fn LogReader.fill(edit self, size: Size) {
+  if @reader.fill(size) == 0 and @origin is some(origin) and origin.has_lost(@first_bytes) {
+    fail io.Error { path: @reader.name, reason: :busy }
+  }
+}
+
+fn Origin.has_lost(self, first_bytes: [u8]) -> Bool {
+  // A file in /proc has no size, and is made anew for each read.
+  if @seen.kind is not :file or @seen.size == 0 { return false }
+  now = @file.read_exact(@start, first_bytes.size) else return true
+  now != first_bytes or @file.size() < @seen.size
+}
+
+pub fn LogReader.buffered(self) -> [u8] { @reader.buffered() }
+
+pub fn LogReader.skip(edit self, size: Size) {
+  require size <= @buffered().size
+
+  @first_bytes.extend(@reader.buffered()[..min(size, checked_size - @first_bytes.size)])
+  @reader.skip(size)
+}
