@@ -663,3 +663,14 @@ test "whenever a log is written over, pack saves some of one log, or else change
     panic("some operations were left out")
   })
 }
+
+test "a line that's longer than a block is one other line, even if it ends like a record"
+    with scenarios {
+  text = each("x".repeat(3 << 20) + "\n", "x".repeat(1 << 20) + monday)
+  with_tool(() => {
+    expect counts_for(text, "")
+      == "records: 0, paired replies: 0, forgotten requests: 0, other lines: 1"
+    expect run_command("pack -o packed", input: "# a note\n".repeat(19) + text)
+      == CommandResult { stderr: warning_of(20, 20) }
+  })
+}
