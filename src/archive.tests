@@ -1,6 +1,7 @@
 import random
 import system { FakeDisk }
 import ./record { Record }
+import ./rows
 import ./sample { Traffic }
 
 with Fs, Disk, FileInfo, FileControl = FakeDisk.new()
@@ -336,4 +337,34 @@ test "the pieces of a long line can be told from lines" {
   var input = log_of("a\n" + "b".repeat(25) + "\n" + "c".repeat(each(11, 20)))
   stats = pack(edit input, none, _ => {}, 10)
   expect (stats.lines.other_lines, stats.later_pieces) == (6, 3)
+}
+
+// Each line is some whole blocks of padding, and then a piece.
+test "the counts are those of the log's own lines, wherever the blocks end" (
+  pieces: List<(u8, Piece)>,
+  block_size: SmallBlock,
+) {
+  text = pieces.flat_map(((blocks, piece)) => concat([
+    "x".repeat(block_size * Int(blocks % 3)),
+    text_of([piece]),
+  ]))
+
+  layout = each(none, some(named_layout()))
+  var records = 0, other_lines = 0, rest = text[..]
+  while not rest.is_empty() {
+    size = min(rest.find_or_end('\n') + 1, rest.size)
+    is_record = if layout is some(named) {
+      rows.parse(named, rest) is not none
+    } else {
+      record.parse(rest) is not none
+    }
+
+    if is_record and size <= block_size { records += 1 } else { other_lines += 1 }
+
+    rest = rest[size..]
+  }
+
+  var input = log_of(text)
+  tally = pack(edit input, layout, _ => {}, block_size).lines
+  expect (tally.requests + tally.replies, tally.other_lines) == (records, other_lines)
 }
