@@ -71,8 +71,9 @@
   the waiting requests, which `--stats` doesn't count as forgotten.
 - If replies all come in order and 16,384 or more requests late, none is paired.
 - A last line with no line end counts as another line, and not as a record.
-- A line over 1 MiB comes back whole, but `--stats` counts each 1 MiB piece as a line of its own. The
-  warning about lines that aren't records counts it once. With `--columns`, no piece is a record.
+- A line over 1 MiB comes back whole, and is one other line, for `--stats` and the warning. Without
+  `--columns`, if what follows a whole number of MiB looks like a record, it's still paired like one. So
+  it can show in "paired replies" or "forgotten requests", though not in "records".
 - Names of columns and separators are in lower case, with no spaces around them. One message gives
   all that's wrong with a list of columns. An option that's given twice takes its last value.
 - A record's 4,096 bytes include its line end.

@@ -35,14 +35,7 @@ pub table Problem  | message: LogLine {
   would_not_unpack | "the output would not unpack, which is a bug in flowpack: keep the log"
 }
 
-// `lines` counts each piece of a line that's longer than a block. `later_pieces` are all but the
-// first.
-pub data Stats {
-  lines: Tally = Tally {},
-  later_pieces: Int = 0,
-  text_bytes: Int = 0,
-  packed_bytes: Int = 0,
-}
+pub data Stats { lines: Tally = Tally {}, text_bytes: Int = 0, packed_bytes: Int = 0 }
 
 // Only passes a block to `add` once it has unpacked to its text. Tests pass a small `block_size`.
 pub fn pack(
@@ -70,7 +63,6 @@ pub fn pack(
     stats.text_bytes += text.size
     stats.packed_bytes += block.size
     if text.is_empty() { return stats }
-    if is_mid_line { stats.later_pieces += 1 }
     is_mid_line = text.last() != '\n'
     input.skip(text.size)
   }

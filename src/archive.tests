@@ -154,7 +154,7 @@ test "damage to a block, coded or stored, gives just the blocks before it" {
 test "a stored block drops the waiting requests, and a line with no end isn't a record" {
   var input = log_of(version_1_log)
   expect pack(edit input, none, _ => {}, 425).lines
-    == Tally { requests: 8, replies: 4, forgotten: 0, other_lines: 6 }
+    == Tally { records: 12, replies: 4, forgotten: 0, other_lines: 6 }
 }
 
 // Each log begins with some of the same records, which a part must learn again for itself.
@@ -294,7 +294,7 @@ test "a named layout still holds after a stored block" {
 
   var input = log_of(text)
   tally = pack(edit input, named_layout(), _ => {}, 500).lines
-  expect tally.requests + tally.replies == 80
+  expect tally.records == 80
 }
 
 // An empty log, or a stored block, would unpack the same in any layout.
@@ -330,13 +330,23 @@ test "the end of a line that's longer than a block isn't a record of a named lay
 
   var input = log_of(text)
   tally = pack(edit input, named_layout(), _ => {}, 200).lines
-  expect tally.requests + tally.replies == 1
+  expect tally.records == 1
 }
 
-test "the pieces of a long line can be told from lines" {
+test "the pieces of a long line count as one" {
   var input = log_of("a\n" + "b".repeat(25) + "\n" + "c".repeat(each(11, 20)))
-  stats = pack(edit input, none, _ => {}, 10)
-  expect (stats.lines.other_lines, stats.later_pieces) == (6, 3)
+  expect pack(edit input, none, _ => {}, 10).lines == Tally { other_lines: 3 }
+}
+
+test "without a layout, the end of a long line still pairs, though it isn't a record" {
+  (request, reply) = ("1,2,::1,1,::2,2,0,0\n", "1,2,::2,2,::1,1,0,0\n")
+  padding = "x".repeat(200)
+
+  // The note makes the first block shrink, since a stored one would drop the request.
+  note = "x".repeat(100) + "\n"
+  var input = log_of(note + each(request + padding + reply, padding + request + reply))
+  tally = pack(edit input, none, _ => {}, 200).lines
+  expect tally == Tally { records: 1, replies: 1, other_lines: 2 }
 }
 
 // Each line is some whole blocks of padding, and then a piece.
@@ -366,5 +376,5 @@ test "the counts are those of the log's own lines, wherever the blocks end" (
 
   var input = log_of(text)
   tally = pack(edit input, layout, _ => {}, block_size).lines
-  expect (tally.requests + tally.replies, tally.other_lines) == (records, other_lines)
+  expect (tally.records, tally.other_lines) == (records, other_lines)
 }

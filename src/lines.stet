@@ -20,8 +20,9 @@ const kinds: [Kind; 5] = [:other, :request(:lf), :request(:cr_lf), :reply(:lf), 
 // Writing a number asks for more room than it uses, which would double a list that just fits.
 const spare_room = 256
 
+// Each line counts once, in `records` or `other_lines`. The other two say how pairing went, and
 // `forgotten` counts the requests that were pushed out of the table while they were still waiting.
-pub data Tally { requests: Int = 0, replies: Int = 0, forgotten: Int = 0, other_lines: Int = 0 }
+pub data Tally { records: Int = 0, replies: Int = 0, forgotten: Int = 0, other_lines: Int = 0 }
 
 // `kind_odds` go by the kind of the line before, and `bytes` by the byte before. Only a named
 // layout has `fields`.
@@ -78,8 +79,8 @@ pub fn LineModel.restart(edit self, key: HashKey) {
   if edit @fields is some(fields) { fields.restart() }
 }
 
-// If the text begins in the middle of a line, that line is too long to be a record of a named
-// layout. Version 1 takes no notice, and its bytes have to stay as they are.
+// If the text begins in the middle of a line, that line has been counted, and is too long to be a
+// record. Version 1 still codes and pairs its end as one, since its bytes have to stay as they are.
 pub simd fn LineModel.encode(
   edit self,
   text: [u8],
@@ -89,13 +90,17 @@ pub simd fn LineModel.encode(
   precision = @fields.map(named => fields.precision_of(named.layout, text))
   var encoder = Encoder.new(), at: Size = 0
   while at < text.size {
+    is_continued = at == 0 and is_mid_line
+    Tally { records, other_lines, .. } = copy tally
     at += (match precision {
       none => @encode_line(edit encoder, text[at..], edit tally)
-      some(_) if at == 0 and is_mid_line => @encode_other(edit encoder, text, edit tally)
+      some(_) if is_continued => @encode_other(edit encoder, text, edit tally)
       some(chosen) => @encode_row(edit encoder, text[at..], chosen, edit tally)
     }) catch Damaged {} {
       panic("the encoder only codes possible values")
     }
+
+    if is_continued { tally = Tally { ..tally, records, other_lines } }
   }
 
   encoder.finish()
@@ -185,13 +190,13 @@ simd fn LineModel.encode_record(
 ) -> Bool {
   claim succeeds and @requests() == (old self).requests_after(parsed)
 
+  tally.records += 1
   request = @predictor.waiting.find_request(parsed.flow)
   coded = if request is some(rank) {
     tally.replies += 1
     _ = @code_kind(edit encoder, :reply(parsed.line_end))
     @predictor.code_reply(edit encoder, rank, parsed)
   } else {
-    tally.requests += 1
     if @predictor.waiting.is_full() { tally.forgotten += 1 }
     _ = @code_kind(edit encoder, :request(parsed.line_end))
     @predictor.code_request(edit encoder, parsed)

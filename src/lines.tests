@@ -100,7 +100,7 @@ test "a forgotten request's reply counts as a request, and a reply can be in a l
   var model = new_model(2), tally = Tally {}
   _ = model.encode("1,1,::1,1,::2,2,0,0\n1,1,::3,3,::4,4,0,0\n1,1,::5,5,::6,6,0,0\n", edit tally)
   _ = model.encode("2,2,::4,4,::3,3,0,0\n# a note\n2,2,::2,2,::1,1,0,0\n", edit tally)
-  expect tally == Tally { requests: 4, replies: 1, forgotten: 1, other_lines: 1 }
+  expect tally == Tally { records: 5, replies: 1, forgotten: 1, other_lines: 1 }
 }
 
 // Noise is mostly refused at its first symbol. Damage further in reaches every field's decoder.

@@ -139,8 +139,7 @@ fn pack_input(
 const fewest_lines_to_warn = 20
 
 fn warning(stats: archive.Stats) -> Text? {
-  records = stats.lines.requests + stats.lines.replies
-  others = stats.lines.other_lines - stats.later_pieces
+  (records, others) = (stats.lines.records, stats.lines.other_lines)
   if others < fewest_lines_to_warn or others <= records { return none }
   "flowpack: {others} of {others + records} lines aren't records, so they pack poorly: "
     + "give the log's layout with --columns and --separator"
@@ -148,7 +147,7 @@ fn warning(stats: archive.Stats) -> Text? {
 
 fn describe(stats: archive.Stats) -> Text {
   lines = stats.lines
-  records = lines.requests + lines.replies
+  records = lines.records
   var text = """
     records: {records}
     paired replies: {lines.replies}
