@@ -2,7 +2,7 @@
 """Checks that neither packing nor unpacking takes more memory as the input gets longer.
 
 Each log is piped through both commands at once. Their peaks are read when the tables have filled,
-and again after 1,500 more pieces of input.
+and again after 1,500 more pieces of input. A log that needs longer to settle has a reading between.
 """
 import filecmp
 import hashlib
@@ -15,7 +15,8 @@ PROGRAM = os.environ["PROGRAM"]
 MB = 1 << 20
 MAX_PEAK = 64 * MB
 MAX_GROWTH = 2 * MB  # Keeping just two bytes for each record would be more.
-PIECES = 1500  # Between the two readings.
+WARM_UP = 500  # Pieces before the first reading.
+PIECES = 1500  # Between the last two readings.
 LINES = 1000  # In each piece.
 ROUNDS = 2000  # Of joined parts. That's more than a pipe holds.
 
@@ -71,7 +72,7 @@ def peak_of(process):
         return next(int(line.split()[1]) * 1024 for line in status if line.startswith("VmHWM:"))
 
 
-def check(make_piece, *options, warm_up=500):
+def check(make_piece, *options, settled_at=WARM_UP, max_settling=0):
     pack = subprocess.Popen([PROGRAM, "pack", *options], stdin=subprocess.PIPE, stdout=subprocess.PIPE)
     unpack = subprocess.Popen([PROGRAM, "unpack"], stdin=pack.stdout, stdout=subprocess.PIPE)
     pack.stdout.close()
@@ -83,10 +84,11 @@ def check(make_piece, *options, warm_up=500):
 
     reader = threading.Thread(target=read_back)
     reader.start()
+    peaks = {}
     with pack.stdin:
-        for piece in range(warm_up + PIECES):
-            if piece == warm_up:
-                early = peak_of(pack), peak_of(unpack)
+        for piece in range(settled_at + PIECES):
+            if piece in (WARM_UP, settled_at):
+                peaks[piece] = peak_of(pack), peak_of(unpack)
             text = make_piece(piece)
             sent.update(text)
             pack.stdin.write(text)
@@ -95,8 +97,9 @@ def check(make_piece, *options, warm_up=500):
     reader.join()
     assert (pack.wait(), unpack.wait()) == (0, 0)
     assert sent.digest() == returned.digest()
-    for command, before, after in zip(("pack", "unpack"), early, late):
-        print(f"{make_piece.__name__}: {command} took {before / MB:.1f} MB, and then {after / MB:.1f}")
+    for command, first, before, after in zip(("pack", "unpack"), peaks[WARM_UP], peaks[settled_at], late):
+        print(f"{make_piece.__name__}: {command} took {first / MB:.1f} MB, {before / MB:.1f} and then {after / MB:.1f}")
+        assert before - first <= max_settling
         assert after <= MAX_PEAK and after - before <= MAX_GROWTH
 
 
@@ -141,6 +144,7 @@ for make_piece in (strangers, answered, one_line, noise):
 check(always_new, "--columns", FLOW + ",start,end,sent,received,other,other")
 
 # These blocks take about 5,000 pieces to touch all of the heap that the first few have mapped.
-check(widest, "--columns", FLOW + ",other" * 60, warm_up=6000)
+# That adds 3 to 5 MB, and keeping an eighth of their text would add over 10.
+check(widest, "--columns", FLOW + ",other" * 60, settled_at=6000, max_settling=10 * MB)
 check_files()
 check_parts()
