@@ -40,13 +40,15 @@
     4,096 bytes that `pack` read, once it's been read. Standard output then has no finished part.
 
 ## Other rules that a user would notice
-- A file named by `-o` is replaced whole or not at all. Ctrl-C or a kill leaves the unfinished part
-  in a hidden file beside it, until the next run that writes to that name.
+- A file named by `-o` is replaced whole or not at all.
+- A drop folder can't be synced, so a new file there is synced again once it has its name. On a disk that
+  doesn't save the name with it, a power cut just after `--delete` could lose both files.
 - An input whose mode can't be seen counts as private. That's so of any standard input, even a pipe,
   on a system with no /dev/stdin. The umask still applies to mode 600, so it may take more away.
 - A log that's still growing is packed up to the size that it had at the start. Standard input that's
   partly read, or open for writing too, is read on to its new end instead.
 - A log that's refused as busy is refused with `--delete` too, so no `-o` file is made.
+- With `--delete`, an `-o` that's the log itself is refused as the input, and not as an existing file.
 - `--delete` removes only the name that it's given, so a log's other hard links stay. A read-only log
   is deleted if its folder allows that. The warning and `--stats` come before the line about a kept log.
 - For `--delete`, a new mode, owner or hard link while a log is being packed counts as a change to it.
@@ -63,7 +65,8 @@
 - After a part, whatever begins with `FLOWPK` is another part, and is refused as a first one would be.
   Anything else is refused as more data after the end, even a part that's cut within those six bytes.
 - `pack` won't write packed bytes to standard output if that's a terminal, even by `-o /dev/stdout`.
-  Any other device that `-o` names, /dev/tty included, is written to as asked.
+  Another terminal that `-o` names, /dev/tty included, is written to as asked, and so is /dev/null. Any
+  other device, such as /dev/zero or /dev/full, may be refused as denied.
 - If a block wouldn't unpack, standard output keeps the signature and the blocks before it. That's a
   part that's cut short, so `unpack` refuses it.
 - Output comes a block at a time, which is about 1 MiB of text, so a slow feed is held until then.

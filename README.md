@@ -15,7 +15,8 @@ output "would not unpack", writes nothing more, leaves an `-o` file as it was an
 
 If the input is a regular file, named or redirected, that "others" may not read, a new `-o` file has
 mode 600 from its first byte. With any other input, a pipe included, it gets the usual permissions.
-A file that's replaced keeps its mode, and `>` leaves the mode to the shell.
+A file that's replaced keeps its mode, and `>` leaves the mode to the shell. All of that holds in a
+drop folder too, which may be written but not listed.
 
 Packed files can be joined end to end, by `cat` or as in `pack tuesday >> month.fp`. They unpack to
 their logs in the same order, with nothing added between them, even after a log with no last line
@@ -72,7 +73,8 @@ Without `--columns`, a record is a line of
 
 Times, in any unit, and byte counts are whole numbers below 2^64, with no leading zeros. Addresses
 are IPv4, or IPv6 in its standard short form. A line ends with LF or CR LF. Any other line, such as
-a heading, comes back exactly too but takes far more room. `--stats` counts those as "other lines".
+a heading, comes back exactly too but takes far more room. `--stats` counts those as "other lines",
+once each, however long they are.
 If there are at least 20, and they're over half of all lines, `pack` warns on standard error and
 still exits with 0. That usually means that the log has another layout, which needs naming.
 
@@ -114,6 +116,14 @@ each comes back as it was written. These sizes were measured on a million sample
 ## Limits
 - **Damage loses all that follows it,** later parts included. So if `pack >> month.fp` fails partway,
   cut month.fp back to its old size before adding to it again.
+- **Two `>>` to one file at once damage it,** though both runs exit with 0. Their blocks get mixed.
+- **Repacking in place through a pipe loses whatever follows damage.** In
+  `unpack month.fp | pack -o month.fp`, `pack` can't see that `unpack` failed, and replaces the file.
+- **An interrupted feed loses its last records,** about 1 MiB of text. With `-o`, the rest are only in a
+  hidden unfinished file beside that name, such as `.day.fp.*.saving~`. The next run to that name removes
+  it, even one that's reading it, so **move it before you rescue it** with `unpack`.
+- **`-o` may refuse a device,** such as /dev/zero, with "access is denied". /dev/null and terminals work.
+- **A disk that fails just as `-o` gets its name** gives exit code 2, though the new file may be in place.
 - **Stop or rotate a log's writer before `--delete`.** No system can look at a file and delete it in
   one step, so a line that's added between the two is lost.
 - **A burst can end pairing.** If replies come in order and over 8,192 requests late, one port scan
@@ -169,7 +179,8 @@ record. Instead, `pack` unpacks and checks each block (about 1 MiB of the log) b
 **Deleting.** It's proved *when* `pack` deletes, but not *which file*. That it deletes your log and
 nothing else, and that saving the output harms no other file, is only tested.
 - Apart from saving the output, the only change to any file is a deletion by `pack --delete`.
-- Nothing is deleted until packing and saving have both succeeded.
+- The log isn't deleted until packing and saving have both succeeded, by the save that's meant to replace
+  nothing. That it does replace nothing is only tested.
 - Before the log is deleted, `pack` checks that as many bytes were packed as it had, that it hasn't
   changed, and that the output is a new file of the right size. That these checks notice every change,
   or an output that's a stream, is only tested.
@@ -194,9 +205,11 @@ nothing else, and that saving the output harms no other file, is only tested.
 - That joined files come back as their logs joined.
 - That a damaged or shortened file, part or layout is refused, and that `-o` replaces a file whole
   or not at all.
-- That a new file made from a private input is private, even while it's unfinished.
+- That a new file made from a private input is private, even while it's unfinished, and that a
+  drop folder gets the same file as any other.
 - That with `--delete` the log is whole or is packed after a kill, a power cut or a failing disk, or
-  two runs on it at once. Also its refusals, messages and exit codes, and that an open log is kept.
+  two runs on it or on its output at once. Also its refusals, messages and exit codes, and that Linux
+  shows when a log is open for writing.
 - That a log that shrinks or loses its first bytes is refused (test/changing.py).
 - That the output can't be the input file (test/streams.py).
 - That patterned or hostile addresses don't slow down the search for a waiting request.
