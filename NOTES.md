@@ -4,6 +4,8 @@
 - Should a plain `pack` be able to write to a name that a `pack --delete` is still writing? The save
   that replaces nothing holds that name, so for now any other run to it is refused as busy. That keeps
   it from replacing what is about to be a log's only copy.
+- Rule 11 has one gap. If the disk fails to sync the folder just after a plain `pack` has replaced an `-o`
+  file, the old one can't be put back. For now `pack` exits with 2, and the new file is whole.
 
 ## What must always hold
 1. What `pack` wrote with success comes back exactly and in its original order, every record and any

@@ -54,7 +54,7 @@ Otherwise, or if another `pack --delete` is at work on that log, it exits with 2
 
 In these cases `pack` keeps both the log and its output, says why in one line, and exits with 2:
 - The log can't be deleted, as in a read-only folder.
-- The log grew, changed or was replaced while it was being packed.
+- The log grew, changed or was replaced while it was being packed, unless it was refused as busy.
 - A program still has it open for writing.
 - `pack` can't tell whether one has, and the log was last written less than ten minutes ago.
 - `-o` names a pipe, a device or a stream such as /dev/stdout, so the packed bytes may not be saved.
@@ -180,7 +180,7 @@ record. Instead, `pack` unpacks and checks each block (about 1 MiB of the log) b
 nothing else, and that saving the output harms no other file, is only tested.
 - Apart from saving the output, the only change to any file is a deletion by `pack --delete`.
 - The log isn't deleted until packing and saving have both succeeded, by the save that's meant to replace
-  nothing. That it does replace nothing is only tested.
+  no file. That it never replaces one is only tested.
 - Before the log is deleted, `pack` checks that as many bytes were packed as it had, that it hasn't
   changed, and that the output is a new file of the right size. That these checks notice every change,
   or an output that's a stream, is only tested.

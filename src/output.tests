@@ -33,3 +33,18 @@ test "a missing folder's name isn't taken for a new file's" {
   expect save(out, :usual, add => add("text")) fails io.Error { reason: :missing, .. }
   expect io.list_names(".").is_empty()
 }
+
+test "a new file outlasts a power cut, and a disk that can't sync a folder still takes one" {
+  system.private_file_modes()
+  Fs.can_sync_folders = each(true, false)
+  save_new("out", each(Privacy.all), add => add("text"))
+  if Fs.can_sync_folders { Disk.restart(each(0..10)) }
+  expect io.read_text("out") == "text"
+}
+
+test "a new file isn't reported as saved if its own sync fails, or its name's" {
+  file_details.make_folder("logs", 0o700)
+  file_details.chmod("logs", each(0o755, 0o333))
+  Fs.syncs_before_failure = some(each(0, 1))
+  expect save_new("logs/out", :usual, add => add("text")) fails io.Error { reason: :other, .. }
+}
