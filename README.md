@@ -121,7 +121,8 @@ each comes back as it was written. These sizes were measured on a million sample
   `unpack month.fp | pack -o month.fp`, `pack` can't see that `unpack` failed, and replaces the file.
 - **An interrupted feed loses its last records,** about 1 MiB of text. With `-o`, the rest are only in a
   hidden unfinished file beside that name, such as `.day.fp.*.saving~`. The next run to that name removes
-  it, even one that's reading it, so **move it before you rescue it** with `unpack`.
+  it, even one that's reading it, so **move it before you rescue it.** `unpack` with no `-o` then prints
+  its whole blocks, and says that it's cut short.
 - **`-o` may refuse a device,** such as /dev/zero, with "access is denied". /dev/null and terminals work.
 - **A disk that fails just as `-o` gets its name** gives exit code 2, though the new file may be in place.
 - **Stop or rotate a log's writer before `--delete`.** No system can look at a file and delete it in

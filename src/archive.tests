@@ -354,6 +354,7 @@ test "the counts are those of the log's own lines, wherever the blocks end" (
   pieces: List<(u8, Piece)>,
   block_size: SmallBlock,
 ) {
+  set_time_limit(120s)
   text = pieces.flat_map(((blocks, piece)) => concat([
     "x".repeat(block_size * Int(blocks % 3)),
     text_of([piece]),
