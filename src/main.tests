@@ -674,3 +674,23 @@ test "a line that's longer than a block is one other line, even if it ends like 
       == CommandResult { stderr: warning_of(20, 20) }
   })
 }
+
+test "with a new -o file, a failure names the file that's at fault" with scenarios {
+  wed = """
+    1800172800000,1800172800310,10.1.0.9,41000,198.18.0.3,443,1500,9200
+    1800172800009,1800172800311,198.18.0.3,443,10.1.0.9,41000,9200,1500
+
+    """
+  with_tool(() => {
+    write_file("logs/wed.log", wed)
+    write_file("cut.fp", monday_file + monday_file[..monday_file.size - 1])
+    expect run_command("pack logs -o wed.fp") == refusal(2, "\"logs\": it's a folder")
+    expect run_command("unpack wed.fp -o back") == refusal(2, "\"wed.fp\": no such file or folder")
+    expect run_command("unpack cut.fp -o back") == refusal(1, "the packed file is cut short")
+    expect run_command("pack back -o wed.fp") == refusal(2, "\"back\": no such file or folder")
+    expect run_command("pack logs/wed.log -o cut.fp/wed.fp --delete")
+      == refusal(2, "\"cut.fp/wed.fp\": it isn't a folder")
+    expect run_command("pack logs/wed.log -o wed.fp --delete") == CommandResult {}
+    expect run_command("unpack wed.fp") == CommandResult { stdout: wed }
+  })
+}

@@ -1,7 +1,9 @@
 #!/usr/bin/env python3
-"""Changes a real log while pack is partway through it."""
+"""Changes a real file while pack or unpack is partway through it."""
 import os
+import signal
 import subprocess
+import time
 from pathlib import Path
 
 PROGRAM = os.environ["PROGRAM"]
@@ -81,3 +83,57 @@ for line, first in ROUTES:
 for line in ("/proc/sys/kernel/random/uuid", "< /proc/sys/kernel/random/uuid"):
     if os.path.exists(line.lstrip("< ")):
         subprocess.run(f'"$PROGRAM" pack {line} -o out', shell=True, check=True)
+
+
+def unfinished_size():
+    return sum(path.stat().st_size for path in Path().glob(".*.saving~"))
+
+
+def save_while(line, given, whole_size, meddle):
+    """Stops a run once its -o file is partly written. Returns how it ends, and any file that it adds."""
+    for _ in range(20):
+        Path("log").write_bytes(given)
+        before = set(os.listdir())
+        run = subprocess.Popen(["sh", "-c", f'exec "$PROGRAM" {line}'], umask=0o022, stderr=subprocess.PIPE, text=True)
+        while True:
+            time.sleep(0.01)
+            os.kill(run.pid, signal.SIGSTOP)
+            if os.waitid(os.P_PID, run.pid, os.WSTOPPED | os.WEXITED | os.WNOWAIT).si_code != os.CLD_STOPPED:
+                is_partway = False
+                break
+            if unfinished_size() > 0:
+                is_partway = unfinished_size() < whole_size / 2
+                break
+            os.kill(run.pid, signal.SIGCONT)
+
+        if is_partway:
+            meddle()
+        os.kill(run.pid, signal.SIGCONT)
+        said = run.communicate()[1]
+        if is_partway:
+            return run.returncode, said, set(os.listdir()) - before
+
+        # On a busy machine, the run may get too far before it's stopped.
+        assert (run.returncode, said) == (0, ""), (line, said)
+        os.remove("new")
+    raise AssertionError(f"couldn't stop {line} partway")
+
+
+# It's the input that's busy, even once some of a new file is written.
+DAY = subprocess.check_output([PROGRAM, "sample", "-n", "500000"])
+PACKED_DAY = subprocess.check_output([PROGRAM, "pack"], input=DAY)
+os.chmod("log", 0o644)
+for line, name in (
+    ("pack log -o new", "log"),
+    ("pack log -o new --delete", "log"),
+    ("pack -o new < log", "standard input"),
+    ("pack -o new <> log", "standard input"),
+):
+    refused = (lambda: os.truncate("log", 0), lambda: os.truncate("log", len(DAY) - 1), lambda: write_at(0, b"#"))
+    for at, meddle in enumerate(refused):
+        ending = save_while(line, DAY, len(PACKED_DAY), meddle)
+        assert ending == (2, f'flowpack: "{name}": it\'s busy\n', set()), (line, at, ending)
+
+for line, name in (("unpack log -o new", "log"), ("unpack -o new < log", "standard input")):
+    ending = save_while(line, PACKED_DAY, len(DAY), lambda: os.truncate("log", 0))
+    assert ending == (2, f'flowpack: "{name}": it\'s busy\n', set()), (line, ending)
