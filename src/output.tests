@@ -1,4 +1,4 @@
-import system { FakeDisk }
+import system { FakeDisk, FakeStdout }
 
 with Fs, Disk, FileInfo, FileControl = FakeDisk.new()
 
@@ -47,4 +47,78 @@ test "a new file isn't reported as saved if its own sync fails, or its name's" {
   file_details.chmod("logs", each(0o755, 0o333))
   Fs.syncs_before_failure = some(each(0, 1))
   expect save_new("logs/out", :usual, add => add("text")) fails io.Error { reason: :other, .. }
+}
+
+// Each way that an output is saved.
+type Route = printed | new_file | new_private_file | linked_file | old_file | device
+
+fn set_up(route: Route) -> Path? {
+  system.private_file_modes()
+  match route {
+    :printed => return none
+    :new_file | :new_private_file => {}
+    :linked_file => file_details.make_symlink("far", "out")
+    :old_file => io.save("out", "older")
+    :device => file_details.make_symlink("/dev/null", "out")
+  }
+
+  some("out")
+}
+
+// Returns what the save fails with. `Exists` is given as the error that it stands for.
+fn failure_of(
+  route: Route,
+  may_replace: Bool,
+  out: Path?,
+  fill: fn(fn([u8]) fails io.Error) fails io.Error,
+) -> io.Error? {
+  privacy: Privacy = if route is :new_private_file { :private } else { :usual }
+  {
+    if not may_replace and out is some(path) {
+      save_new(path, privacy, fill)
+    } else {
+      save(out, privacy, fill)
+    }
+  } catch e {
+    return match e {
+      io.Error(error) => error
+      Exists(found) => io.Error { path: found.out, reason: :exists }
+    }
+  }
+
+  none
+}
+
+const more_than_any_buffer = (1 << 20) + 1
+
+test "an input's failure comes out as it went in, whatever the output and however much is written"
+    with Stdout = FakeStdout.new() {
+  (route, may_replace) = (each(Route.all), each(true, false))
+  if route is :old_file and not may_replace { return }  // That's refused before any reading.
+  written = List.filled(each(0, 1, more_than_any_buffer), u8(0))
+  unreadable = io.Error { path: "log", reason: each(system.FsError.all) }
+  out = set_up(route)
+  names = io.list_names(".")
+  failure = failure_of(route, may_replace, out, add => {
+    add(written)
+    fail unreadable
+  })
+
+  expect failure == unreadable
+  expect io.list_names(".") == names
+}
+
+test "a failure to write names the output, and leaves no file" {
+  route = each(Route.new_file, Route.new_private_file, Route.linked_file, Route.old_file)
+  may_replace = route is :old_file or each(true, false)
+  (room, pieces) = each((0, 1), (0, 5000), (more_than_any_buffer, 5000))
+  out = set_up(route)
+  names = io.list_names(".")
+  Fs.free_bytes = room
+  failure = failure_of(route, may_replace, out, add => {
+    for _ in 0..pieces { add([0; 1000]) }
+  })
+
+  expect failure == io.Error { path: "out", reason: :full }
+  expect io.list_names(".") == names
 }
