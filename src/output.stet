@@ -22,7 +22,7 @@ pub fn privacy_of(input: Path?) -> Privacy {
 }
 
 // Like `io.save_or_print`. `privacy` only applies to a new file, and one that's replaced keeps its
-// mode.
+// mode. A failure of `fill` is passed on as it is, since it may be about the input.
 pub fn save<E>(out: Path?, privacy: Privacy, fill: fn(fn([u8]) fails io.Error) fails E | io.Error) {
   if privacy is :usual and out is some(path) and is_new(path) {
     create(path, usual_mode, :writable, fill)
@@ -42,7 +42,10 @@ pub fn save_new<E>(
 
   if is_new(out) {
     mode = if privacy is :usual { usual_mode } else { private_mode }
-    create(out, mode, :nothing, fill) catch io.Error { reason: :exists, .. } { fail exists }
+    create(out, mode, :nothing, fill) catch io.Error(error) {
+      if error == io.error(out, :exists) { fail exists }
+      fail error
+    }
   } else {
     // It was a stream or a device, but a file may have taken its place before that was opened.
     io.save_or_print(out, add => {
@@ -85,7 +88,7 @@ fn create<E>(
   }
 
   {
-    file_changes.write_from(draft, 0, (edit writer) => fill(bytes => writer.add(bytes)))
+    write_into(draft, fill)
     draft.sync()
     match Disk.publish(draft.handle, even_if_canceled: false, stays_open: false) {
       :done => {}
@@ -103,5 +106,16 @@ fn create<E>(
     // Nor can a drop folder be synced, but most disks save a file's name along with the file.
     :failed(:unsupported) => io.sync(target)
     :failed(reason) => fail io.error(path, reason)
+  }
+}
+
+// Hides an error from `write_from`, which would report a busy input as a fault in its own file.
+type FillFailed { error: io.Error }
+
+fn write_into<E>(file: io.File, fill: fn(fn([u8]) fails io.Error) fails E | io.Error) {
+  file_changes.write_from(file, 0, (edit writer) => {
+    fill(bytes => writer.add(bytes)) catch io.Error(error) { fail FillFailed { error } }
+  }) catch FillFailed(failed) {
+    fail failed.error
   }
 }

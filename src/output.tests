@@ -59,7 +59,7 @@ fn set_up(route: Route) -> Path? {
     :new_file | :new_private_file => {}
     :linked_file => file_details.make_symlink("far", "out")
     :old_file => io.save("out", "older")
-    :device => file_details.make_symlink("/dev/null", "out")
+    :device => return some("/dev/null")
   }
 
   some("out")
