@@ -1,6 +1,7 @@
 // Reads a log in order. A regular file is refused at its end if it no longer has the first bytes
 // that were read, since those and the rest may then be from two different logs.
 import io
+import system
 
 const checked_size = 4096
 
@@ -23,7 +24,14 @@ pub fn LogReader.of(take file: io.File) -> LogReader {
 // This uses up a redirected file, even if none of it is then read.
 pub fn LogReader.stdin() -> LogReader {
   if io.open_stdin() is some(file) { return LogReader.of(file) }
-  LogReader { reader: io.stdin(), origin: origin_of_stream() }
+  reader = io.stdin()
+  origin = origin_of_stream() catch e { fail error_of(reader, e.reason) }
+  LogReader { reader, origin }
+}
+
+// A failure names the log, even if the file that was being read has another name.
+fn error_of(reader: io.Reader, reason: system.FsError) -> io.Error {
+  io.Error { path: reader.name, reason }
 }
 
 // A redirected file comes as a stream if it's partly read, or open for writing too. Only Linux says
@@ -42,8 +50,9 @@ fn origin_of_stream() -> Origin? {
 
 // Reads until `size` bytes are buffered or the log ends. Once none are left, it checks the file.
 pub fn LogReader.fill(edit self, size: Size) {
-  if @reader.fill(size) == 0 and @origin is some(origin) and origin.has_lost(@first_bytes) {
-    fail io.Error { path: @reader.name, reason: :busy }
+  if @reader.fill(size) == 0 and @origin is some(origin) {
+    has_lost = origin.has_lost(@first_bytes) catch e { fail error_of(@reader, e.reason) }
+    if has_lost { fail error_of(@reader, :busy) }
   }
 }
 
