@@ -79,6 +79,12 @@ for line, first in ROUTES:
     added = b"more\n" if first or "<>" in line else b""
     assert pack_while(line, lambda: write_at(len(LOG), b"more\n")) == (0, b"", LOG[first:] + added), line
 
+# An output that's written in place isn't blamed either.
+os.mkfifo("pipe")
+for line in ("{run}", "{run} -o /dev/stdout", "{run} -o /dev/fd/3 3>&1", "cat pipe & {run} -o pipe"):
+    ending = pack_while(line.format(run="flowpack pack log"), lambda: os.truncate("log", 0))
+    assert ending[:2] == (2, b'flowpack: "log": it\'s busy\n'), (line, ending[:2])
+
 # A file in /proc is made anew for each read, so it isn't held to what it had.
 for line in ("/proc/sys/kernel/random/uuid", "< /proc/sys/kernel/random/uuid"):
     if os.path.exists(line.lstrip("< ")):
@@ -106,9 +112,11 @@ def save_while(line, given, whole_size, meddle):
                 break
             os.kill(run.pid, signal.SIGCONT)
 
-        if is_partway:
-            meddle()
-        os.kill(run.pid, signal.SIGCONT)
+        try:
+            if is_partway:
+                meddle()
+        finally:
+            os.kill(run.pid, signal.SIGCONT)
         said = run.communicate()[1]
         if is_partway:
             return run.returncode, said, set(os.listdir()) - before
@@ -137,3 +145,18 @@ for line, name in (
 for line, name in (("unpack log -o new", "log"), ("unpack -o new < log", "standard input")):
     ending = save_while(line, PACKED_DAY, len(DAY), lambda: os.truncate("log", 0))
     assert ending == (2, f'flowpack: "{name}": it\'s busy\n', set()), (line, ending)
+
+
+def run_others():
+    Path("day.fp").write_bytes(PACKED_DAY)
+    for mode in (0o600, 0o644):
+        os.chmod("day.fp", mode)
+        for line in ("pack day.fp", "pack day.fp --delete", "unpack day.fp", "sample"):
+            other = subprocess.run([PROGRAM, *line.split(), "-o", "new"], capture_output=True, text=True)
+            assert (other.returncode, other.stderr) == (2, 'flowpack: "new": it\'s busy\n'), (line, other)
+    os.remove("day.fp")
+
+
+# It's the output that's busy for any other run, while pack --delete is writing it.
+assert save_while("pack log -o new --delete", DAY, len(PACKED_DAY), run_others) == (0, "", {"new"})
+assert Path("new").read_bytes() == PACKED_DAY
