@@ -1,11 +1,7 @@
 # Notes
 
 ## Open questions about the spec
-- Should a plain `pack` be able to write to a name that a `pack --delete` is still writing? The save
-  that replaces nothing holds that name, so for now any other run to it is refused as busy. That keeps
-  it from replacing what is about to be a log's only copy.
-- Rule 11 has one gap. If the disk fails to sync the folder just after a plain `pack` has replaced an `-o`
-  file, the old one can't be put back. For now `pack` exits with 2, and the new file is whole.
+None.
 
 ## What must always hold
 1. What `pack` wrote with success comes back exactly and in its original order, every record and any
@@ -28,8 +24,9 @@
    A log that doesn't change packs to the same bytes as it always has.
 9. A new `-o` file made from a private input file is never readable by anyone else, even unfinished.
 10. `pack` writes a block only once it has unpacked, as `unpack` would read it, to the text given.
-11. When `pack` fails, the log and any existing `-o` file are as they were. Without `--delete`, nothing
-    is deleted but an earlier run's hidden unfinished file.
+11. When `pack` fails, the log and any existing `-o` file are as they were, unless the disk failed just as
+    the new file got its name. Without `--delete`, nothing is deleted but an earlier run's hidden
+    unfinished file.
 12. `--delete` only deletes a log once all that it holds is in the `-o` file, and that's on the disk.
     That file has the same bytes and mode as without the option.
 13. With `--delete`, exit code 0 means that the log is packed and gone. If it's packed and not deleted,
@@ -40,6 +37,8 @@
     written less than ten minutes ago.
 16. A regular file, named or redirected, is refused as busy if it has shrunk or no longer has the first
     4,096 bytes that `pack` read, once it's been read. Standard output then has no finished part.
+17. A failure to read the input names the input and gives its own reason, in the same words whatever the
+    output is and however much of it has been written. A failure to write the output names the output.
 
 ## Other rules that a user would notice
 - A file named by `-o` is replaced whole or not at all.
@@ -57,6 +56,8 @@
 - Runs of `--delete` keep apart by a shared `fcntl` lock on the log, so another program's read lock on
   all of it gets the same refusal, though flock(1)'s doesn't. On a disk with no locks, all go ahead.
 - A `pack --delete` to a name that another run is still writing is refused as busy.
+- If both the input and the output are at fault, the one line names whichever was met first. An output that
+  can't be opened is met before anything is read, so before an input that's a folder.
 - The ten minutes run from the log's modification time until its deletion. A time in the future counts
   as recent.
 - If the disk fails just after a log is deleted, `pack` still exits with 0. A power cut may then bring

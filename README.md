@@ -8,7 +8,8 @@ back byte for byte. `stet build` writes the program to tmp/main.
 
 With no file it reads standard input, and with no `-o` it writes standard output. It exits with 1
 for a packed file that it can't accept, and with 2 for a wrong command line or a file that it can't
-read or write.
+read or write. The message names that file. An input that can't be read is reported in the same words
+wherever the output goes.
 
 `pack` unpacks each block before it writes it. If one doesn't come back exactly, it says that its
 output "would not unpack", writes nothing more, leaves an `-o` file as it was and exits with 1.
@@ -25,8 +26,8 @@ can a cut exactly between two parts.**
 
 ## A log that changes meanwhile
 Once `pack` has read a regular file, named or redirected, it looks at it again. If it has shrunk, or no
-longer has the first 4,096 bytes that were read, as after `copytruncate` or `cp`, `pack` says that it's
-busy and exits with 2. An `-o` file stays as it was, and standard output gets no finished part. A log
+longer has the first 4,096 bytes that were read, as after `copytruncate` or `cp`, `pack` says that the log
+is busy and exits with 2. An `-o` file stays as it was, and standard output gets no finished part. A log
 that only grows or is renamed packs as usual.
 
 **These changes go unnoticed,** though `--delete` has stricter checks of its own before it deletes:
@@ -48,6 +49,7 @@ the missing log.
 **`--delete` never replaces a regular file,** even an empty one, one behind a link or one that appears
 meanwhile. It names that file, leaves both alone and exits with 2. So after a run that packed the log
 but kept it, move day.fp away or choose another name. Without `--delete`, day.fp is replaced.
+While `pack --delete` is writing a file, any other run to that name is refused as busy.
 
 `--delete` needs both `-o` and a named regular file, and not a symbolic link, a pipe or a device.
 Otherwise, or if another `pack --delete` is at work on that log, it exits with 2 and writes nothing.
@@ -124,7 +126,8 @@ each comes back as it was written. These sizes were measured on a million sample
   it, even one that's reading it, so **move it before you rescue it.** `unpack` with no `-o` then prints
   its whole blocks, and says that it's cut short.
 - **`-o` may refuse a device,** such as /dev/zero, with "access is denied". /dev/null and terminals work.
-- **A disk that fails just as `-o` gets its name** gives exit code 2, though the new file may be in place.
+- **If the disk fails just as an `-o` file gets its name,** the exit code is 2, and the new file may be in
+  place.
 - **Stop or rotate a log's writer before `--delete`.** No system can look at a file and delete it in
   one step, so a line that's added between the two is lost.
 - **A burst can end pairing.** If replies come in order and over 8,192 requests late, one port scan
@@ -212,6 +215,8 @@ nothing else, and that saving the output harms no other file, is only tested.
   two runs on it or on its output at once. Also its refusals, messages and exit codes, and that Linux
   shows when a log is open for writing.
 - That a log that shrinks or loses its first bytes is refused (test/changing.py).
+- That a failure to read names the input, whatever the output is, and that a failure to write names the
+  output.
 - That the output can't be the input file (test/streams.py).
 - That patterned or hostile addresses don't slow down the search for a waiting request.
 - That the format doesn't change. test/version1/ has a file that must always unpack, and
