@@ -694,3 +694,39 @@ test "with a new -o file, a failure names the file that's at fault" with scenari
     expect run_command("unpack wed.fp") == CommandResult { stdout: wed }
   })
 }
+
+test "a seed always makes the same records" with scenarios {
+  with_tool(() => {
+    stdout = """
+      1800000000000,1800000000108,10.1.0.200,48013,198.18.0.46,443,4118,4484
+      1800000000007,1800000000108,198.18.0.46,443,10.1.0.200,48013,4484,4118
+      1800000000020,1800000000020,10.1.0.55,53245,198.18.1.23,53,75,226
+
+      """
+    expect run_command("sample -n 3 --seed 7") == CommandResult { stdout }
+  })
+}
+
+test "a log with bars and only addresses and ports pairs its repeated flows" with scenarios {
+  (request, reply) = ("443|198.18.0.1|40001|10.1.0.7", "40001|10.1.0.7|443|198.18.0.1")
+  to_itself = "123|::1|123|::1"
+  text = "{request}\n{request}\n{reply}\n{reply}\r\n{reply}\n{request}\n"
+    + "{to_itself}\n{to_itself}\n{to_itself}\n{to_itself}|\n"
+  layout = "--columns destination_port,destination,source_port,source --separator bar"
+  with_tool(() => {
+    expect counts_for(text, layout)
+      == "records: 9, paired replies: 4, forgotten requests: 0, other lines: 1"
+    expect run_command("unpack named -o named.fp") == refusal(1, "this isn't a packed file")
+    expect run_command("unpack named.fp -o ./named.fp")
+      == refusal(2, "the output would replace the input")
+    expect run_command("unpack named.fp") == CommandResult { stdout: text }
+  })
+}
+
+test "an output that can't be opened is named before an input that's a folder" with scenarios {
+  with_tool(() => {
+    write_file("logs/old", log)
+    expect run_command("pack logs -o nowhere/logs.fp")
+      == refusal(2, "\"nowhere/logs.fp\": no such file or folder")
+  })
+}

@@ -25,3 +25,8 @@ grep -q 'cut short' error
 "$PROGRAM" pack log -o log.fp --delete
 [ ! -e log ]
 cmp log.fp packed
+
+# A sample that overfills the table of waiting requests forgets just as many as it always has.
+"$PROGRAM" sample --records 700000 --seed 3 --out big.log
+"$PROGRAM" pack big.log -o big.fp --stats 2> stats
+grep -qx 'forgotten requests: 1637' stats
