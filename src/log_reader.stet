@@ -2,6 +2,7 @@
 // that were read, since those and the rest may then be from two different logs.
 import io
 import system
+import ./streams
 
 const checked_size = 4096
 
@@ -34,15 +35,12 @@ fn error_of(reader: io.Reader, reason: system.FsError) -> io.Error {
   io.Error { path: reader.name, reason }
 }
 
-// A redirected file comes as a stream if it's partly read, or open for writing too. Only Linux says
-// where that has got to, and the file has to be one that this user may open again.
+// A redirected file comes as a stream if it's partly read, or open for writing too. If it can't be
+// opened again, it goes unchecked.
 fn origin_of_stream() -> Origin? {
-  stat = try (io.stat("/dev/stdin") catch _ { none })
-  if stat.kind is not :file { return none }
   {
-    details = io.read_text("/proc/self/fdinfo/0")
-    digits = try details.cut('\n').0.strip_prefix("pos:")
-    Origin.new(io.open("/dev/stdin"), try Size.of(try digits.trim().to_int()))
+    (file, start) = try streams.reopen_stdin()
+    Origin.new(file, start)
   } catch io.Error { reason: :missing | :denied, .. } {
     none
   }

@@ -8,6 +8,7 @@ import ./layout { BadLayout, Layout }
 import ./log_reader { LogReader }
 import ./output
 import ./sample { Traffic }
+import ./streams
 
 // Packs network connection summaries into a few bytes each. A summary is a line of
 // start,end,source,source_port,destination,destination_port,sent,received
@@ -56,30 +57,6 @@ table Refusal | message: LogLine {
   no_files    | "--delete needs both -o and a named FILE"
 }
 
-fn refuse_same_file(path: Path?, out: cli.File?) {
-  source = if path is some(named) { io.stat(named) } else { stat_of_stream("/dev/stdin") }
-
-  // What's written to a terminal or a socket doesn't touch what's read from it.
-  if source is some(input) and input.kind is not :char_device | :socket and writes_to(input, out) {
-    fail Refusal.same_file
-  }
-}
-
-fn writes_to(file: io.Stat, out: cli.File?) -> Bool {
-  target = if out is some(named) { io.stat(named.path()) } else { stat_of_stream("/dev/stdout") }
-  target is some(output) and output.is_same_file(file)
-}
-
-fn writes_to_terminal(out: cli.File?) -> Bool {
-  if not Terminal.is_terminal(:output) { return false }
-  out is none or (stat_of_stream("/dev/stdout") is some(terminal) and writes_to(terminal, out))
-}
-
-// A stream can still be used on a system that won't say where it leads.
-fn stat_of_stream(path: Path) -> io.Stat? {
-  io.stat(path) catch _ { none }
-}
-
 fn layout_of(options: Pack) -> Layout? {
   if options.columns is some(list) { return Layout.named(list, options.separator else "comma") }
   if options.separator is not none { fail Refusal.no_columns }
@@ -108,17 +85,16 @@ fn pack(options: Pack) {
 
   layout = layout_of(options)
   to_delete = deletion_of(options)
-  if writes_to_terminal(options.out) { fail Refusal.to_terminal }
-  refuse_same_file(options.file?.path(), options.out)
-  var named = options.file?.path().map(path => LogReader.of(io.open(path)))
-  privacy = output.privacy_of(options.file?.path())
+  (file, out) = (options.file?.path(), options.out?.path())
+  if streams.writes_to_terminal(out) { fail Refusal.to_terminal }
+  if streams.writes_over_input(file, out) { fail Refusal.same_file }
+  var named = file.map(path => LogReader.of(io.open(path)))
+  privacy = output.privacy_of(file)
   var stats = archive.Stats {}
   if to_delete is some(plan) {
     output.save_new(plan.out, privacy, add => { stats = pack_input(named.take(), layout, add) })
   } else {
-    output.save(options.out?.path(), privacy, add => {
-      stats = pack_input(named.take(), layout, add)
-    })
+    output.save(out, privacy, add => { stats = pack_input(named.take(), layout, add) })
   }
 
   if warning(stats) is some(message) { io.print_error(message) }
@@ -164,10 +140,10 @@ fn describe(stats: archive.Stats) -> Text {
 }
 
 fn unpack(options: Unpack) {
-  refuse_same_file(options.file?.path(), options.out)
-  var input = io.reader_or_stdin(options.file?.path())
-  privacy = output.privacy_of(options.file?.path())
-  output.save(options.out?.path(), privacy, add => archive.unpack(edit input, add))
+  (file, out) = (options.file?.path(), options.out?.path())
+  if streams.writes_over_input(file, out) { fail Refusal.same_file }
+  var input = io.reader_or_stdin(file)
+  output.save(out, output.privacy_of(file), add => archive.unpack(edit input, add))
 }
 
 fn write_sample(options: Sample) {

@@ -6,6 +6,7 @@ import file_changes
 import file_details
 import io
 import system { Overwrite }
+import ./streams
 
 pub type Privacy = private | usual
 pub data Exists { out: Text }
@@ -16,7 +17,7 @@ const usual_mode = 0o666  // The umask is taken from this.
 
 // With no path, the input is standard input. One that can't be looked at might be private.
 pub fn privacy_of(input: Path?) -> Privacy {
-  found = file_details.metadata(input else "/dev/stdin", follow: true) catch _ { none }
+  found = streams.input_file(input) catch _ { none }
   file = found else return :private
   if file.kind is :file and file.mode & readable_by_others == 0 { :private } else { :usual }
 }
