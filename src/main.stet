@@ -7,6 +7,7 @@ import ./deletion
 import ./layout { BadLayout, Layout }
 import ./log_reader { LogReader }
 import ./output
+import ./report
 import ./sample { Traffic }
 import ./streams
 
@@ -97,8 +98,8 @@ fn pack(options: Pack) {
     output.save(out, privacy, add => { stats = pack_input(named.take(), layout, add) })
   }
 
-  if warning(stats) is some(message) { io.print_error(message) }
-  if options.stats { io.print_error(describe(stats)) }
+  if report.warning(stats) is some(message) { io.print_error(message) }
+  if options.stats { io.print_error(report.summary(stats)) }
   if to_delete is some(plan) { plan.carry_out(stats) }
 }
 
@@ -110,33 +111,6 @@ fn pack_input(
 ) -> archive.Stats {
   var input = named else LogReader.stdin()
   archive.pack(edit input, layout, add)
-}
-
-const fewest_lines_to_warn = 20
-
-fn warning(stats: archive.Stats) -> Text? {
-  (records, others) = (stats.lines.records, stats.lines.other_lines)
-  if others < fewest_lines_to_warn or others <= records { return none }
-  "flowpack: {others} of {others + records} lines aren't records, so they pack poorly: "
-    + "give the log's layout with --columns and --separator"
-}
-
-fn describe(stats: archive.Stats) -> Text {
-  lines = stats.lines
-  records = lines.records
-  var text = """
-    records: {records}
-    paired replies: {lines.replies}
-    forgotten requests: {lines.forgotten}
-    other lines: {lines.other_lines}
-    bytes in: {stats.text_bytes}
-    bytes out: {stats.packed_bytes}
-    """
-  if records > 0 {
-    text.add("\nbytes per record: {(F64(stats.packed_bytes) / F64(records)).to_fixed(2)}")
-  }
-
-  text
 }
 
 fn unpack(options: Unpack) {
