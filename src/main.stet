@@ -74,11 +74,11 @@ fn deletion_of(options: Pack) -> deletion.Plan? {
 fn pack(options: Pack) {
   // Nothing is deleted until all of the input has been packed, and the save has succeeded.
   claim before file_changes.remove_file(_, _) {
-    archive.pack returned _ and output.save_new returned _
+    archive.pack returned _ and output.save_without_replacing returned _
   }
 
   // With --delete, it never uses the save that replaces a file.
-  claim if options.delete { output.save never called }
+  claim if options.delete { output.save_or_replace never called }
 
   // It only fails if it has deleted nothing, and with --delete it only succeeds if it has.
   claim if fails { file_changes.remove_file never returned _ }
@@ -93,9 +93,11 @@ fn pack(options: Pack) {
   privacy = output.privacy_of(file)
   var stats = archive.Stats {}
   if to_delete is some(plan) {
-    output.save_new(plan.out, privacy, add => { stats = pack_input(named.take(), layout, add) })
+    output.save_without_replacing(plan.out, privacy, add => {
+      stats = pack_input(named.take(), layout, add)
+    })
   } else {
-    output.save(out, privacy, add => { stats = pack_input(named.take(), layout, add) })
+    output.save_or_replace(out, privacy, add => { stats = pack_input(named.take(), layout, add) })
   }
 
   if report.warning(stats) is some(message) { io.print_error(message) }
@@ -117,12 +119,12 @@ fn unpack(options: Unpack) {
   (file, out) = (options.file?.path(), options.out?.path())
   if streams.writes_over_input(file, out) { fail Refusal.same_file }
   var input = io.reader_or_stdin(file)
-  output.save(out, output.privacy_of(file), add => archive.unpack(edit input, add))
+  output.save_or_replace(out, output.privacy_of(file), add => archive.unpack(edit input, add))
 }
 
 fn write_sample(options: Sample) {
   var traffic = Traffic.new(options.seed), line = List<u8>()
-  output.save(options.out?.path(), :usual, add => {
+  output.save_or_replace(options.out?.path(), :usual, add => {
     for _ in 0..options.records {
       line.clear()
       traffic.next().write(edit line)
@@ -139,8 +141,8 @@ fn run(command: Command) {
   // Nothing else can delete a file, or change one other than by saving the output.
   claim never uses files except [
     files.read,
-    output.save,
-    output.save_new,
+    output.save_or_replace,
+    output.save_without_replacing,
     file_changes.remove_file,
     io.sync_parent,
     Disk.lock,

@@ -11,6 +11,9 @@ import ./streams
 pub type Privacy = private | usual
 pub data Exists { out: Text }
 
+// Makes an output, by passing each piece of it to the function that it's given.
+pub type Fill<E> = fn(fn([u8]) fails io.Error) fails E | io.Error
+
 const readable_by_others = 0o004
 const private_mode = 0o600
 const usual_mode = 0o666  // The umask is taken from this.
@@ -24,7 +27,7 @@ pub fn privacy_of(input: Path?) -> Privacy {
 
 // Like `io.save_or_print`. `privacy` only applies to a new file, and one that's replaced keeps its
 // mode. A failure of `fill` is passed on as it is, since it may be about the input.
-pub fn save<E>(out: Path?, privacy: Privacy, fill: fn(fn([u8]) fails io.Error) fails E | io.Error) {
+pub fn save_or_replace<E>(out: Path?, privacy: Privacy, fill: Fill<E>) {
   if privacy is :usual and out is some(path) and is_new(path) {
     create(path, usual_mode, :writable, fill)
   } else {
@@ -32,12 +35,8 @@ pub fn save<E>(out: Path?, privacy: Privacy, fill: fn(fn([u8]) fails io.Error) f
   }
 }
 
-// Like `save`, but never replaces a regular file, even one that appears meanwhile.
-pub fn save_new<E>(
-  out: Path,
-  privacy: Privacy,
-  fill: fn(fn([u8]) fails io.Error) fails E | io.Error,
-) {
+// Like `save_or_replace`, but never replaces a regular file, even one that appears meanwhile.
+pub fn save_without_replacing<E>(out: Path, privacy: Privacy, fill: Fill<E>) {
   exists = Exists { out: out.display() }
   if is_file(out) { fail exists }
 
@@ -69,12 +68,7 @@ fn is_new(path: Path) -> Bool {
 
 // Like `io.save_with`, with a mode for the new file. A Folder's save takes one too, but a drop
 // folder, which may be written but not listed, can't be opened as a Folder.
-fn create<E>(
-  path: Path,
-  mode: Int,
-  overwrite: Overwrite,
-  fill: fn(fn([u8]) fails io.Error) fails E | io.Error,
-) {
+fn create<E>(path: Path, mode: Int, overwrite: Overwrite, fill: Fill<E>) {
   target = file_details.resolve_link(path)
   name = target.name() else fail io.error(path, :missing)
   if target.display().ends_with("/") { fail io.error(path, :missing) }  // It names a folder.
@@ -113,7 +107,7 @@ fn create<E>(
 // Hides an error from `write_from`, which would report a busy input as a fault in its own file.
 type FillFailed { error: io.Error }
 
-fn write_into<E>(file: io.File, fill: fn(fn([u8]) fails io.Error) fails E | io.Error) {
+fn write_into<E>(file: io.File, fill: Fill<E>) {
   file_changes.write_from(file, 0, (edit writer) => {
     fill(bytes => writer.add(bytes)) catch io.Error(error) { fail FillFailed { error } }
   }) catch FillFailed(failed) {

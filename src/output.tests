@@ -13,7 +13,7 @@ test "an input that can't be looked at counts as private" {
 test "an unfinished file has its mode before its first byte" {
   system.private_file_modes()
   (privacy, mode) = each((Privacy.private, 0o600), (Privacy.usual, 0o644))
-  save("out", privacy, add => {
+  save_or_replace("out", privacy, add => {
     expect io.list_names(".").map(name => file_details.metadata("./{name}", false)?.mode) == [mode]
     add("text")
   })
@@ -23,21 +23,21 @@ test "a new file is saved in a drop folder, which may be written but not listed"
   system.private_file_modes()
   file_details.make_folder("drop", 0o700)
   file_details.chmod("drop", 0o333)
-  save("drop/out", :usual, add => add("text"))
+  save_or_replace("drop/out", :usual, add => add("text"))
   expect io.read_text("drop/out") == "text"
   expect file_details.metadata("drop/out", follow: false)?.mode == 0o644
 }
 
 test "a missing folder's name isn't taken for a new file's" {
   out: Path = each("new/", "new/.", "new/out")
-  expect save(out, :usual, add => add("text")) fails io.Error { reason: :missing, .. }
+  expect save_or_replace(out, :usual, add => add("text")) fails io.Error { reason: :missing, .. }
   expect io.list_names(".").is_empty()
 }
 
 test "a new file outlasts a power cut, and a disk that can't sync a folder still takes one" {
   system.private_file_modes()
   Fs.can_sync_folders = each(true, false)
-  save_new("out", each(Privacy.all), add => add("text"))
+  save_without_replacing("out", each(Privacy.all), add => add("text"))
   if Fs.can_sync_folders { Disk.restart(each(0..10)) }
   expect io.read_text("out") == "text"
 }
@@ -46,7 +46,10 @@ test "a new file isn't reported as saved if its own sync fails, or its name's" {
   file_details.make_folder("logs", 0o700)
   file_details.chmod("logs", each(0o755, 0o333))
   Fs.syncs_before_failure = some(each(0, 1))
-  expect save_new("logs/out", :usual, add => add("text")) fails io.Error { reason: :other, .. }
+  expect save_without_replacing("logs/out", :usual, add => add("text")) fails io.Error {
+    reason: :other,
+    ..,
+  }
 }
 
 // Each way that an output is saved.
@@ -75,9 +78,9 @@ fn failure_of(
   privacy: Privacy = if route is :new_private_file { :private } else { :usual }
   {
     if not may_replace and out is some(path) {
-      save_new(path, privacy, fill)
+      save_without_replacing(path, privacy, fill)
     } else {
-      save(out, privacy, fill)
+      save_or_replace(out, privacy, fill)
     }
   } catch e {
     return match e {
