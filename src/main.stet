@@ -89,35 +89,42 @@ fn pack(options: Pack) {
   (file, out) = (options.file?.path(), options.out?.path())
   if streams.writes_to_terminal(out) { fail Refusal.to_terminal }
   if streams.writes_over_input(file, out) { fail Refusal.same_file }
+
+  // A named log is opened before the output, so that a missing one is reported first. Opening
+  // standard input uses it up, so that waits until the output is open. If it can't be, a script
+  // can then try another output.
   var named = file.map(path => LogReader.of(io.open(path)))
-  privacy = output.privacy_of(file)
   var stats = archive.Stats {}
-  if to_delete is some(plan) {
-    output.save_without_replacing(plan.out, privacy, add => {
-      stats = pack_input(named.take(), layout, add)
-    })
-  } else {
-    output.save_or_replace(out, privacy, add => { stats = pack_input(named.take(), layout, add) })
-  }
+  save_packed(out, output.privacy_of(file), to_delete, add => {
+    // A closure doesn't own what it captures, so `take` moves the named log in.
+    var input = named.take() else LogReader.stdin()
+    stats = archive.pack(edit input, layout, add)
+  })
 
   if report.warning(stats) is some(message) { io.print_error(message) }
   if options.stats { io.print_error(report.summary(stats)) }
   if to_delete is some(plan) { plan.carry_out(stats) }
 }
 
-// Standard input isn't touched until the output is open, so a script can try another one.
-fn pack_input(
-  take named: LogReader?,
-  layout: Layout?,
-  add: fn([u8]) fails io.Error,
-) -> archive.Stats {
-  var input = named else LogReader.stdin()
-  archive.pack(edit input, layout, add)
+// With --delete, a file that's already there may be the only copy of an earlier log.
+fn save_packed<E>(
+  out: Path?,
+  privacy: output.Privacy,
+  to_delete: deletion.Plan?,
+  fill: output.Fill<E>,
+) {
+  match to_delete {
+    some(plan) => output.save_without_replacing(plan.out, privacy, fill)
+    none => output.save_or_replace(out, privacy, fill)
+  }
 }
 
 fn unpack(options: Unpack) {
   (file, out) = (options.file?.path(), options.out?.path())
   if streams.writes_over_input(file, out) { fail Refusal.same_file }
+
+  // A packed file has checksums that show any change to it, so it needs no LogReader. And a plain
+  // reader leaves standard input alone until its first read, so it can be opened before the output.
   var input = io.reader_or_stdin(file)
   output.save_or_replace(out, output.privacy_of(file), add => archive.unpack(edit input, add))
 }
