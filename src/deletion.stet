@@ -5,6 +5,7 @@ import io
 import system
 import unix { Metadata }
 import ./archive { Stats }
+import ./target
 
 pub data NotRegular { log: Text }
 pub data Taken { log: Text }
@@ -33,7 +34,7 @@ pub type Plan {
   marked: io.File,
   seen: Metadata,
   pub readonly out: Path,
-  old_out: io.Stat?,
+  old_out: Metadata?,
 }
 
 pub fn Plan.new(log: Path, out: Path) -> Plan {
@@ -45,7 +46,7 @@ pub fn Plan.new(log: Path, out: Path) -> Plan {
   file = io.open(log)
   mark_as_taken(file)
   seen = file_details.metadata_of(file)
-  Plan { log, marked: file, seen, out, old_out: io.stat(out) }
+  Plan { log, marked: file, seen, out, old_out: file_details.metadata(out, follow: true) }
 }
 
 const byte_past_any_log = 1 << 61
@@ -109,15 +110,11 @@ fn Plan.try_to_delete(self, stats: Stats) -> Why? {
   none
 }
 
-// A save syncs a new file and gives it the output's name. A pipe, a device or a redirected stream
-// is written in place instead, with no sync, so that's none here.
-fn Plan.new_output(self) -> io.Stat? {
-  now = try io.stat(@out)
-  if now.kind is not :file or (@old_out is some(before) and before.is_same_file(now)) {
-    return none
-  }
-
-  now
+// A save syncs a new file and gives it the output's name. Any other target is written in place,
+// with no sync. Nor does a file count if it was there before.
+fn Plan.new_output(self) -> Metadata? {
+  :file(now) = target.of(@out) else return none
+  if @old_out is some(before) and before.is_same_file(now) { none } else { now }
 }
 
 fn Plan.is_unchanged(self) -> Bool {

@@ -481,7 +481,7 @@ test "a line that's added meanwhile is only lost if it comes during the removal 
 }
 
 test "a run that starts later can't delete a log that the first would save less of" with scenarios {
-  operation = each(1..=40)
+  operation = each(1..=45)
   with_tool(() => {
     (_, second) = sim.pause_at_file_operation(
       operation,
@@ -493,7 +493,7 @@ test "a run that starts later can't delete a log that the first would save less 
       },
     )
 
-    if operation == 40 { expect second is none }  // So no operation was left out.
+    if operation == 45 { expect second is none }  // So no operation was left out.
     later = second else return
     if later.exit_code == 0 {
       expect run_command("unpack packed") == CommandResult { stdout: log + monday }

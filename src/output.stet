@@ -2,10 +2,10 @@
 //
 // main makes every new file private, and the usual permissions have to be asked for. So if the
 // output changes between a look and the save, the mistake is on the private side.
-import file_details
 import io
 import ./new_file
 import ./streams
+import ./target
 
 pub type Privacy = private | usual
 pub data Exists { out: Text }
@@ -27,7 +27,7 @@ pub fn privacy_of(input: Path?) -> Privacy {
 // Like `io.save_or_print`. `privacy` only applies to a new file, and one that's replaced keeps its
 // mode. A failure of `fill` is passed on as it is, since it may be about the input.
 pub fn save_or_replace<E>(out: Path?, privacy: Privacy, fill: Fill<E>) {
-  if privacy is :usual and out is some(path) and is_new(path) {
+  if privacy is :usual and out is some(path) and target.is_vacant(path) {
     new_file.create(path, usual_mode, :writable, fill)
   } else {
     io.save_or_print(out, fill)
@@ -37,30 +37,20 @@ pub fn save_or_replace<E>(out: Path?, privacy: Privacy, fill: Fill<E>) {
 // Like `save_or_replace`, but never replaces a regular file, even one that appears meanwhile.
 pub fn save_without_replacing<E>(out: Path, privacy: Privacy, fill: Fill<E>) {
   exists = Exists { out: out.display() }
-  if is_file(out) { fail exists }
-
-  if is_new(out) {
-    mode = if privacy is :usual { usual_mode } else { private_mode }
-    new_file.create(out, mode, :nothing, fill) catch io.Error(error) {
-      if error == io.error(out, :exists) { fail exists }
-      fail error
+  match target.of(out) {
+    :file(_) => fail exists
+    :vacant => {
+      mode = if privacy is :usual { usual_mode } else { private_mode }
+      new_file.create(out, mode, :nothing, fill) catch io.Error(error) {
+        if error == io.error(out, :exists) { fail exists }
+        fail error
+      }
     }
-  } else {
-    // It was a stream or a device, but a file may have taken its place before that was opened.
-    io.save_or_print(out, add => {
+    :other => io.save_or_print(out, add => {
       fill(add)
-      if is_file(out) { fail exists }
+
+      // A file may have taken the place of the stream or the device before that was opened.
+      if target.of(out) is :file(_) { fail exists }
     })
   }
-}
-
-// Whether a save would replace a regular file. It doesn't follow a link to a redirected stream.
-fn is_file(path: Path) -> Bool {
-  target = file_details.resolve_link(path) catch io.Error { reason: :denied, .. } { return false }
-  file_details.metadata(target, follow: false)?.kind == :file
-}
-
-// Standard output can be named even on a system that has no file for it.
-fn is_new(path: Path) -> Bool {
-  path.display() is not "/dev/stdout" | "/dev/fd/1" and io.stat(path) is none
 }

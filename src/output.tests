@@ -1,3 +1,4 @@
+import file_details
 import system { FakeDisk, FakeStdout }
 
 with Fs, Disk, FileInfo, FileControl = FakeDisk.new()

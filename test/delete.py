@@ -78,6 +78,15 @@ for set_up in (
         refusal = (2, "flowpack: --delete won't replace out, which already exists\n")
         assert (shell(f"flowpack pack log -o out --delete {redirection}"), files()) == (refusal, before), set_up
 
+# A slash after a file's name doesn't get past that, and a plain pack takes it for a missing folder.
+start_afresh()
+Path("out").write_bytes(b"older")
+os.chmod("log", 0o644)
+before = files()
+assert shell("flowpack pack log -o out/ --delete") == (2, "flowpack: --delete won't replace out/, which already exists\n")
+assert shell("flowpack pack log -o out/") == (2, 'flowpack: "out/": no such file or folder\n')
+assert files() == before
+
 # Of several logs that are packed to one file at once, one is in it and the rest stay.
 for _ in range(20):
     start_afresh()
