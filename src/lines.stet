@@ -24,6 +24,13 @@ const spare_room = 256
 // `forgotten` counts the requests that were pushed out of the table while they were still waiting.
 pub data Tally { records: Int = 0, replies: Int = 0, forgotten: Int = 0, other_lines: Int = 0 }
 
+// A line that has just been encoded.
+data EncodedLine { size: Size, is_record: Bool }
+
+inline fn Tally.count(edit self, line: EncodedLine) {
+  if line.is_record { @records += 1 } else { @other_lines += 1 }
+}
+
 // `kind_odds` go by the kind of the line before, and `bytes` by the byte before. Only a named
 // layout has `fields`.
 pub type LineModel {
@@ -80,70 +87,99 @@ pub fn LineModel.restart(edit self, key: HashKey) {
 }
 
 // If the text begins in the middle of a line, that line has been counted, and is too long to be a
-// record. Version 1 still codes and pairs its end as one, since its bytes have to stay as they are.
+// record.
 pub simd fn LineModel.encode(
   edit self,
   text: [u8],
   edit tally: Tally,
   is_mid_line: Bool = false,
 ) -> List<u8> {
-  precision = @fields.map(named => fields.precision_of(named.layout, text))
-  var encoder = Encoder.new(), at: Size = 0
-  while at < text.size {
-    is_continued = at == 0 and is_mid_line
-    Tally { records, other_lines, .. } = copy tally
-    at += (match precision {
-      none => @encode_line(edit encoder, text[at..], edit tally)
-      some(_) if is_continued => @encode_other(edit encoder, text, edit tally)
-      some(chosen) => @encode_row(edit encoder, text[at..], chosen, edit tally)
-    }) catch Damaged {} {
-      panic("the encoder only codes possible values")
-    }
-
-    if is_continued { tally = Tally { ..tally, records, other_lines } }
+  var encoder = Encoder.new()
+  (if @fields is none {
+    @encode_usual_lines(edit encoder, text, edit tally, is_mid_line)
+  } else {
+    @encode_named_lines(edit encoder, text, edit tally, is_mid_line)
+  }) catch Damaged {} {
+    panic("the encoder only codes possible values")
   }
 
   encoder.finish()
 }
 
-// Encodes the first line of `text`, and returns its size.
-simd fn LineModel.encode_line(
+simd fn LineModel.encode_usual_lines(
   edit self,
   edit encoder: Encoder,
   text: [u8],
   edit tally: Tally,
-) -> Size {
-  claim succeeds and result <= text.size and (result > 0 or text.is_empty())
+  is_mid_line: Bool,
+) {
+  // The end of a long line may still be coded and paired as a record, as version 1 always has.
+  var at: Size = 0
+  if is_mid_line and not text.is_empty() {
+    at = @encode_usual_line(edit encoder, text, edit tally).size
+  }
+
+  while at < text.size {
+    line = @encode_usual_line(edit encoder, text[at..], edit tally)
+    tally.count(line)
+    at += line.size
+  }
+}
+
+simd fn LineModel.encode_named_lines(
+  edit self,
+  edit encoder: Encoder,
+  text: [u8],
+  edit tally: Tally,
+  is_mid_line: Bool,
+) {
+  layout = @fields?.layout else panic("only a named layout has rows")
+  precision = fields.precision_of(layout, text)
+  var at: Size = 0
+  if is_mid_line and not text.is_empty() { at = @encode_other_line(edit encoder, text).size }
+
+  while at < text.size {
+    line = @encode_named_line(edit encoder, text[at..], precision, edit tally)
+    tally.count(line)
+    at += line.size
+  }
+}
+
+// Encodes the first line of `text`, in the usual layout. `tally` only gets how it paired.
+simd fn LineModel.encode_usual_line(
+  edit self,
+  edit encoder: Encoder,
+  text: [u8],
+  edit tally: Tally,
+) -> EncodedLine {
+  claim succeeds and result.size <= text.size and (result.size > 0 or text.is_empty())
   claim if record.parse(text) is some((parsed, _)) {
     succeeds
-      and text[..result] == parsed.line()
+      and text[..result.size] == parsed.line()
       and @requests() == (old self).requests_after(parsed)
   } else {
     @requests() == (old self).requests()
   }
 
-  if record.parse(text) is some((parsed, size)) {
-    _ = @encode_record(edit encoder, parsed, edit tally)
-    return size
-  }
-
-  @encode_other(edit encoder, text, edit tally)
+  (parsed, size) = record.parse(text) else return @encode_other_line(edit encoder, text)
+  _ = @encode_record(edit encoder, parsed, edit tally)
+  EncodedLine { size, is_record: true }
 }
 
-// The same, for a named layout.
-simd fn LineModel.encode_row(
+// The same, in a named layout.
+simd fn LineModel.encode_named_line(
   edit self,
   edit encoder: Encoder,
   text: [u8],
   precision: Precision,
   edit tally: Tally,
-) -> Size {
+) -> EncodedLine {
   require @fields is not none
-  claim succeeds and result <= text.size and (result > 0 or text.is_empty())
+  claim succeeds and result.size <= text.size and (result.size > 0 or text.is_empty())
   claim if @layout() is some(layout) and rows.parse(layout, text) is some(row) {
     parsed = Entry.of(layout, row, precision, old @predictor.previous).record
     succeeds
-      and result == row.size
+      and result.size == row.size
       and parsed.flow == row.flow
       and @requests() == (old self).requests_after(parsed)
   } else {
@@ -151,34 +187,28 @@ simd fn LineModel.encode_row(
   }
 
   fields = @fields else panic("only a named layout has rows")
-  row = rows.parse(fields.layout, text) else return @encode_other(edit encoder, text, edit tally)
+  row = rows.parse(fields.layout, text) else return @encode_other_line(edit encoder, text)
   size = row.size
   entry = Entry.of(fields.layout, row, precision, @predictor.previous)
   is_reply = @encode_record(edit encoder, entry.record, edit tally)
 
   var coded = List<u8>()
   coded.reserve(size + spare_room)
-  @finish_record(edit encoder, entry, is_reply, edit coded)
+  @code_fields_and_write_line(edit encoder, entry, is_reply, edit coded)
   prove coded == text[..size]
   if coded != text[..size] { panic("a line would have unpacked differently") }
-  size
+  EncodedLine { size, is_record: true }
 }
 
-simd fn LineModel.encode_other(
-  edit self,
-  edit encoder: Encoder,
-  text: [u8],
-  edit tally: Tally,
-) -> Size {
-  claim succeeds and result <= text.size and (result > 0 or text.is_empty())
+simd fn LineModel.encode_other_line(edit self, edit encoder: Encoder, text: [u8]) -> EncodedLine {
+  claim succeeds and result.size <= text.size and (result.size > 0 or text.is_empty())
   claim @requests() == (old self).requests()
 
-  tally.other_lines += 1
   _ = @code_kind(edit encoder, :other)
   size = min(text.find_or_end('\n') + 1, text.size)
   var previous: u8 = '\n'
   for byte in text[..size] { previous = @code_byte(edit encoder, previous, byte) }
-  size
+  EncodedLine { size, is_record: false }
 }
 
 // Returns whether it's a reply.
@@ -190,7 +220,6 @@ simd fn LineModel.encode_record(
 ) -> Bool {
   claim succeeds and @requests() == (old self).requests_after(parsed)
 
-  tally.records += 1
   request = @predictor.waiting.find_request(parsed.flow)
   coded = if request is some(rank) {
     tally.replies += 1
@@ -209,8 +238,8 @@ simd fn LineModel.encode_record(
   request is not none
 }
 
-// Codes whatever else the record's line has, and adds that line to `text`.
-inline fn LineModel.finish_record(
+// Adds a record's line to `text`. Only a named layout has more to code for that than the record.
+inline fn LineModel.code_fields_and_write_line(
   edit self,
   edit coder: any Coder,
   entry: Entry,
@@ -247,11 +276,11 @@ simd fn LineModel.decode_line(
   match @code_kind(edit decoder, :other) {
     :request(line_end) => {
       record = @predictor.code_request(edit decoder, blank(line_end))
-      @finish_record(edit decoder, Entry { record }, false, edit text)
+      @code_fields_and_write_line(edit decoder, Entry { record }, false, edit text)
     }
     :reply(line_end) => {
       record = @predictor.code_reply(edit decoder, 0, blank(line_end))
-      @finish_record(edit decoder, Entry { record }, true, edit text)
+      @code_fields_and_write_line(edit decoder, Entry { record }, true, edit text)
     }
     :other => {
       var previous: u8 = '\n'
