@@ -6,14 +6,14 @@ import ./odds { Odds }
 import ./range_coder { Coder, Damaged }
 
 pub const max_machines = 1 << 16
-pub type Capacity = Int where 1 <= it <= max_machines
+pub type DirectoryCapacity = Int where 1 <= it <= max_machines
 
 // `is_used` says whether the machine has come up again since `hand` last passed it.
-data Entry { address: Addr, is_used: Bool }
+data DirectoryEntry { address: Addr, is_used: Bool }
 
 pub type Directory {
-  capacity: Capacity,
-  entries: List<Entry>,
+  capacity: DirectoryCapacity,
+  entries: List<DirectoryEntry>,
   ids: Map<Addr, u16>,
   hand: Size,
   ipv4_networks: Usual,
@@ -33,14 +33,14 @@ pub proof fn stays_within_its_capacity(directory: Directory) {
   ids_fit(directory.ids, directory.entries)
 }
 
-proof fn ids_fit(ids: Map<Addr, u16>, entries: [Entry]) {
+proof fn ids_fit(ids: Map<Addr, u16>, entries: [DirectoryEntry]) {
   require every address, id in ids { id < entries.size and entries[id].address == address }
   claim ids.size <= entries.size
 
   pigeonhole_in_range(ids.keys(), address => Int(ids.get(address) else 0), 0, entries.size)
 }
 
-pub fn Directory.new(capacity: Capacity) -> Directory {
+pub fn Directory.new(capacity: DirectoryCapacity) -> Directory {
   claim result.addresses().is_empty()
 
   Directory {
@@ -143,7 +143,7 @@ fn Directory.enter(edit self, address: Addr) -> u16 {
   claim result <= before.size and @addresses().size == max(before.size, result + 1)
   claim @addresses()[result] == address
 
-  entry = Entry { address, is_used: false }
+  entry = DirectoryEntry { address, is_used: false }
   var id = @entries.size
   if id < @capacity {
     @entries.push(entry)

@@ -1,7 +1,7 @@
 import ./range_coder { Decoder, Encoder }
 
 // Returns how each address was named, having checked that the decoder agrees.
-fn names_of(addresses: [Addr], capacity: Capacity) -> List<Named> {
+fn names_of(addresses: [Addr], capacity: DirectoryCapacity) -> List<Named> {
   var encoder = Encoder.new(), directory = Directory.new(capacity), role = Role.new()
   names = addresses.map(address => directory.code(edit encoder, edit role, address))
   expect names.map(named => named.address) == addresses

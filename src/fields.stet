@@ -11,10 +11,15 @@ import ./ticks { Forms, Precision, Stamp }
 import ./times { Time }
 
 // A line as it's given to the models. The decoder has only the record.
-pub data Entry { record: Record, fields: List<[u8]> = [], start: Stamp? = none, end: Stamp? = none }
+pub data RecordLine {
+  record: Record,
+  fields: List<[u8]> = [],
+  start: Stamp? = none,
+  end: Stamp? = none,
+}
 
 // Whether a field is what its column's part of the record stands for.
-spec fn Entry.explains(self, field: [u8], column: Column) -> Bool {
+spec fn RecordLine.explains(self, field: [u8], column: Column) -> Bool {
   match column {
     :start => @start is none
       or (@start is some(stamp) and stamp.ticks == @record.start and field == stamp.time.text())
@@ -26,7 +31,7 @@ spec fn Entry.explains(self, field: [u8], column: Column) -> Bool {
   }
 }
 
-pub spec fn Entry.fits(self, layout: Layout) -> Bool {
+pub spec fn RecordLine.fits(self, layout: Layout) -> Bool {
   @fields.size == layout.columns.size and every at, field in @fields {
     field.size <= rows.max_line_size and @explains(field, layout.columns[at])
   }
@@ -34,7 +39,12 @@ pub spec fn Entry.fits(self, layout: Layout) -> Bool {
 
 // Where the row has no time or no count, the record has one that's cheap to code: the time of the
 // record before, or a count of 0.
-pub fn Entry.of(layout: Layout, take row: Row, precision: Precision, previous: Times) -> Entry {
+pub fn RecordLine.of(
+  layout: Layout,
+  take row: Row,
+  precision: Precision,
+  previous: Times,
+) -> RecordLine {
   proved require row.fits(layout)
   claim never panics
   claim result.fits(layout) and result.fields == (old row).fields
@@ -51,7 +61,7 @@ pub fn Entry.of(layout: Layout, take row: Row, precision: Precision, previous: T
     line_end: row.line_end,
   }
 
-  Entry { record, fields: take row.fields, start, end }
+  RecordLine { record, fields: take row.fields, start, end }
 }
 
 fn time_in(layout: Layout, row: Row, column: Column) -> Time? {
@@ -93,11 +103,11 @@ pub fn precision_of(layout: Layout, text: [u8]) -> Precision {
 }
 
 // What's known about one column. `is_text` goes by the context.
-type Habits { forms: Forms, counts: Counts, is_text: List<Odds>, texts: Texts }
+type ColumnModel { forms: Forms, counts: Counts, is_text: List<Odds>, texts: Texts }
   claim @is_text.size == context_count
 
-fn Habits.new() -> Habits {
-  Habits {
+fn ColumnModel.new() -> ColumnModel {
+  ColumnModel {
     forms: Forms.new(),
     counts: Counts.new(),
     is_text: List.filled(context_count, Odds.new()),
@@ -105,19 +115,19 @@ fn Habits.new() -> Habits {
   }
 }
 
-pub type Fields { pub readonly layout: Layout, habits: List<Habits> }
-  claim @habits.size == @layout.columns.size
+pub type Fields { pub readonly layout: Layout, models: List<ColumnModel> }
+  claim @models.size == @layout.columns.size
   claim every method { @layout == old @layout }
 
 pub fn Fields.new(layout: Layout) -> Fields {
-  Fields { layout, habits: List.filled(layout.columns.size, Habits.new()) }
+  Fields { layout, models: List.filled(layout.columns.size, ColumnModel.new()) }
 }
 
 // One column at a time, so that there's never a second copy of them all.
 pub fn Fields.restart(edit self) {
   claim identical(self, Fields.new(old @layout))
 
-  for edit habits in @habits { habits = Habits.new() }
+  for edit model in @models { model = ColumnModel.new() }
 }
 
 // Adds the line that was coded to `text`.
@@ -125,47 +135,47 @@ pub simd fn Fields.code(
   edit self,
   edit coder: any Coder,
   context: Context,
-  entry: Entry,
+  line: RecordLine,
   edit text: List<u8>,
 ) {
-  proved require not coder.is_encoder() or entry.fits(@layout)
+  proved require not coder.is_encoder() or line.fits(@layout)
   claim never panics
   claim if succeeds { text.size > old text.size }
   claim if coder.is_encoder() {
     succeeds
       and text
         == old text
-          + rows.joined(entry.fields, @layout.separator.byte)
-          + entry.record.line_end.bytes()
+          + rows.joined(line.fields, @layout.separator.byte)
+          + line.record.line_end.bytes()
   }
 
-  Record { start, end, flow, sent, received, line_end } = entry.record
+  Record { start, end, flow, sent, received, line_end } = line.record
   for at, column in @layout.columns {
     invariant text.size >= old text.size and @layout == old @layout
     invariant if coder.is_encoder() {
-      text == old text + rows.joined(entry.fields[..at], @layout.separator.byte)
+      text == old text + rows.joined(line.fields[..at], @layout.separator.byte)
     }
 
     if at > 0 { text.push(@layout.separator.byte) }
-    field = if coder.is_encoder() { entry.fields[at] } else { "".bytes }
-    edit habits = @habits[at]
+    field = if coder.is_encoder() { line.fields[at] } else { "".bytes }
+    edit model = @models[at]
     match column {
       :source => record.write_address(flow.source.address, edit text)
       :source_port => record.write_number(flow.source.port, edit text)
       :destination => record.write_address(flow.destination.address, edit text)
       :destination_port => record.write_number(flow.destination.port, edit text)
-      :start => habits.code_time(edit coder, context, start, entry.start, field, edit text)
-      :end => habits.code_time(edit coder, context, end, entry.end, field, edit text)
-      :sent => habits.code_count(edit coder, context, sent, field, edit text)
-      :received => habits.code_count(edit coder, context, received, field, edit text)
-      :other => habits.code_other(edit coder, context, entry.record, field, edit text)
+      :start => model.code_time(edit coder, context, start, line.start, field, edit text)
+      :end => model.code_time(edit coder, context, end, line.end, field, edit text)
+      :sent => model.code_count(edit coder, context, sent, field, edit text)
+      :received => model.code_count(edit coder, context, received, field, edit text)
+      :other => model.code_other(edit coder, context, line.record, field, edit text)
     }
   }
 
   line_end.write(edit text)
 }
 
-inline fn Habits.code_time(
+inline fn ColumnModel.code_time(
   edit self,
   edit coder: any Coder,
   context: Context,
@@ -190,7 +200,7 @@ inline fn Habits.code_time(
 }
 
 // Only a count of 0 can stand for text.
-inline fn Habits.code_count(
+inline fn ColumnModel.code_count(
   edit self,
   edit coder: any Coder,
   context: Context,
@@ -212,7 +222,7 @@ inline fn Habits.code_count(
   }
 }
 
-inline fn Habits.code_other(
+inline fn ColumnModel.code_other(
   edit self,
   edit coder: any Coder,
   context: Context,
@@ -233,7 +243,7 @@ inline fn Habits.code_other(
   }
 }
 
-inline fn Habits.code_is_text(
+inline fn ColumnModel.code_is_text(
   edit self,
   edit coder: any Coder,
   context: Context,

@@ -6,14 +6,14 @@ import ./lines { LineModel, Tally }
 import ./range_coder { Damaged }
 import ./record { Flow }
 import ./sample { Traffic }
-import ./waiting { Capacity, HashKey }
+import ./waiting { HashKey, WaitingCapacity }
 
-fn new_model(layout: Layout?, capacity: Capacity = 100) -> LineModel {
+fn new_model(layout: Layout?, capacity: WaitingCapacity = 100) -> LineModel {
   LineModel.new(HashKey.random(), layout, capacity)
 }
 
 // Returns what the lines were counted as, having checked that they decode.
-fn tally_of(layout: Layout?, text: [u8], capacity: Capacity = 100) -> Tally {
+fn tally_of(layout: Layout?, text: [u8], capacity: WaitingCapacity = 100) -> Tally {
   var packing = new_model(layout, capacity), unpacking = new_model(layout, capacity)
   var tally = Tally {}
   expect unpacking.decode(packing.encode(text, edit tally), text.size) == text

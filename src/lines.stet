@@ -1,6 +1,6 @@
 // Codes a block of text a line at a time. What it learns carries over to the next block.
 import addr { Endpoint }
-import ./fields { Entry, Fields }
+import ./fields { Fields, RecordLine }
 import ./layout { Layout }
 import ./numbers { Labels }
 import ./odds { Odds }
@@ -10,7 +10,7 @@ import ./record { Flow, LineEnd, Record }
 import ./rows
 import ./texts { Context }
 import ./ticks { Precision }
-import ./waiting { Capacity, HashKey, max_capacity }
+import ./waiting { HashKey, WaitingCapacity, max_capacity }
 
 // Each line begins with its kind. One that isn't a record is then coded a byte at a time.
 type Kind = other | request(LineEnd) | reply(LineEnd)
@@ -63,7 +63,7 @@ spec fn LineModel.requests_after(self, next: Record) -> [Record] {
 pub fn LineModel.new(
   key: HashKey,
   layout: Layout?,
-  capacity: Capacity = max_capacity,
+  capacity: WaitingCapacity = max_capacity,
 ) -> LineModel {
   LineModel {
     kind_odds: [Odds.new(); 16],
@@ -177,7 +177,7 @@ simd fn LineModel.encode_named_line(
   require @fields is not none
   claim succeeds and result.size <= text.size and (result.size > 0 or text.is_empty())
   claim if @layout() is some(layout) and rows.parse(layout, text) is some(row) {
-    parsed = Entry.of(layout, row, precision, old @predictor.previous).record
+    parsed = RecordLine.of(layout, row, precision, old @predictor.previous).record
     succeeds
       and result.size == row.size
       and parsed.flow == row.flow
@@ -189,12 +189,12 @@ simd fn LineModel.encode_named_line(
   fields = @fields else panic("only a named layout has rows")
   row = rows.parse(fields.layout, text) else return @encode_other_line(edit encoder, text)
   size = row.size
-  entry = Entry.of(fields.layout, row, precision, @predictor.previous)
-  is_reply = @encode_record(edit encoder, entry.record, edit tally)
+  line = RecordLine.of(fields.layout, row, precision, @predictor.previous)
+  is_reply = @encode_record(edit encoder, line.record, edit tally)
 
   var coded = List<u8>()
   coded.reserve(size + spare_room)
-  @code_fields_and_write_line(edit encoder, entry, is_reply, edit coded)
+  @code_fields_and_write_line(edit encoder, line, is_reply, edit coded)
   prove coded == text[..size]
   if coded != text[..size] { panic("a line would have unpacked differently") }
   EncodedLine { size, is_record: true }
@@ -242,16 +242,16 @@ simd fn LineModel.encode_record(
 inline fn LineModel.code_fields_and_write_line(
   edit self,
   edit coder: any Coder,
-  entry: Entry,
+  line: RecordLine,
   is_reply: Bool,
   edit text: List<u8>,
 ) {
-  proved require not coder.is_encoder() or (@layout() is some(layout) and entry.fits(layout))
+  proved require not coder.is_encoder() or (@layout() is some(layout) and line.fits(layout))
 
-  edit fields = @fields else return entry.record.write(edit text)
-  Flow { source, destination } = entry.record.flow
+  edit fields = @fields else return line.record.write(edit text)
+  Flow { source, destination } = line.record.flow
   place = @predictor.place_of(if is_reply { source.port } else { destination.port })
-  fields.code(edit coder, Context { place, is_reply }, entry, edit text)
+  fields.code(edit coder, Context { place, is_reply }, line, edit text)
 }
 
 pub simd fn LineModel.decode(edit self, stream: [u8], text_size: Size) -> List<u8> fails Damaged {
@@ -276,11 +276,11 @@ simd fn LineModel.decode_line(
   match @code_kind(edit decoder, :other) {
     :request(line_end) => {
       record = @predictor.code_request(edit decoder, blank(line_end))
-      @code_fields_and_write_line(edit decoder, Entry { record }, false, edit text)
+      @code_fields_and_write_line(edit decoder, RecordLine { record }, false, edit text)
     }
     :reply(line_end) => {
       record = @predictor.code_reply(edit decoder, 0, blank(line_end))
-      @code_fields_and_write_line(edit decoder, Entry { record }, true, edit text)
+      @code_fields_and_write_line(edit decoder, RecordLine { record }, true, edit text)
     }
     :other => {
       var previous: u8 = '\n'

@@ -2,12 +2,12 @@ import random
 import ./sample { Traffic }
 
 // Each has a key of its own, as when a file is packed and later unpacked.
-fn new_model(capacity: Capacity = max_capacity) -> LineModel {
+fn new_model(capacity: WaitingCapacity = max_capacity) -> LineModel {
   LineModel.new(HashKey.random(), none, capacity)
 }
 
 // Returns the size of the streams, having checked that they decode.
-fn packed_size(blocks: [List<u8>], capacity: Capacity = max_capacity) -> Size {
+fn packed_size(blocks: [List<u8>], capacity: WaitingCapacity = max_capacity) -> Size {
   var packing = new_model(capacity), unpacking = new_model(capacity), size = 0
   var tally = Tally {}
   for text in blocks {

@@ -6,28 +6,28 @@ import ./streams
 
 const checked_size = 4096
 
-pub unique type LogReader { reader: io.Reader, origin: Origin?, first_bytes: List<u8> = [] }
+pub unique type LogReader { reader: io.Reader, watched: WatchedFile?, first_bytes: List<u8> = [] }
   claim @first_bytes.size <= checked_size
 
 // The file that's being read, as it was before the first read, and that read's offset.
-type Origin { file: io.File, seen: io.Stat, start: Size }
+type WatchedFile { file: io.File, seen: io.Stat, start: Size }
 
-fn Origin.new(take file: io.File, start: Size) -> Origin {
+fn WatchedFile.new(take file: io.File, start: Size) -> WatchedFile {
   seen = file.stat()
-  Origin { file, seen, start }
+  WatchedFile { file, seen, start }
 }
 
 pub fn LogReader.of(take file: io.File) -> LogReader {
   reader = file.reader()
-  LogReader { reader, origin: Origin.new(file, 0) }
+  LogReader { reader, watched: WatchedFile.new(file, 0) }
 }
 
 // This uses up a redirected file, even if none of it is then read.
 pub fn LogReader.stdin() -> LogReader {
   if io.open_stdin() is some(file) { return LogReader.of(file) }
   reader = io.stdin()
-  origin = origin_of_stream() catch e { fail error_of(reader, e.reason) }
-  LogReader { reader, origin }
+  watched = watch_stream() catch e { fail error_of(reader, e.reason) }
+  LogReader { reader, watched }
 }
 
 // A failure names the log, even if the file that was being read has another name.
@@ -37,10 +37,10 @@ fn error_of(reader: io.Reader, reason: system.FsError) -> io.Error {
 
 // A redirected file comes as a stream if it's partly read, or open for writing too. If it can't be
 // opened again, it goes unchecked.
-fn origin_of_stream() -> Origin? {
+fn watch_stream() -> WatchedFile? {
   {
     (file, start) = try streams.reopen_stdin()
-    Origin.new(file, start)
+    WatchedFile.new(file, start)
   } catch io.Error { reason: :missing | :denied, .. } {
     none
   }
@@ -48,13 +48,13 @@ fn origin_of_stream() -> Origin? {
 
 // Reads until `size` bytes are buffered or the log ends. Once none are left, it checks the file.
 pub fn LogReader.fill(edit self, size: Size) {
-  if @reader.fill(size) == 0 and @origin is some(origin) {
-    has_lost = origin.has_lost(@first_bytes) catch e { fail error_of(@reader, e.reason) }
+  if @reader.fill(size) == 0 and @watched is some(watched) {
+    has_lost = watched.has_lost(@first_bytes) catch e { fail error_of(@reader, e.reason) }
     if has_lost { fail error_of(@reader, :busy) }
   }
 }
 
-fn Origin.has_lost(self, first_bytes: [u8]) -> Bool {
+fn WatchedFile.has_lost(self, first_bytes: [u8]) -> Bool {
   // A file in /proc has no size, and is made anew for each read.
   if @seen.kind is not :file or @seen.size == 0 { return false }
   now = @file.read_exact(@start, first_bytes.size) else return true

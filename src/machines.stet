@@ -1,6 +1,6 @@
 // Codes a request's addresses and ports, by the habits of the machine that sent it.
 import addr { Endpoint }
-import ./directory { Capacity, Directory, Named, Role }
+import ./directory { Directory, DirectoryCapacity, Named, Role }
 import ./favorites { Favorites, Place }
 import ./numbers { Labels }
 import ./ports { PortHistory, Ports }
@@ -28,7 +28,7 @@ pub type Machines {
 }
   claim @machines.size == @directory.addresses().size and @service_ports.digits == 4
 
-pub fn Machines.new(capacity: Capacity) -> Machines {
+pub fn Machines.new(capacity: DirectoryCapacity) -> Machines {
   Machines {
     directory: Directory.new(capacity),
     machines: [],
@@ -40,7 +40,7 @@ pub fn Machines.new(capacity: Capacity) -> Machines {
 }
 
 // Forgets every machine, but keeps the memory that they took.
-pub fn Machines.restart(edit self, capacity: Capacity) {
+pub fn Machines.restart(edit self, capacity: DirectoryCapacity) {
   claim identical(self, Machines.new(capacity))
 
   var machines = replace(edit @machines, [])

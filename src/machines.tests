@@ -4,7 +4,7 @@ import ./directory { max_machines }
 import ./range_coder { Decoder, Encoder }
 
 // Returns the size of the stream in bits, having checked that it decodes.
-fn packed_bits(flows: [Flow], capacity: Capacity = max_machines) -> Int {
+fn packed_bits(flows: [Flow], capacity: DirectoryCapacity = max_machines) -> Int {
   var encoder = Encoder.new(), machines = Machines.new(capacity)
   for flow in flows { expect machines.code(edit encoder, flow) == flow }
 

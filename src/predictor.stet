@@ -6,13 +6,13 @@ import ./numbers { Amounts }
 import ./range_coder { Coder, Damaged }
 import ./record { Record }
 import ./services { Services }
-import ./waiting { Capacity, HashKey, Waiting }
+import ./waiting { HashKey, Waiting, WaitingCapacity }
 
 // What's known about one service.
-type Habits { requests: RequestHabits, replies: ReplyHabits }
+type ServiceHabits { requests: RequestHabits, replies: ReplyHabits }
 
-fn Habits.new() -> Habits {
-  Habits { requests: RequestHabits.new(), replies: ReplyHabits.new() }
+fn ServiceHabits.new() -> ServiceHabits {
+  ServiceHabits { requests: RequestHabits.new(), replies: ReplyHabits.new() }
 }
 
 // `habits` go by the places that `services` gives out.
@@ -20,32 +20,32 @@ pub type Predictor {
   pub readonly previous: Times,
   machines: Machines,
   services: Services,
-  habits: List<Habits>,
+  habits: List<ServiceHabits>,
   ranks: Amounts,
   pub readonly waiting: Waiting,
 }
   claim @habits.size == @services.opened
 
-pub fn Predictor.new(key: HashKey, capacity: Capacity) -> Predictor {
+pub fn Predictor.new(key: HashKey, capacity: WaitingCapacity) -> Predictor {
   Predictor {
     previous: Times { start: 0, end: 0 },
     machines: Machines.new(max_machines),
     services: Services.new(),
-    habits: [Habits.new()],
+    habits: [ServiceHabits.new()],
     ranks: Amounts.new(),
     waiting: Waiting.new(key, capacity),
   }
 }
 
 // The two largest lists keep their memory, since growing them again would take more.
-pub fn Predictor.restart(edit self, key: HashKey, capacity: Capacity) {
+pub fn Predictor.restart(edit self, key: HashKey, capacity: WaitingCapacity) {
   claim identical(self, Predictor.new(key, capacity))
 
   @previous = Times { start: 0, end: 0 }
   @machines.restart(max_machines)
   @services = Services.new()
   @habits.clear()
-  @habits.push(Habits.new())
+  @habits.push(ServiceHabits.new())
   @ranks = Amounts.new()
   @waiting = Waiting.new(key, capacity)
 }
@@ -66,7 +66,11 @@ pub simd fn Predictor.code_request(edit self, edit coder: any Coder, record: Rec
 
   flow = @machines.code(edit coder, record.flow)
   if @services.count(flow.destination.port) is some(place) {
-    if place == @habits.size { @habits.push(Habits.new()) } else { @habits[place] = Habits.new() }
+    if place == @habits.size {
+      @habits.push(ServiceHabits.new())
+    } else {
+      @habits[place] = ServiceHabits.new()
+    }
   }
 
   edit habits = @habits[@services.place_of(flow.destination.port)]

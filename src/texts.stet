@@ -25,26 +25,28 @@ const last_position = 47
 // then only a poor guess. Both ends still agree on what it means.
 data Span { from: u16 = 0, to: u16 = 0 } where from <= to <= window_size
 
-type Origin =
+// Which earlier value a field repeats, if any.
+type Reuse =
   | usual     // the last value for this service, in this direction
   | previous  // the last value of all
   | seen      // one that's still in the slot for its hash
   | spelled
 
-data Habit { origins: Odds = Odds.new(), last: Span = Span {} }
+// What the column has held in one context.
+data History { reuses: Odds = Odds.new(), last: Span = Span {} }
 
 // `bytes` go by their position in the value, which suits IDs and anything else with a fixed shape.
 pub type Texts {
   window: List<u8>,
   next: Size,
-  habits: List<Habit>,
+  histories: List<History>,
   previous: Span,
   seen: List<Span>,
   slots: Labels,
   sizes: Usual,
   bytes: List<Labels>,
 }
-  claim @window.size == window_size and @next <= window_size and @habits.size == context_count
+  claim @window.size == window_size and @next <= window_size and @histories.size == context_count
   claim @seen.size == slot_count and @slots.digits == 3
   claim @bytes.size == last_position + 1 and every labels in @bytes { labels.digits == 2 }
 
@@ -52,7 +54,7 @@ pub fn Texts.new() -> Texts {
   Texts {
     window: List.filled(window_size, u8(0)),
     next: 0,
-    habits: List.filled(context_count, Habit {}),
+    histories: List.filled(context_count, History {}),
     previous: Span {},
     seen: List.filled(slot_count, Span {}),
     slots: Labels.new(3),
@@ -75,11 +77,11 @@ pub simd fn Texts.code(
     succeeds and text == old text + field
   }
 
-  habit = context.index()
-  usual = @habits[habit].last
-  planned = if coder.is_encoder() { @origin_of(field, usual) } else { :spelled }
-  symbol = coder.symbol(edit @habits[habit].origins, Int(planned))
-  span = match Origin.all.get(symbol) else fail Damaged {} {
+  at = context.index()
+  usual = @histories[at].last
+  planned = if coder.is_encoder() { @reuse_of(field, usual) } else { :spelled }
+  symbol = coder.symbol(edit @histories[at].reuses, Int(planned))
+  span = match Reuse.all.get(symbol) else fail Damaged {} {
     :usual => usual
     :previous => @previous
     :seen => @seen[@slots.code(edit coder, slot_of(field))]
@@ -87,11 +89,11 @@ pub simd fn Texts.code(
   }
 
   text.extend(@value_at(span))
-  @habits[habit].last = span
+  @histories[at].last = span
   @previous = span
 }
 
-inline fn Texts.origin_of(self, field: [u8], usual: Span) -> Origin {
+inline fn Texts.reuse_of(self, field: [u8], usual: Span) -> Reuse {
   if @value_at(usual) == field { return :usual }
   if @value_at(@previous) == field { return :previous }
   if @value_at(@seen[slot_of(field)]) == field { :seen } else { :spelled }

@@ -8,12 +8,12 @@ import ./chains { Chains }
 import ./record { Flow, Record }
 
 pub const max_capacity = 16384
-pub type Capacity = Int where 1 <= it <= max_capacity
+pub type WaitingCapacity = Int where 1 <= it <= max_capacity
 
 // A request stays in one slot. `queue[first..]` has the slots of the waiting requests, oldest
 // first, and `free` has the others.
 pub type Waiting {
-  pub readonly capacity: Capacity,
+  pub readonly capacity: WaitingCapacity,
   requests: List<Record>,
   free: List<u16>,
   queue: List<u16>,
@@ -56,7 +56,7 @@ pub type Waiting {
 // The waiting requests, oldest first.
 pub spec fn Waiting.listed(self) -> [Record] { @queue[@first..].map(slot => @requests[slot]) }
 
-pub fn Waiting.new(key: HashKey, capacity: Capacity) -> Waiting {
+pub fn Waiting.new(key: HashKey, capacity: WaitingCapacity) -> Waiting {
   claim result.listed().is_empty() and result.capacity == capacity
 
   Waiting { capacity, requests: [], free: [], queue: [], first: 0, key, chains: Chains.new() }

@@ -13,7 +13,7 @@ fn record_between(from: Int, to: Int, start: Int) -> Record {
 }
 
 // Returns the start of the request that each record was paired with.
-fn pairings(records: [Record], capacity: Capacity, key: HashKey? = none) -> List<u64?> {
+fn pairings(records: [Record], capacity: WaitingCapacity, key: HashKey? = none) -> List<u64?> {
   var waiting = Waiting.new(key else HashKey.random(), capacity), paired = List<u64?>()
   for record in records {
     if waiting.find_request(record.flow) is some(rank) {
