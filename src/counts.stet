@@ -1,6 +1,5 @@
 // Codes the whole numbers in an `other` column, such as a protocol's number or a count of packets.
-import ./guesses { Ranking }
-import ./habits { Echo }
+import ./guesses { Echo, Ranking }
 import ./range_coder { Coder }
 import ./record { Record }
 import ./texts { Context, context_count }

@@ -1,10 +1,9 @@
 // Codes what a line of a named layout has beyond its Record, which has been coded already.
 import ./counts { Counts }
-import ./habits { Times }
 import ./layout { Column, Layout }
 import ./odds { Odds }
 import ./range_coder { Coder, Damaged }
-import ./record { Record }
+import ./record { Record, StartAndEnd }
 import ./rows { Row }
 import ./texts { Context, Texts, context_count }
 import ./ticks { Forms, Precision, Stamp }
@@ -43,7 +42,7 @@ pub fn RecordLine.of(
   layout: Layout,
   take row: Row,
   precision: Precision,
-  previous: Times,
+  previous: StartAndEnd,
 ) -> RecordLine {
   proved require row.fits(layout)
   claim never panics

@@ -1,4 +1,5 @@
 // Codes a number by how far it is from a guess.
+import ./favorites { Usual }
 import ./numbers { Amounts }
 import ./odds { Odds }
 import ./range_coder { Coder, Damaged }
@@ -64,4 +65,35 @@ pub simd fn BestGuess.code(edit self, edit coder: any Coder, guesses: [u64; n], 
   coded = @misses.code(edit coder, @ranking.best(guesses), value)
   @ranking.learn(guesses, coded)
   coded
+}
+
+// Codes a count that may be the same as its guess, or near it, or have nothing to do with it.
+pub type Echo { likeness: Odds, near: Misses, unrelated: Usual }
+
+type Likeness = same | near | unrelated
+
+pub fn Echo.new() -> Echo {
+  Echo { likeness: Odds.new(), near: Misses.new(), unrelated: Usual.new() }
+}
+
+pub inline fn Echo.code(edit self, edit coder: any Coder, guess: u64, count: u64) -> u64 {
+  claim never panics
+  claim if coder.is_encoder() { succeeds and result == count }
+
+  symbol = coder.symbol(edit @likeness, Int(likeness_of(guess, count)))
+  match Likeness.all.get(symbol) else fail Damaged {} {
+    :same => guess
+    :near => @near.code(edit coder, guess, count)
+    :unrelated => @unrelated.code(edit coder, count)
+  }
+}
+
+inline fn likeness_of(guess: u64, count: u64) -> Likeness {
+  if count == guess {
+    :same
+  } else if distance(guess, count) < count / 4 {
+    :near
+  } else {
+    :unrelated
+  }
 }

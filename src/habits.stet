@@ -1,11 +1,15 @@
-// Codes a record's times and byte counts.
+// Codes a record's times and byte counts, by the habits of its service.
 import ./favorites { Usual }
-import ./guesses { BestGuess, Misses, distance }
-import ./odds { Odds }
-import ./range_coder { Coder, Damaged }
-import ./record { Flow, Record }
+import ./guesses { BestGuess, Echo }
+import ./range_coder { Coder }
+import ./record { Flow, Record, StartAndEnd }
 
-pub data Times { start: u64, end: u64 }
+// What's known about one service.
+pub data ServiceHabits { requests: RequestHabits, replies: ReplyHabits }
+
+pub fn ServiceHabits.new() -> ServiceHabits {
+  ServiceHabits { requests: RequestHabits.new(), replies: ReplyHabits.new() }
+}
 
 pub type RequestHabits { start: BestGuess<2>, end: BestGuess<2>, sent: Usual, received: Usual }
 
@@ -23,7 +27,7 @@ pub fn RequestHabits.new() -> RequestHabits {
 pub simd fn RequestHabits.code(
   edit self,
   edit coder: any Coder,
-  previous: Times,
+  previous: StartAndEnd,
   flow: Flow,
   record: Record,
 ) -> Record {
@@ -37,6 +41,8 @@ pub simd fn RequestHabits.code(
   Record { start, end, flow, sent, received, line_end: record.line_end }
 }
 
+// The two ends' byte counts may agree, or differ by a few packets, or have nothing in common, as in
+// a log where each record only counts its own direction.
 pub type ReplyHabits { start: BestGuess<3>, end: BestGuess<4>, sent: Echo, received: Echo }
 
 pub fn ReplyHabits.new() -> ReplyHabits {
@@ -52,7 +58,7 @@ pub fn ReplyHabits.new() -> ReplyHabits {
 pub simd fn ReplyHabits.code(
   edit self,
   edit coder: any Coder,
-  previous: Times,
+  previous: StartAndEnd,
   request: Record,
   record: Record,
 ) -> Record {
@@ -67,36 +73,4 @@ pub simd fn ReplyHabits.code(
   sent = @sent.code(edit coder, request.received, record.sent)
   received = @received.code(edit coder, request.sent, record.received)
   Record { start, end, flow: request.flow.mirror(), sent, received, line_end: record.line_end }
-}
-
-// Codes a count that the other end has counted too. They may agree, or differ by a few packets, or
-// have nothing in common, as in a log where each record only counts its own direction.
-pub type Echo { likeness: Odds, near: Misses, unrelated: Usual }
-
-type Likeness = same | near | unrelated
-
-pub fn Echo.new() -> Echo {
-  Echo { likeness: Odds.new(), near: Misses.new(), unrelated: Usual.new() }
-}
-
-pub inline fn Echo.code(edit self, edit coder: any Coder, mirrored: u64, count: u64) -> u64 {
-  claim never panics
-  claim if coder.is_encoder() { succeeds and result == count }
-
-  symbol = coder.symbol(edit @likeness, Int(likeness_of(mirrored, count)))
-  match Likeness.all.get(symbol) else fail Damaged {} {
-    :same => mirrored
-    :near => @near.code(edit coder, mirrored, count)
-    :unrelated => @unrelated.code(edit coder, count)
-  }
-}
-
-inline fn likeness_of(mirrored: u64, count: u64) -> Likeness {
-  if count == mirrored {
-    :same
-  } else if distance(mirrored, count) < count / 4 {
-    :near
-  } else {
-    :unrelated
-  }
 }

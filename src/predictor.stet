@@ -1,23 +1,16 @@
 // Codes a record by what the records before it have shown.
 import ./directory { max_machines }
-import ./habits { ReplyHabits, RequestHabits, Times }
+import ./habits { ServiceHabits }
 import ./machines { Machines }
 import ./numbers { Amounts }
 import ./range_coder { Coder, Damaged }
-import ./record { Record }
+import ./record { Record, StartAndEnd }
 import ./services { Services }
 import ./waiting { HashKey, Waiting, WaitingCapacity }
 
-// What's known about one service.
-type ServiceHabits { requests: RequestHabits, replies: ReplyHabits }
-
-fn ServiceHabits.new() -> ServiceHabits {
-  ServiceHabits { requests: RequestHabits.new(), replies: ReplyHabits.new() }
-}
-
 // `habits` go by the places that `services` gives out.
 pub type Predictor {
-  pub readonly previous: Times,
+  pub readonly previous: StartAndEnd,
   machines: Machines,
   services: Services,
   habits: List<ServiceHabits>,
@@ -28,7 +21,7 @@ pub type Predictor {
 
 pub fn Predictor.new(key: HashKey, capacity: WaitingCapacity) -> Predictor {
   Predictor {
-    previous: Times { start: 0, end: 0 },
+    previous: StartAndEnd { start: 0, end: 0 },
     machines: Machines.new(max_machines),
     services: Services.new(),
     habits: [ServiceHabits.new()],
@@ -41,7 +34,7 @@ pub fn Predictor.new(key: HashKey, capacity: WaitingCapacity) -> Predictor {
 pub fn Predictor.restart(edit self, key: HashKey, capacity: WaitingCapacity) {
   claim identical(self, Predictor.new(key, capacity))
 
-  @previous = Times { start: 0, end: 0 }
+  @previous = StartAndEnd { start: 0, end: 0 }
   @machines.restart(max_machines)
   @services = Services.new()
   @habits.clear()
@@ -75,7 +68,7 @@ pub simd fn Predictor.code_request(edit self, edit coder: any Coder, record: Rec
 
   edit habits = @habits[@services.place_of(flow.destination.port)]
   request = habits.requests.code(edit coder, @previous, flow, record)
-  @previous = Times { start: request.start, end: request.end }
+  @previous = StartAndEnd { start: request.start, end: request.end }
   @waiting.add(request)
   request
 }
@@ -101,6 +94,6 @@ pub simd fn Predictor.code_reply(
   request = @waiting.answer(Int(coded_rank))
   edit habits = @habits[@services.place_of(request.flow.destination.port)]
   reply = habits.replies.code(edit coder, @previous, request, record)
-  @previous = Times { start: reply.start, end: reply.end }
+  @previous = StartAndEnd { start: reply.start, end: reply.end }
   reply
 }

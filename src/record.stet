@@ -12,6 +12,9 @@ pub data Flow { source: Endpoint, destination: Endpoint }
 
 pub data Record { start: u64, end: u64, flow: Flow, sent: u64, received: u64, line_end: LineEnd }
 
+// All that's kept of a record, to guess the next one's times from.
+pub data StartAndEnd { start: u64, end: u64 }
+
 // The one way to spell a record.
 pub spec fn Record.line(self) -> [u8] {
   field(@start)
