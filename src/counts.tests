@@ -26,7 +26,7 @@ fn bytes_per_count(count_for: fn(Record) -> u64) -> F64 {
   var traffic = Traffic.new(1)
   cases = List.filled_by(4000, _ => {
     record = traffic.next()
-    (Context { place: u8.wrap(service_of(record)), is_reply: false }, record, count_for(record))
+    (Context { service: u8.wrap(service_of(record)), is_reply: false }, record, count_for(record))
   })
 
   F64(packed_size(cases)) / F64(cases.size)

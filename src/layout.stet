@@ -76,7 +76,7 @@ pub fn Layout.of(columns: [Column], separator: Separator) -> Layout? {
   Layout { columns, separator }
 }
 
-// Returns the only place that a column other than `other` has.
+// Returns the only position that a column other than `other` has.
 pub fn Layout.position(self, column: Column) -> Size? {
   proved require column is not :other
   claim if result is some(at) { at < @columns.size }

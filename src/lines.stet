@@ -250,8 +250,8 @@ inline fn LineModel.code_fields_and_write_line(
 
   edit fields = @fields else return line.record.write(edit text)
   Flow { source, destination } = line.record.flow
-  place = @predictor.place_of(if is_reply { source.port } else { destination.port })
-  fields.code(edit coder, Context { place, is_reply }, line, edit text)
+  service = @predictor.service_of(if is_reply { source.port } else { destination.port })
+  fields.code(edit coder, Context { service, is_reply }, line, edit text)
 }
 
 pub simd fn LineModel.decode(edit self, stream: [u8], text_size: Size) -> List<u8> fails Damaged {

@@ -75,12 +75,12 @@ pub simd fn Labels.code(edit self, edit coder: any Coder, label: u16) -> u16 {
   claim if succeeds { result < 1 << (4 * @digits) }
 
   var node = 0, coded = u16(0)
-  for place in reverse 0..@digits {
-    invariant coded < 1 << (4 * (@digits - place))
-    invariant node == ((1 << (4 * (@digits - place))) - 1) / 15 + coded
-    invariant if coder.is_encoder() { coded == Int(label) >> (4 * place) }
+  for position in reverse 0..@digits {
+    invariant coded < 1 << (4 * (@digits - position))
+    invariant node == ((1 << (4 * (@digits - position))) - 1) / 15 + coded
+    invariant if coder.is_encoder() { coded == Int(label) >> (4 * position) }
 
-    digit = coder.symbol(edit @nodes[node], Int((label >> (4 * place)) & 15))
+    digit = coder.symbol(edit @nodes[node], Int((label >> (4 * position)) & 15))
     node = 16 * node + 1 + digit
     coded = (coded << 4) | u16(digit)
   }

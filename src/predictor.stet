@@ -8,7 +8,7 @@ import ./record { Record, StartAndEnd }
 import ./services { Services }
 import ./waiting { HashKey, Waiting, WaitingCapacity }
 
-// `habits` go by the places that `services` gives out.
+// `habits` go by the ids that `services` gives out.
 pub type Predictor {
   pub readonly previous: StartAndEnd,
   machines: Machines,
@@ -43,8 +43,8 @@ pub fn Predictor.restart(edit self, key: HashKey, capacity: WaitingCapacity) {
   @waiting = Waiting.new(key, capacity)
 }
 
-// Returns the place of the service that a request is sent to.
-pub fn Predictor.place_of(self, port: u16) -> u8 { @services.place_of(port) }
+// Returns the id of the service that a request is sent to.
+pub fn Predictor.service_of(self, port: u16) -> u8 { @services.id_of(port) }
 
 // The line's end isn't coded here, and is returned as it was given.
 pub simd fn Predictor.code_request(edit self, edit coder: any Coder, record: Record) -> Record {
@@ -58,15 +58,15 @@ pub simd fn Predictor.code_request(edit self, edit coder: any Coder, record: Rec
   }
 
   flow = @machines.code(edit coder, record.flow)
-  if @services.count(flow.destination.port) is some(place) {
-    if place == @habits.size {
+  if @services.count(flow.destination.port) is some(id) {
+    if id == @habits.size {
       @habits.push(ServiceHabits.new())
     } else {
-      @habits[place] = ServiceHabits.new()
+      @habits[id] = ServiceHabits.new()
     }
   }
 
-  edit habits = @habits[@services.place_of(flow.destination.port)]
+  edit habits = @habits[@services.id_of(flow.destination.port)]
   request = habits.requests.code(edit coder, @previous, flow, record)
   @previous = StartAndEnd { start: request.start, end: request.end }
   @waiting.add(request)
@@ -92,7 +92,7 @@ pub simd fn Predictor.code_reply(
   if coded_rank >= u64(@waiting.size()) { fail Damaged {} }
 
   request = @waiting.answer(Int(coded_rank))
-  edit habits = @habits[@services.place_of(request.flow.destination.port)]
+  edit habits = @habits[@services.id_of(request.flow.destination.port)]
   reply = habits.replies.code(edit coder, @previous, request, record)
   @previous = StartAndEnd { start: reply.start, end: reply.end }
   reply

@@ -2,15 +2,15 @@ fn Services.count_many(edit self, port: u16, requests: Int) {
   for _ in 0..requests { _ = @count(port) }
 }
 
-test "a port earns its place once it's busy" {
+test "a port earns its id once it's busy" {
   var services = Services.new()
   services.count_many(443, busy_uses - 1)
-  expect services.place_of(443) == 0
+  expect services.id_of(443) == 0
   expect services.count(443) == 1
-  expect services.count(443) is none and services.place_of(443) == 1
+  expect services.count(443) is none and services.id_of(443) == 1
 }
 
-test "a long scan earns no place, and takes none away" {
+test "a long scan earns no id, and takes none away" {
   var services = Services.new()
   services.count_many(443, busy_uses)
   for request in 0..3 * period {
@@ -18,15 +18,15 @@ test "a long scan earns no place, and takes none away" {
       is none
   }
 
-  expect services.place_of(443) == 1
+  expect services.id_of(443) == 1
 }
 
-test "when places run out, a busy port waits for one that has gone quiet" {
+test "when ids run out, a busy port waits for one that has gone quiet" {
   var services = Services.new()
-  for port in 1..max_places { services.count_many(u16(port), busy_uses) }
+  for port in 1..max_services { services.count_many(u16(port), busy_uses) }
   services.count_many(8080, busy_uses)
-  expect services.place_of(8080) == 0
+  expect services.id_of(8080) == 0
 
   services.count_many(8080, 2 * period)
-  expect services.place_of(8080) != 0 and services.place_of(1) == 0
+  expect services.id_of(8080) != 0 and services.id_of(1) == 0
 }

@@ -5,14 +5,14 @@ import ./numbers { Labels }
 import ./odds { Odds }
 import ./range_coder { Coder, Damaged }
 import ./rows { max_line_size }
-import ./services { max_places }
+import ./services { max_services }
 
-// The record that a field is in. `place` is that of its service.
-pub data Context { place: u8, is_reply: Bool }
+// The record that a field is in. `service` is the id that `Services` has given its service.
+pub data Context { service: u8, is_reply: Bool }
 
-pub const context_count = 2 * max_places
+pub const context_count = 2 * max_services
 
-pub inline fn Context.index(self) -> Size { 2 * Int(@place) + Int(@is_reply) }
+pub inline fn Context.index(self) -> Size { 2 * Int(@service) + Int(@is_reply) }
 
 // Each column has a window of its own, so one that's always new can't push out another's values.
 const window_size = 1 << 15

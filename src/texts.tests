@@ -25,8 +25,8 @@ fn packed_size(cases: [(Context, List<u8>)]) -> Size {
 fn bytes_per_field(field_for: fn(u8) -> Text) -> F64 {
   var rng = random.new(1)
   cases = List.filled_by(4000, _ => {
-    place = u8(rng.below(8))
-    (Context { place, is_reply: rng.chance(0.5) }, field_for(place).into_bytes())
+    service = u8(rng.below(8))
+    (Context { service, is_reply: rng.chance(0.5) }, field_for(service).into_bytes())
   })
 
   F64(packed_size(cases)) / F64(cases.size)
@@ -44,12 +44,12 @@ test "the longest fields come back, as the window fills again and again" {
   var rng = random.new(1)
   values = List.filled_by(12, at => rng.bytes(max_line_size - at % 3))
   _ = packed_size(List.filled_by(60, _ => {
-    (Context { place: u8(rng.below(3)), is_reply: false }, values[rng.below(12)])
+    (Context { service: u8(rng.below(3)), is_reply: false }, values[rng.below(12)])
   }))
 }
 
 test "a field that follows from its service costs next to nothing" {
-  expect bytes_per_field(place => "service {place}") < 0.06
+  expect bytes_per_field(service => "service {service}") < 0.06
 }
 
 test "a field with a few values costs little more than the choice" {
@@ -64,7 +64,7 @@ test "a random ID costs little more than its random bits" {
 
 test "a size that no field has is refused" {
   var encoder = Encoder.new(), model = Texts.new(), text = List<u8>()
-  context = Context { place: 0, is_reply: false }
+  context = Context { service: 0, is_reply: false }
   too_long = List.filled(max_line_size + 1, u8(0))
   expect model.code(edit encoder, context, too_long, edit text) fails Damaged {}
 
