@@ -6,6 +6,7 @@ import ./lines { LineModel, Tally }
 import ./range_coder { Damaged }
 import ./record { Flow }
 import ./sample { Traffic }
+import ./small_logs { usual_columns }
 import ./waiting { HashKey, WaitingCapacity }
 
 fn new_model(layout: Layout?, capacity: WaitingCapacity = 100) -> LineModel {
@@ -88,8 +89,7 @@ test "in any layout, records come back, and pair as they do in the usual one" (
   hosts: [Endpoint; 2],
   steps: List<Step>,
 ) {
-  usual =
-    Layout.named("start,end,source,source_port,destination,destination_port,sent,received", "comma")
+  usual = Layout.named(usual_columns, "comma")
   plain = steps.map(step => Step { ..step, values: [:small(1); 4] })
   capacity = each(2, 100)
   tally = tally_of(choices.layout(), text_of(choices.layout(), hosts, steps), capacity)
@@ -132,8 +132,7 @@ fn bytes_per_record(spell: fn(u64) -> Text) -> F64 {
     text.add("{flow.destination.address}|{flow.destination.port}|{sent}|{received}\n")
   }
 
-  layout =
-    Layout.named("start,end,source,source_port,destination,destination_port,sent,received", "bar")
+  layout = Layout.named(usual_columns, "bar")
   var packing = new_model(layout), unpacking = new_model(layout)
   stream = packing.encode(text, edit tally)
   expect unpacking.decode(stream, text.size) == text.bytes

@@ -8,18 +8,13 @@ import system { FakeDisk, FakeEnv, FakeLog, FakeStdin, FakeStdout }
 import tasks
 import unix { FakeTerminal }
 import ./record
-
-const log = """
-  start,end,source,source_port,destination,destination_port,sent,received
-  1800000000000,1800000000420,10.1.0.7,40001,198.18.0.1,443,1800,14000
-  1800000000003,1800000000009,2001:db8::7,40002,2001:db8::53,53,70,140
-  1800000000008,1800000000421,198.18.0.1,443,10.1.0.7,40001,14000,1800
-  1800000000020,1800000000350,10.1.0.7,40002,198.18.0.1,443,1750,9000
-
-  """
+import ./small_logs {
+  heading_and_pair, mixed_log, one_pair, packed_reply, packed_request, pair_and_unanswered,
+  reply_line, request_line, stored_file, usual_columns,
+}
 
 fn with_tool(scene: fn()) {
-  scenarios.run(main, autostart: false, files: [("log", log)], scene)
+  scenarios.run(main, autostart: false, files: [("log", mixed_log)], scene)
 }
 
 fn refusal(exit_code: Int, message: Str) -> CommandResult {
@@ -41,13 +36,13 @@ test "a log comes back, through files or standard streams" with scenarios {
   with_tool(() => {
     expect run_command("pack log -o packed") == CommandResult {}
     expect run_command("unpack packed -o back") == CommandResult {}
-    expect read_file("back") == log
+    expect read_file("back") == mixed_log
 
-    expect run_command("pack - -o piped", input: log) == CommandResult {}
+    expect run_command("pack - -o piped", input: mixed_log) == CommandResult {}
     piped = read_file_bytes("piped") else panic("it was just saved")
     expect read_file_bytes("packed") == piped
-    expect run_command("unpack", input: piped) == CommandResult { stdout: log }
-    expect run_command("unpack packed -o /dev/stdout") == CommandResult { stdout: log }
+    expect run_command("unpack", input: piped) == CommandResult { stdout: mixed_log }
+    expect run_command("unpack packed -o /dev/stdout") == CommandResult { stdout: mixed_log }
   })
 }
 
@@ -77,25 +72,14 @@ test "unpacking to standard output prints the blocks before the damage" with sce
     _ = run_command("pack log -o packed")
     packed = read_file_bytes("packed") else panic("it was just saved")
     expect run_command("unpack", input: packed[..packed.size - 1])
-      == CommandResult { ..refusal(1, "the packed file is cut short"), stdout: log }
+      == CommandResult { ..refusal(1, "the packed file is cut short"), stdout: mixed_log }
   })
 }
 
-// Version 1 packed this short text, which it stored as it is.
-fn stored_file(text: Str, checksum: [u8]) -> List<u8> {
-  size = u32(text.size).le_bytes()
-  concat(["FLOWPK", [1], size, size, checksum, text, [0; 8], checksum])
-}
-
-const monday = "1000,1420,10.1.0.7,40001,198.18.0.1,443,102,14000\n"
-const tuesday = "1008,1421,198.18.0.1,443,10.1.0.7,40001,14000,135\r\n"
-const monday_file = stored_file(monday, [0x4a, 0x70, 0x3a, 0x46])
-const tuesday_file = stored_file(tuesday, [0x19, 0x04, 0x57, 0x78])
-
 test "a day that's added to a packed file comes back after the day before" with scenarios {
   with_tool(() => {
-    write_file("month.fp", monday_file + tuesday_file)
-    expect run_command("unpack month.fp") == CommandResult { stdout: monday + tuesday }
+    write_file("month.fp", packed_request + packed_reply)
+    expect run_command("unpack month.fp") == CommandResult { stdout: request_line + reply_line }
   })
 }
 
@@ -103,25 +87,30 @@ test "nothing is added between parts, even empty ones or one with no line end" w
   note = "# day 100, no line end"
   note_file = stored_file(note, [0x28, 0x78, 0x5b, 0x1e])
   empty = concat(["FLOWPK", [1], [0; 12]])
-  joined = concat([empty, note_file, empty, monday_file, monday_file, empty])
+  joined = concat([empty, note_file, empty, packed_request, packed_request, empty])
   with_tool(() => {
-    expect run_command("unpack", input: joined) == CommandResult { stdout: note + monday + monday }
+    expect run_command("unpack", input: joined)
+      == CommandResult { stdout: note + request_line + request_line }
   })
 }
 
 test "a bad later part is refused, after the blocks before it" with scenarios {
-  damaged = stored_file(tuesday.replace("40001", "40002"), [0x19, 0x04, 0x57, 0x78])
+  damaged = stored_file(reply_line.replace("40001", "40002"), [0x19, 0x04, 0x57, 0x78])
   (rest, printed, message) = each(
-    (concat([tuesday_file, "\n"]), tuesday, "there's more data after the end of the packed file"),
-    (copy tuesday_file[..tuesday_file.size - 1], tuesday, "the packed file is cut short"),
-    (damaged + monday_file, "", "the packed file is damaged"),
-    (concat(["FLOWPKc", tuesday_file[7..]]), "", "this file was packed by another version"),
+    (
+      concat([packed_reply, "\n"]),
+      reply_line,
+      "there's more data after the end of the packed file",
+    ),
+    (copy packed_reply[..packed_reply.size - 1], reply_line, "the packed file is cut short"),
+    (damaged + packed_request, "", "the packed file is damaged"),
+    (concat(["FLOWPKc", packed_reply[7..]]), "", "this file was packed by another version"),
   )
 
   with_tool(() => {
-    write_file("month.fp", monday_file + rest)
+    write_file("month.fp", packed_request + rest)
     expect run_command("unpack month.fp")
-      == CommandResult { ..refusal(1, message), stdout: monday + printed }
+      == CommandResult { ..refusal(1, message), stdout: request_line + printed }
 
     write_file("back", "older")
     expect run_command("unpack month.fp -o back") == refusal(1, message)
@@ -134,7 +123,7 @@ test "a mistake on the command line exits with 2" with scenarios {
     expect run_command("pack x -o y") == refusal(2, "\"x\": no such file or folder")
     expect run_command("pack log -o ./log") == refusal(2, "the output would replace the input")
     expect run_command("unpack log -o log") == refusal(2, "the output would replace the input")
-    expect read_file("log") == log
+    expect read_file("log") == mixed_log
     expect run_command("pack log", has_terminal: true).exit_code == 2
     expect run_command("").exit_code == 2
   })
@@ -161,7 +150,7 @@ test "--stats says what was found" with scenarios {
       paired replies: 1
       forgotten requests: 0
       other lines: 1
-      bytes in: {log.size}
+      bytes in: {mixed_log.size}
       bytes out: {size}
       bytes per record: {(F64(size) / 4.0).to_fixed(2)}
 
@@ -182,7 +171,7 @@ test "nobody else can ever read what's made from a private file, finished or not
       Env = FakeEnv.new(),
       Stdout = FakeStdout.new(),
       Terminal = FakeTerminal.new() {
-  io.save_private("in", monday_file)
+  io.save_private("in", packed_request)
   Env.arguments = [each("pack", "unpack"), "in", "-o", "out"]
   simulate(only: [:crash], () => sim.with_crashes(() => {
     expect_every_file_private()
@@ -279,10 +268,10 @@ test "a bad layout exits with 2, says why and writes nothing" with scenarios {
   )
 
   with_tool(() => {
-    expect run_command("pack {options}", input: log) == refusal(2, message)
+    expect run_command("pack {options}", input: mixed_log) == refusal(2, message)
     expect run_command("pack log {options} -o packed") == refusal(2, message)
     expect read_file_bytes("packed") is none
-    expect run_command("unpack {options}", input: monday_file).exit_code == 2
+    expect run_command("unpack {options}", input: packed_request).exit_code == 2
   })
 }
 
@@ -296,7 +285,7 @@ test "pack warns if at least 20 lines aren't records, and they're over half" wit
     each((19, 0, false), (20, 0, true), (20, 19, true), (20, 20, false), (21, 20, true))
   layout =
     each("", " --columns other,end,source,source_port,destination,destination_port,other,other")
-  text = monday.repeat(records) + "# a note\n".repeat(others - 1) + "no line end"
+  text = request_line.repeat(records) + "# a note\n".repeat(others - 1) + "no line end"
   with_tool(() => {
     stderr = if warns { warning_of(others, others + records) } else { "" }
     expect run_command("pack -o packed{layout}", input: text) == CommandResult { stderr }
@@ -313,27 +302,19 @@ test "fractional times get a warning, before any stats, until their layout is na
     })
     .join("")
 
-  columns = "start,end,source,source_port,destination,destination_port,sent,received"
   with_tool(() => {
     packing = run_command("pack -o packed --stats", input: text)
     expect packing.exit_code == 0
       and packing.stderr.starts_with(warning_of(20, 20) + "records: 0\n")
-    expect run_command("pack -o packed --columns {columns}", input: text) == CommandResult {}
+    expect run_command("pack -o packed --columns {usual_columns}", input: text) == CommandResult {}
     expect not run_command("pack -o nowhere/packed", input: text).stderr.contains("--columns")
   })
 }
 
-const day_log = """
-  start,end,source,source_port,destination,destination_port,sent,received
-  1800000000000,1800000000532,10.1.0.169,34776,198.18.0.14,443,2087,15050
-  1800000000013,1800000000532,198.18.0.14,443,10.1.0.169,34776,15050,2087
-
-  """
-
 const needs_files = "--delete needs both -o and a named FILE"
 
 test "--delete packs a log and deletes it, and a second run does no harm" with scenarios {
-  text = each(day_log, "")
+  text = each(heading_and_pair, "")
   with_tool(() => {
     write_file("day.log", text)
     expect run_command("pack day.log -o plain.fp") == CommandResult {}
@@ -362,7 +343,8 @@ test "--delete works with a layout and --stats, once it has an output" with scen
     expect packing.exit_code == 0 and packing.stdout.is_empty()
     expect packing.stderr.contains("paired replies: 1")
     expect read_file("logs/dns.tsv") is none
-    expect run_command("pack - -o dns.fp --delete", input: day_log) == refusal(2, needs_files)
+    expect run_command("pack - -o dns.fp --delete", input: heading_and_pair)
+      == refusal(2, needs_files)
     expect run_command("unpack dns.fp") == CommandResult { stdout: text }
   })
 }
@@ -387,18 +369,18 @@ test "a --delete that's refused writes and deletes nothing" with scenarios {
   )
 
   with_tool(() => {
-    write_file("logs/old", log)
-    expect run_command("pack {arguments} --delete", input: log) == refusal(2, message)
-    expect read_file("log") == log and read_file("packed") is none
+    write_file("logs/old", mixed_log)
+    expect run_command("pack {arguments} --delete", input: mixed_log) == refusal(2, message)
+    expect read_file("log") == mixed_log and read_file("packed") is none
   })
 }
 
 test "only pack takes --delete" with scenarios {
   with_tool(() => {
-    write_file("monday.fp", monday_file)
-    expect run_command("unpack monday.fp -o made --delete").exit_code == 2
+    write_file("day.fp", packed_request)
+    expect run_command("unpack day.fp -o made --delete").exit_code == 2
     expect run_command("sample -o made --delete").exit_code == 2
-    expect read_file_bytes("monday.fp") == monday_file and read_file("made") is none
+    expect read_file_bytes("day.fp") == packed_request and read_file("made") is none
     expect run_command("pack --help").stdout.contains("--delete")
   })
 }
@@ -407,7 +389,7 @@ test "whatever fails, the log is there or it's packed, and the exit code says wh
     with scenarios {
   out = each("packed", "old/packed")
   with_tool(() => {
-    write_file("old/packed", monday_file)
+    write_file("old/packed", packed_request)
     exit_code = simulate(() => {
       packing = run_command("pack log -o {out} --delete")
 
@@ -417,10 +399,11 @@ test "whatever fails, the log is there or it's packed, and the exit code says wh
       packing.exit_code
     })
 
-    if exit_code is 1 | 2 { expect read_file("log") == log }
+    if exit_code is 1 | 2 { expect read_file("log") == mixed_log }
     scenarios.power_loss()
-    expect read_file("log") == log or run_command("unpack {out}") == CommandResult { stdout: log }
-    expect read_file_bytes("old/packed") == monday_file
+    expect read_file("log") == mixed_log
+      or run_command("unpack {out}") == CommandResult { stdout: mixed_log }
+    expect read_file_bytes("old/packed") == packed_request
   })
 }
 
@@ -431,7 +414,7 @@ test "a log that's packed to a device or a stream is kept" with scenarios {
     stdout = run_command("pack log -o {out}").stdout
     expect run_command("pack log -o {out} --delete")
       == CommandResult { ..refusal(2, "\"log\" was packed, but not deleted: {why}"), stdout }
-    expect read_file("log") == log
+    expect read_file("log") == mixed_log
   })
 }
 
@@ -441,7 +424,7 @@ test "two runs at once leave the log packed and gone" with scenarios {
       simulate(only: [], () => tasks.map_index(2, _ => run_command("pack log -o packed --delete")))
     expect runs.map(run => run.exit_code).sorted() == [0, 2]
     expect read_file("log") is none
-    expect run_command("unpack packed") == CommandResult { stdout: log }
+    expect run_command("unpack packed") == CommandResult { stdout: mixed_log }
   })
 }
 
@@ -455,21 +438,21 @@ test "a line that's added meanwhile is only lost if it comes during the removal 
     var fates = List<Fate>()
     loop {
       io.remove("packed")
-      write_file("log", log)
+      write_file("log", mixed_log)
       (packing, some(_)) = sim.pause_at_file_operation(
         fates.size + 1,
         1m,
         () => run_command("pack log -o packed --delete"),
-        _ => add_to_log(monday),
+        _ => add_to_log(request_line),
       ) else break
 
       left = read_file("log")
       unpacked = run_command("unpack packed").stdout
-      expect packing.exit_code == if left == log + monday { 2 } else { 0 }
-      expect unpacked == log or unpacked == log + monday
+      expect packing.exit_code == if left == mixed_log + request_line { 2 } else { 0 }
+      expect unpacked == mixed_log or unpacked == mixed_log + request_line
       fates.push(match left {
-        none => if unpacked == log { :lost } else { :packed }
-        some(text) => if text == monday { :in_next_log } else { :kept }
+        none => if unpacked == mixed_log { :lost } else { :packed }
+        some(text) => if text == request_line { :in_next_log } else { :kept }
       })
     }
 
@@ -488,7 +471,7 @@ test "a run that starts later can't delete a log that the first would save less 
       1m,
       () => run_command("pack log -o packed --delete"),
       _ => {
-        if read_file("log") is not none { add_to_log(monday) }
+        if read_file("log") is not none { add_to_log(request_line) }
         run_command("pack log -o packed --delete")
       },
     )
@@ -496,7 +479,7 @@ test "a run that starts later can't delete a log that the first would save less 
     if operation == 45 { expect second is none }  // So no operation was left out.
     later = second else return
     if later.exit_code == 0 {
-      expect run_command("unpack packed") == CommandResult { stdout: log + monday }
+      expect run_command("unpack packed") == CommandResult { stdout: mixed_log + request_line }
     } else {
       expect later == refusal(2, "log is locked, as by another pack --delete")
         or later == refusal(2, "\"log\": no such file or folder")
@@ -510,39 +493,27 @@ fn refusal_to_replace(out: Str) -> CommandResult {
 
 test "--delete doesn't replace an earlier day, or even an empty file, as a plain pack does"
     with scenarios {
-  mon = """
-    1800000000000,1800000000532,10.1.0.169,34776,198.18.0.14,443,2087,15050
-    1800000000013,1800000000532,198.18.0.14,443,10.1.0.169,34776,15050,2087
-
-    """
-  tue = """
-    1800086400000,1800086400004,10.1.0.7,50001,10.0.0.53,53,61,140
-    1800086400001,1800086400004,10.0.0.53,53,10.1.0.7,50001,140,61
-    1800086400950,1800086401200,10.1.0.7,50002,198.18.0.14,443,900,0
-
-    """
-  columns = "start,end,source,source_port,destination,destination_port,sent,received"
   files: List<(Text, Text)> = [
-    ("mon.log", mon),
-    ("tue.log", tue),
+    ("first.log", one_pair),
+    ("second.log", pair_and_unanswered),
     ("empty.log", ""),
     ("blank.fp", ""),
   ]
   with_tool(() => {
     for (name, text) in files { write_file(name, text) }
-    expect run_command("pack mon.log -o day.fp --delete") == CommandResult {}
+    expect run_command("pack first.log -o day.fp --delete") == CommandResult {}
     expect run_command("pack empty.log -o day.fp --delete") == refusal_to_replace("day.fp")
-    expect run_command("pack tue.log -o day.fp --delete --columns {columns}")
+    expect run_command("pack second.log -o day.fp --delete --columns {usual_columns}")
       == refusal_to_replace("day.fp")
-    expect run_command("pack mon.log -o day.fp --delete")
-      == refusal(2, "\"mon.log\": no such file or folder")
-    expect run_command("unpack day.fp") == CommandResult { stdout: mon }
-    expect run_command("pack tue.log -o blank.fp --delete") == refusal_to_replace("blank.fp")
+    expect run_command("pack first.log -o day.fp --delete")
+      == refusal(2, "\"first.log\": no such file or folder")
+    expect run_command("unpack day.fp") == CommandResult { stdout: one_pair }
+    expect run_command("pack second.log -o blank.fp --delete") == refusal_to_replace("blank.fp")
     for (name, text) in files[1..] { expect read_file(name) == text }
 
-    packing = run_command("pack tue.log -o day.fp --stats")
+    packing = run_command("pack second.log -o day.fp --stats")
     expect packing.exit_code == 0 and packing.stderr.starts_with("records: 3\n")
-    expect run_command("unpack day.fp") == CommandResult { stdout: tue }
+    expect run_command("unpack day.fp") == CommandResult { stdout: pair_and_unanswered }
   })
 }
 
@@ -571,7 +542,7 @@ test "--delete never replaces a file, whenever that appears" with scenarios {
   with_tool(() => {
     for operation in 1..100 {
       for name in ["packed", "far"] { io.remove("./{name}") }
-      write_file("log", log)
+      write_file("log", mixed_log)
       write_file("theirs", text)
       set_up(vacancy, mode)
       (packing, some(has_appeared)) = sim.pause_at_file_operation(
@@ -594,10 +565,10 @@ test "--delete never replaces a file, whenever that appears" with scenarios {
       if has_appeared {
         expect packing.exit_code == 2
         expect read_file(if vacancy is :dangling_link { "far" } else { "packed" }) == text
-        expect read_file("log") == log
+        expect read_file("log") == mixed_log
       } else {
         expect packing == CommandResult {} and read_file("log") is none
-        expect run_command("unpack packed") == CommandResult { stdout: log }
+        expect run_command("unpack packed") == CommandResult { stdout: mixed_log }
       }
     }
 
@@ -610,8 +581,8 @@ test "of two logs that are packed to one file at once, one is in it and the othe
   with_tool(() => {
     for operation in 1..100 {
       io.remove("packed")
-      write_file("log", log)
-      write_file("other", monday)
+      write_file("log", mixed_log)
+      write_file("other", request_line)
       (first, some(second)) = sim.pause_at_file_operation(
         operation,
         1m,
@@ -622,7 +593,11 @@ test "of two logs that are packed to one file at once, one is in it and the othe
       expect [first.exit_code, second.exit_code].sorted() == [0, 2]
       expect (first.stderr + second.stderr).contains("packed")
       expect (run_command("unpack packed").stdout, read_file("log"), read_file("other"))
-        == if first.exit_code == 0 { (log, none, monday) } else { (monday, log, none) }
+        == if first.exit_code == 0 {
+          (mixed_log, none, request_line)
+        } else {
+          (request_line, mixed_log, none)
+        }
     }
 
     panic("some operations were left out")
@@ -632,7 +607,7 @@ test "of two logs that are packed to one file at once, one is in it and the othe
 test "whenever a log is written over, pack saves some of one log, or else changes nothing"
     with scenarios {
   (lines, out) = each((400, "packed"), (400, "new --delete"), (2, "packed"))
-  (before, after) = (monday.repeat(lines), tuesday.repeat(lines + 1))
+  (before, after) = (request_line.repeat(lines), reply_line.repeat(lines + 1))
   with_tool(() => {
     var refusals = 0
     for operation in 1..100 {
@@ -666,7 +641,7 @@ test "whenever a log is written over, pack saves some of one log, or else change
 
 test "a line that's longer than a block is one other line, even if it ends like a record"
     with scenarios {
-  text = each("x".repeat(3 << 20) + "\n", "x".repeat(1 << 20) + monday)
+  text = each("x".repeat(3 << 20) + "\n", "x".repeat(1 << 20) + request_line)
   with_tool(() => {
     expect counts_for(text, "")
       == "records: 0, paired replies: 0, forgotten requests: 0, other lines: 1"
@@ -676,22 +651,17 @@ test "a line that's longer than a block is one other line, even if it ends like 
 }
 
 test "with a new -o file, a failure names the file that's at fault" with scenarios {
-  wed = """
-    1800172800000,1800172800310,10.1.0.9,41000,198.18.0.3,443,1500,9200
-    1800172800009,1800172800311,198.18.0.3,443,10.1.0.9,41000,9200,1500
-
-    """
   with_tool(() => {
-    write_file("logs/wed.log", wed)
-    write_file("cut.fp", monday_file + monday_file[..monday_file.size - 1])
-    expect run_command("pack logs -o wed.fp") == refusal(2, "\"logs\": it's a folder")
-    expect run_command("unpack wed.fp -o back") == refusal(2, "\"wed.fp\": no such file or folder")
+    write_file("logs/day.log", one_pair)
+    write_file("cut.fp", packed_request + packed_request[..packed_request.size - 1])
+    expect run_command("pack logs -o day.fp") == refusal(2, "\"logs\": it's a folder")
+    expect run_command("unpack day.fp -o back") == refusal(2, "\"day.fp\": no such file or folder")
     expect run_command("unpack cut.fp -o back") == refusal(1, "the packed file is cut short")
-    expect run_command("pack back -o wed.fp") == refusal(2, "\"back\": no such file or folder")
-    expect run_command("pack logs/wed.log -o cut.fp/wed.fp --delete")
-      == refusal(2, "\"cut.fp/wed.fp\": it isn't a folder")
-    expect run_command("pack logs/wed.log -o wed.fp --delete") == CommandResult {}
-    expect run_command("unpack wed.fp") == CommandResult { stdout: wed }
+    expect run_command("pack back -o day.fp") == refusal(2, "\"back\": no such file or folder")
+    expect run_command("pack logs/day.log -o cut.fp/day.fp --delete")
+      == refusal(2, "\"cut.fp/day.fp\": it isn't a folder")
+    expect run_command("pack logs/day.log -o day.fp --delete") == CommandResult {}
+    expect run_command("unpack day.fp") == CommandResult { stdout: one_pair }
   })
 }
 
@@ -725,7 +695,7 @@ test "a log with bars and only addresses and ports pairs its repeated flows" wit
 
 test "an output that can't be opened is named before an input that's a folder" with scenarios {
   with_tool(() => {
-    write_file("logs/old", log)
+    write_file("logs/old", mixed_log)
     expect run_command("pack logs -o nowhere/logs.fp")
       == refusal(2, "\"nowhere/logs.fp\": no such file or folder")
   })

@@ -1,4 +1,5 @@
 import ./record { Record }
+import ./small_logs { usual_columns }
 
 fn spaced() -> Layout {
   Layout.named("other,destination,source,source_port,destination_port,sent", "space")
@@ -50,8 +51,7 @@ test "a record has at most 4,096 bytes, with its line end" {
 }
 
 test "a record of the usual layout is one when that's named" (usual: Record) {
-  layout =
-    Layout.named("start,end,source,source_port,destination,destination_port,sent,received", "comma")
+  layout = Layout.named(usual_columns, "comma")
   var line = List<u8>()
   usual.write(edit line)
   row = try parse(layout, line)
