@@ -428,33 +428,61 @@ test "two runs at once leave the log packed and gone" with scenarios {
   })
 }
 
+// Runs a command once for each of its file operations, and has `meddle` act just before that one.
+// `prepare` comes before each run, and `check` gets the results of the command and of `meddle`.
+fn meddle_at_each_operation<T>(
+  command: Str,
+  prepare: fn() fails io.Error,
+  meddle: concurrent fn() -> T,
+  check: fn(CommandResult, T),
+) {
+  for operation in 1..100 {
+    prepare()
+    (ending, some(meddled)) = sim.pause_at_file_operation(
+      operation,
+      1m,
+      () => run_command(command),
+      _ => meddle(),
+    ) else {
+      expect operation > 1
+      return
+    }
+
+    check(ending, meddled)
+  }
+
+  panic("some operations were left out")
+}
+
+fn start_afresh() {
+  io.remove("packed")
+  write_file("log", mixed_log)
+}
+
 fn add_to_log(line: Str) { write_file("log", ((read_file("log") else "").bytes) + line) }
 
 type Fate = packed | kept | lost | in_next_log
 
 test "a line that's added meanwhile is only lost if it comes during the removal itself"
     with scenarios {
+  grown = mixed_log + request_line
   with_tool(() => {
     var fates = List<Fate>()
-    loop {
-      io.remove("packed")
-      write_file("log", mixed_log)
-      (packing, some(_)) = sim.pause_at_file_operation(
-        fates.size + 1,
-        1m,
-        () => run_command("pack log -o packed --delete"),
-        _ => add_to_log(request_line),
-      ) else break
-
-      left = read_file("log")
-      unpacked = run_command("unpack packed").stdout
-      expect packing.exit_code == if left == mixed_log + request_line { 2 } else { 0 }
-      expect unpacked == mixed_log or unpacked == mixed_log + request_line
-      fates.push(match left {
-        none => if unpacked == mixed_log { :lost } else { :packed }
-        some(text) => if text == request_line { :in_next_log } else { :kept }
-      })
-    }
+    meddle_at_each_operation(
+      "pack log -o packed --delete",
+      prepare: start_afresh,
+      meddle: () => add_to_log(request_line),
+      check: (packing, _) => {
+        left = read_file("log")
+        unpacked = run_command("unpack packed").stdout
+        expect packing.exit_code == if left == grown { 2 } else { 0 }
+        expect unpacked == mixed_log or unpacked == grown
+        fates.push(match left {
+          none => if unpacked == mixed_log { :lost } else { :packed }
+          some(text) => if text == request_line { :in_next_log } else { :kept }
+        })
+      },
+    )
 
     // No system can look at a file and remove it in one step.
     expect fates.count(fate => fate is :lost) <= 2
@@ -464,27 +492,24 @@ test "a line that's added meanwhile is only lost if it comes during the removal 
 }
 
 test "a run that starts later can't delete a log that the first would save less of" with scenarios {
-  operation = each(1..=45)
-  with_tool(() => {
-    (_, second) = sim.pause_at_file_operation(
-      operation,
-      1m,
-      () => run_command("pack log -o packed --delete"),
-      _ => {
+  with_tool(
+    () => meddle_at_each_operation(
+      "pack log -o packed --delete",
+      prepare: start_afresh,
+      meddle: () => {
         if read_file("log") is not none { add_to_log(request_line) }
         run_command("pack log -o packed --delete")
       },
+      check: (_, later) => {
+        if later.exit_code == 0 {
+          expect run_command("unpack packed") == CommandResult { stdout: mixed_log + request_line }
+        } else {
+          expect later == refusal(2, "log is locked, as by another pack --delete")
+            or later == refusal(2, "\"log\": no such file or folder")
+        }
+      },
     )
-
-    if operation == 45 { expect second is none }  // So no operation was left out.
-    later = second else return
-    if later.exit_code == 0 {
-      expect run_command("unpack packed") == CommandResult { stdout: mixed_log + request_line }
-    } else {
-      expect later == refusal(2, "log is locked, as by another pack --delete")
-        or later == refusal(2, "\"log\": no such file or folder")
-    }
-  })
+  )
 }
 
 fn refusal_to_replace(out: Str) -> CommandResult {
@@ -539,69 +564,57 @@ test "--delete never replaces a file, whenever that appears" with scenarios {
     (Vacancy.device, 0o644, "theirs"),
   )
 
-  with_tool(() => {
-    for operation in 1..100 {
-      for name in ["packed", "far"] { io.remove("./{name}") }
-      write_file("log", mixed_log)
-      write_file("theirs", text)
-      set_up(vacancy, mode)
-      (packing, some(has_appeared)) = sim.pause_at_file_operation(
-        operation,
-        1m,
-        () => run_command("pack log -o packed --delete"),
-        _ => {
-          if vacancy is :device { io.remove("packed") }
-          io.rename_new(
-            "theirs",
-            if vacancy is :dangling_link { "far" } else { "packed" },
-          ) catch _ {
-            return false
-          }
-
-          true
-        },
-      ) else return
-
-      if has_appeared {
-        expect packing.exit_code == 2
-        expect read_file(if vacancy is :dangling_link { "far" } else { "packed" }) == text
-        expect read_file("log") == mixed_log
-      } else {
-        expect packing == CommandResult {} and read_file("log") is none
-        expect run_command("unpack packed") == CommandResult { stdout: mixed_log }
-      }
-    }
-
-    panic("some operations were left out")
-  })
+  appears_at = if vacancy is :dangling_link { "far" } else { "packed" }
+  with_tool(
+    () => meddle_at_each_operation(
+      "pack log -o packed --delete",
+      prepare: () => {
+        start_afresh()
+        io.remove("far")
+        write_file("theirs", text)
+        set_up(vacancy, mode)
+      },
+      meddle: () => {
+        if vacancy is :device { io.remove("packed") }
+        io.rename_new("theirs", "./{appears_at}") catch _ { return false }
+        true
+      },
+      check: (packing, has_appeared) => {
+        if has_appeared {
+          expect packing.exit_code == 2
+          expect read_file(appears_at) == text
+          expect read_file("log") == mixed_log
+        } else {
+          expect packing == CommandResult {} and read_file("log") is none
+          expect run_command("unpack packed") == CommandResult { stdout: mixed_log }
+        }
+      },
+    )
+  )
 }
 
 test "of two logs that are packed to one file at once, one is in it and the other stays"
     with scenarios {
-  with_tool(() => {
-    for operation in 1..100 {
-      io.remove("packed")
-      write_file("log", mixed_log)
-      write_file("other", request_line)
-      (first, some(second)) = sim.pause_at_file_operation(
-        operation,
-        1m,
-        () => run_command("pack log -o packed --delete"),
-        _ => run_command("pack other -o packed --delete"),
-      ) else return
-
-      expect [first.exit_code, second.exit_code].sorted() == [0, 2]
-      expect (first.stderr + second.stderr).contains("packed")
-      expect (run_command("unpack packed").stdout, read_file("log"), read_file("other"))
-        == if first.exit_code == 0 {
-          (mixed_log, none, request_line)
-        } else {
-          (request_line, mixed_log, none)
-        }
-    }
-
-    panic("some operations were left out")
-  })
+  with_tool(
+    () => meddle_at_each_operation(
+      "pack log -o packed --delete",
+      prepare: () => {
+        start_afresh()
+        write_file("other", request_line)
+      },
+      meddle: () => run_command("pack other -o packed --delete"),
+      check: (first, second) => {
+        expect [first.exit_code, second.exit_code].sorted() == [0, 2]
+        expect (first.stderr + second.stderr).contains("packed")
+        expect (run_command("unpack packed").stdout, read_file("log"), read_file("other"))
+          == if first.exit_code == 0 {
+            (mixed_log, none, request_line)
+          } else {
+            (request_line, mixed_log, none)
+          }
+      },
+    )
+  )
 }
 
 test "whenever a log is written over, pack saves some of one log, or else changes nothing"
@@ -610,32 +623,28 @@ test "whenever a log is written over, pack saves some of one log, or else change
   (before, after) = (request_line.repeat(lines), reply_line.repeat(lines + 1))
   with_tool(() => {
     var refusals = 0
-    for operation in 1..100 {
-      io.remove("new")
-      write_file("log", before)
-      write_file("packed", "older")
-      (packing, some(_)) = sim.pause_at_file_operation(
-        operation,
-        1m,
-        () => run_command("pack log -o {out}"),
-        _ => io.open_to_write("log").write_at(0, after),
-      ) else {
-        expect refusals > 0
-        return
-      }
+    meddle_at_each_operation(
+      "pack log -o {out}",
+      prepare: () => {
+        io.remove("new")
+        write_file("log", before)
+        write_file("packed", "older")
+      },
+      meddle: () => io.open_to_write("log").write_at(0, after),
+      check: (packing, _) => {
+        if packing == refusal(2, "\"log\": it's busy") {
+          refusals += 1
+          expect read_file("log") == after and read_file("packed") == "older"
+          expect read_file_bytes("new") is none
+        } else {
+          // A log that's written over before its first read is packed as one that has grown.
+          unpacked = run_command("unpack {out.cut(' ').0}").stdout
+          expect unpacked == before or unpacked == after or unpacked == after[..before.size]
+        }
+      },
+    )
 
-      if packing == refusal(2, "\"log\": it's busy") {
-        refusals += 1
-        expect read_file("log") == after and read_file("packed") == "older"
-        expect read_file_bytes("new") is none
-      } else {
-        // A log that's written over before its first read is packed as one that has grown.
-        unpacked = run_command("unpack {out.cut(' ').0}").stdout
-        expect unpacked == before or unpacked == after or unpacked == after[..before.size]
-      }
-    }
-
-    panic("some operations were left out")
+    expect refusals > 0
   })
 }
 
