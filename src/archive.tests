@@ -28,6 +28,28 @@ fn unpacked(file: [u8]) -> List<u8> {
   output
 }
 
+// What unpacking writes, and why it stops if it's refused.
+fn outcome(file: [u8]) -> (List<u8>, Problem?) {
+  var input = reader_of(file), output = List<u8>()
+  unpack(edit input, piece => output.extend(piece)) catch Problem(problem) {
+    return (output, problem)
+  }
+
+  (output, none)
+}
+
+fn tally_of(text: [u8], block_size: Size, layout: Layout? = none) -> Tally {
+  var input = log_of(text)
+  pack(edit input, layout, _ => {}, block_size).lines
+}
+
+// Which bit is flipped goes by the position, so that neighbors try different ones.
+fn with_bit_flipped(bytes: [u8], at: Size) -> List<u8> {
+  var changed = copy bytes
+  changed[at] ^= u8(1) << (at % 8)
+  changed
+}
+
 fn sample_text(records: Size) -> List<u8> {
   var traffic = Traffic.new(1), text = List<u8>()
   for _ in 0..records { traffic.next().write(edit text) }
@@ -93,11 +115,8 @@ test "a change to any byte is refused, and nothing wrong is written first" {
   text = sample_text(6)
   file = packed(text, 250)
   for at in 0..file.size {
-    var changed = copy file, output = List<u8>()
-    changed[at] ^= u8(1) << (at % 8)
-    var input = reader_of(changed)
-    expect unpack(edit input, piece => output.extend(piece)) fails Problem(_)
-    expect text.starts_with(output)
+    (output, problem) = outcome(with_bit_flipped(file, at))
+    expect problem is not none and text.starts_with(output)
   }
 }
 
@@ -137,11 +156,8 @@ test "damage to a block, coded or stored, gives just the blocks before it" {
   while start < version_1_file.size {
     end = start + header_size + Int(version_1_file.load_le32(start + 4))
     for at in start..end {
-      var changed = copy version_1_file, output = List<u8>()
-      changed[at] ^= u8(1) << (at % 8)
-      var input = reader_of(changed)
-      expect unpack(edit input, piece => output.extend(piece)) fails Problem(_)
-      expect output == version_1_log[..text_before]
+      (output, problem) = outcome(with_bit_flipped(version_1_file, at))
+      expect problem is not none and output == version_1_log[..text_before]
     }
 
     text_before += Int(version_1_file.load_le32(start))
@@ -152,8 +168,7 @@ test "damage to a block, coded or stored, gives just the blocks before it" {
 }
 
 test "a stored block drops the waiting requests, and a line with no end isn't a record" {
-  var input = log_of(version_1_log)
-  expect pack(edit input, none, _ => {}, 425).lines
+  expect tally_of(version_1_log, 425)
     == Tally { records: 12, replies: 4, forgotten: 0, other_lines: 6 }
 }
 
@@ -170,16 +185,6 @@ test "files that version 1 packed unpack joined" {
   expect unpacked(version_1_file + version_1_file) == version_1_log + version_1_log
 }
 
-// What unpacking writes, and why it stops if it's refused.
-fn outcome(file: [u8]) -> (List<u8>, Problem?) {
-  var input = reader_of(file), output = List<u8>()
-  unpack(edit input, piece => output.extend(piece)) catch Problem(problem) {
-    return (output, problem)
-  }
-
-  (output, none)
-}
-
 fn expect_same_after_a_part(rest: [u8]) {
   first = sample_text(4)
   (text, problem) = if rest.starts_with("FLOWPK") {
@@ -194,9 +199,7 @@ fn expect_same_after_a_part(rest: [u8]) {
 test "a later part that's cut or changed anywhere is refused just as a first one is" {
   file = packed(sample_text(4), 150)
   for at in 0..file.size {
-    var changed = copy file
-    changed[at] ^= u8(1) << (at % 8)
-    expect_same_after_a_part(changed)
+    expect_same_after_a_part(with_bit_flipped(file, at))
     expect_same_after_a_part(file[..at])
   }
 }
@@ -230,9 +233,7 @@ test "pack's check refuses a block, coded or stored, that's changed, cut or leng
   expect passes_check(block, text)
   expect not passes_check(concat([block, [0]]), text)
   for at in 0..block.size {
-    var changed = copy block
-    changed[at] ^= u8(1) << (at % 8)
-    expect not passes_check(changed, text)
+    expect not passes_check(with_bit_flipped(block, at), text)
     expect not passes_check(block[..at], text)
   }
 }
@@ -291,10 +292,7 @@ test "a named layout still holds after a stored block" {
   var rng = random.new(1)
   text = concat([sample_text(40), rng.bytes(2000), "\n", sample_text(40)])
   expect unpacked(packed(text, 500, named_layout())) == text
-
-  var input = log_of(text)
-  tally = pack(edit input, named_layout(), _ => {}, 500).lines
-  expect tally.records == 80
+  expect tally_of(text, 500, named_layout()).records == 80
 }
 
 // An empty log, or a stored block, would unpack the same in any layout.
@@ -316,9 +314,7 @@ test "a file with a layout is refused if it's cut or changed anywhere" {
   for at in magic.size..file.size {
     expect unpacked(file[..at]) fails Problem.cut_short
 
-    var changed = copy file
-    changed[at] ^= u8(1) << (at % 8)
-    (output, problem) = outcome(changed)
+    (output, problem) = outcome(with_bit_flipped(file, at))
     expect problem is not none and text.starts_with(output)
   }
 }
@@ -327,15 +323,12 @@ test "the end of a line that's longer than a block isn't a record of a named lay
   record = sample_text(1)
   text = concat(["7".repeat(each(200, 400)), record, record])
   expect unpacked(packed(text, 200, named_layout())) == text
-
-  var input = log_of(text)
-  tally = pack(edit input, named_layout(), _ => {}, 200).lines
-  expect tally.records == 1
+  expect tally_of(text, 200, named_layout()).records == 1
 }
 
 test "the pieces of a long line count as one" {
-  var input = log_of("a\n" + "b".repeat(25) + "\n" + "c".repeat(each(11, 20)))
-  expect pack(edit input, none, _ => {}, 10).lines == Tally { other_lines: 3 }
+  text = "a\n" + "b".repeat(25) + "\n" + "c".repeat(each(11, 20))
+  expect tally_of(text, 10) == Tally { other_lines: 3 }
 }
 
 test "without a layout, the end of a long line still pairs, though it isn't a record" {
@@ -344,9 +337,8 @@ test "without a layout, the end of a long line still pairs, though it isn't a re
 
   // The note makes the first block shrink, since a stored one would drop the request.
   note = "x".repeat(100) + "\n"
-  var input = log_of(note + each(request + padding + reply, padding + request + reply))
-  tally = pack(edit input, none, _ => {}, 200).lines
-  expect tally == Tally { records: 1, replies: 1, other_lines: 2 }
+  text = note + each(request + padding + reply, padding + request + reply)
+  expect tally_of(text, 200) == Tally { records: 1, replies: 1, other_lines: 2 }
 }
 
 // Each line is some whole blocks of padding, and then a piece.
@@ -375,7 +367,6 @@ test "the counts are those of the log's own lines, wherever the blocks end" (
     rest = rest[size..]
   }
 
-  var input = log_of(text)
-  tally = pack(edit input, layout, _ => {}, block_size).lines
+  tally = tally_of(text, block_size, layout)
   expect (tally.records, tally.other_lines) == (records, other_lines)
 }
