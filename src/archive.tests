@@ -6,6 +6,8 @@ import ./sample { Traffic }
 
 with Fs, Disk, FileInfo, FileControl = FakeDisk.new()
 
+// -- Packing and unpacking in memory --
+
 fn reader_of(bytes: [u8]) -> io.Reader {
   Fs.files["in"] = copy bytes
   io.reader("in")
@@ -43,27 +45,12 @@ fn tally_of(text: [u8], block_size: Size, layout: Layout? = none) -> Tally {
   pack(edit input, layout, _ => {}, block_size).lines
 }
 
-// Which bit is flipped goes by the position, so that neighbors try different ones.
-fn with_bit_flipped(bytes: [u8], at: Size) -> List<u8> {
-  var changed = copy bytes
-  changed[at] ^= u8(1) << (at % 8)
-  changed
-}
+// -- Inputs --
 
 fn sample_text(records: Size) -> List<u8> {
   var traffic = Traffic.new(1), text = List<u8>()
   for _ in 0..records { traffic.next().write(edit text) }
   text
-}
-
-test "an empty input is the signature and an empty block" {
-  expect packed([]) == concat(["FLOWPK", [1], [0; 12]])
-  expect unpacked(packed([])).is_empty()
-}
-
-test "text comes back wherever the blocks end" {
-  text = concat(["a heading\n", sample_text(30), "x".repeat(300), "\nno line end"])
-  expect unpacked(packed(text, each(40, 64, 200, 1000, text.size, text.size + 1))) == text
 }
 
 // A `reply` mirrors the latest record.
@@ -86,6 +73,39 @@ fn text_of(pieces: [Piece]) -> List<u8> {
   text
 }
 
+// Each log begins with some of the same records, which a part must learn again for itself.
+type Log { shared_records: Int, pieces: List<Piece> } where 0 <= shared_records <= 8
+type Logs = List<Log> where 1 <= it.size <= 5
+
+// The sample fits this layout. Its `other` columns are numbers, and its times have changed places.
+fn named_layout() -> Layout {
+  Layout.named("end,start,source,source_port,destination,destination_port,other,other", "comma")
+}
+
+fn wrong_layout() -> Layout {
+  Layout.named("source,source_port,destination,destination_port", "tab")
+}
+
+// Version 1 of the program made this file, so never make it again to get a test to pass. Its log
+// has each kind of line, with both line ends. The third of its four blocks is stored as it is, and
+// the line after that mirrors a request from before it.
+const version_1_log: [u8] = embed "../test/version1/mixed.log"
+const version_1_file: [u8] = embed "../test/version1/mixed.fp"
+
+// Which bit is flipped goes by the position, so that neighbors try different ones.
+fn with_bit_flipped(bytes: [u8], at: Size) -> List<u8> {
+  var changed = copy bytes
+  changed[at] ^= u8(1) << (at % 8)
+  changed
+}
+
+// -- Coming back exactly --
+
+test "text comes back wherever the blocks end" {
+  text = concat(["a heading\n", sample_text(30), "x".repeat(300), "\nno line end"])
+  expect unpacked(packed(text, each(40, 64, 200, 1000, text.size, text.size + 1))) == text
+}
+
 test "any mix of records and other bytes comes back" (pieces: List<Piece>, block_size: SmallBlock) {
   text = text_of(pieces)
   expect unpacked(packed(text, block_size)) == text
@@ -104,6 +124,36 @@ test "noise is stored as it is, and the records around it come back" {
   text = sample_text(40) + noise + sample_text(40)
   expect unpacked(packed(text, 500)) == text
 }
+
+test "a named layout still holds after a stored block" {
+  var rng = random.new(1)
+  text = concat([sample_text(40), rng.bytes(2000), "\n", sample_text(40)])
+  expect unpacked(packed(text, 500, named_layout())) == text
+  expect tally_of(text, 500, named_layout()).records == 80
+}
+
+// -- The format --
+
+test "an empty input is the signature and an empty block" {
+  expect packed([]) == concat(["FLOWPK", [1], [0; 12]])
+  expect unpacked(packed([])).is_empty()
+}
+
+test "a named layout is stored after the signature, and is in the checksum" {
+  stored: [u8] = [5, 1, 0, 1, 2, 3]
+  expect packed([], layout: wrong_layout())
+    == concat(["FLOWPK", [2], stored, [0; 8], crc.crc32c(0, stored).le_bytes()])
+}
+
+test "a file that version 1 packed still unpacks" {
+  expect unpacked(version_1_file) == version_1_log
+}
+
+test "the same log still packs to the same bytes" {
+  expect packed(version_1_log, 425) == version_1_file
+}
+
+// -- Damage --
 
 test "a file that's cut short anywhere is refused" {
   file = packed(sample_text(6), 250)
@@ -137,20 +187,6 @@ test "blocks can't be dropped, swapped or added" {
   expect unpacked(concat(["FLOWPK", [3], a, b, end])) fails Problem.unknown_version
 }
 
-// Version 1 of the program made this file, so never make it again to get a test to pass. Its log
-// has each kind of line, with both line ends. The third of its four blocks is stored as it is, and
-// the line after that mirrors a request from before it.
-const version_1_log: [u8] = embed "../test/version1/mixed.log"
-const version_1_file: [u8] = embed "../test/version1/mixed.fp"
-
-test "a file that version 1 packed still unpacks" {
-  expect unpacked(version_1_file) == version_1_log
-}
-
-test "the same log still packs to the same bytes" {
-  expect packed(version_1_log, 425) == version_1_file
-}
-
 test "damage to a block, coded or stored, gives just the blocks before it" {
   var start = 7, text_before = 0
   while start < version_1_file.size {
@@ -167,14 +203,31 @@ test "damage to a block, coded or stored, gives just the blocks before it" {
   expect text_before == version_1_log.size
 }
 
-test "a stored block drops the waiting requests, and a line with no end isn't a record" {
-  expect tally_of(version_1_log, 425)
-    == Tally { records: 12, replies: 4, forgotten: 0, other_lines: 6 }
+// An empty log, or a stored block, would unpack the same in any layout.
+test "any change to a stored layout is refused, before anything is written" {
+  file = packed(each(sample_text(3), copy "a note".bytes, []), layout: named_layout())
+  for at in magic.size..opening_of(named_layout()).size {
+    for byte in [u8(0), 1, 2, 3, 4, 5, 6, 7, 8, 9, 10, 65, 66, 255] {
+      var changed = copy file
+      changed[at] = byte
+      (output, problem) = outcome(changed)
+      expect changed == file or (output.is_empty() and problem is not none)
+    }
+  }
 }
 
-// Each log begins with some of the same records, which a part must learn again for itself.
-type Log { shared_records: Int, pieces: List<Piece> } where 0 <= shared_records <= 8
-type Logs = List<Log> where 1 <= it.size <= 5
+test "a file with a layout is refused if it's cut or changed anywhere" {
+  text = sample_text(4)
+  file = packed(text, 150, named_layout())
+  for at in magic.size..file.size {
+    expect unpacked(file[..at]) fails Problem.cut_short
+
+    (output, problem) = outcome(with_bit_flipped(file, at))
+    expect problem is not none and text.starts_with(output)
+  }
+}
+
+// -- Joined files --
 
 test "any logs that were packed apart come back joined" (logs: Logs, block_size: SmallBlock) {
   texts = logs.map(log => sample_text(log.shared_records) + text_of(log.pieces))
@@ -183,6 +236,22 @@ test "any logs that were packed apart come back joined" (logs: Logs, block_size:
 
 test "files that version 1 packed unpack joined" {
   expect unpacked(version_1_file + version_1_file) == version_1_log + version_1_log
+}
+
+test "parts with different layouts, or none, come back joined" (
+  logs: Logs,
+  choices: [u8; 5],
+  block_size: SmallBlock,
+) {
+  layouts: List<Layout?> = [none, named_layout(), wrong_layout()]
+  var file = copy version_1_file, text = copy version_1_log
+  for at, log in logs {
+    part = sample_text(log.shared_records) + text_of(log.pieces)
+    file += packed(part, block_size, layouts[choices[at] % 3])
+    text += part
+  }
+
+  expect unpacked(file + version_1_file) == text + version_1_log
 }
 
 fn expect_same_after_a_part(rest: [u8]) {
@@ -216,6 +285,8 @@ test "a part that's cut short is refused, even with a whole one after it" {
     expect problem is not none and output.starts_with(text) and (text + text).starts_with(output)
   }
 }
+
+// -- The check that pack makes of each block --
 
 fn first_block_of(text: [u8]) -> List<u8> {
   file = packed(text)
@@ -257,66 +328,16 @@ test "pack's check follows the checksum from block to block, and into the last" 
   }
 }
 
-// The sample fits this layout. Its `other` columns are numbers, and its times have changed places.
-fn named_layout() -> Layout {
-  Layout.named("end,start,source,source_port,destination,destination_port,other,other", "comma")
+// -- Counting lines --
+
+test "a stored block drops the waiting requests, and a line with no end isn't a record" {
+  expect tally_of(version_1_log, 425)
+    == Tally { records: 12, replies: 4, forgotten: 0, other_lines: 6 }
 }
 
-fn wrong_layout() -> Layout {
-  Layout.named("source,source_port,destination,destination_port", "tab")
-}
-
-test "a named layout is stored after the signature, and is in the checksum" {
-  stored: [u8] = [5, 1, 0, 1, 2, 3]
-  expect packed([], layout: wrong_layout())
-    == concat(["FLOWPK", [2], stored, [0; 8], crc.crc32c(0, stored).le_bytes()])
-}
-
-test "parts with different layouts, or none, come back joined" (
-  logs: Logs,
-  choices: [u8; 5],
-  block_size: SmallBlock,
-) {
-  layouts: List<Layout?> = [none, named_layout(), wrong_layout()]
-  var file = copy version_1_file, text = copy version_1_log
-  for at, log in logs {
-    part = sample_text(log.shared_records) + text_of(log.pieces)
-    file += packed(part, block_size, layouts[choices[at] % 3])
-    text += part
-  }
-
-  expect unpacked(file + version_1_file) == text + version_1_log
-}
-
-test "a named layout still holds after a stored block" {
-  var rng = random.new(1)
-  text = concat([sample_text(40), rng.bytes(2000), "\n", sample_text(40)])
-  expect unpacked(packed(text, 500, named_layout())) == text
-  expect tally_of(text, 500, named_layout()).records == 80
-}
-
-// An empty log, or a stored block, would unpack the same in any layout.
-test "any change to a stored layout is refused, before anything is written" {
-  file = packed(each(sample_text(3), copy "a note".bytes, []), layout: named_layout())
-  for at in magic.size..opening_of(named_layout()).size {
-    for byte in [u8(0), 1, 2, 3, 4, 5, 6, 7, 8, 9, 10, 65, 66, 255] {
-      var changed = copy file
-      changed[at] = byte
-      (output, problem) = outcome(changed)
-      expect changed == file or (output.is_empty() and problem is not none)
-    }
-  }
-}
-
-test "a file with a layout is refused if it's cut or changed anywhere" {
-  text = sample_text(4)
-  file = packed(text, 150, named_layout())
-  for at in magic.size..file.size {
-    expect unpacked(file[..at]) fails Problem.cut_short
-
-    (output, problem) = outcome(with_bit_flipped(file, at))
-    expect problem is not none and text.starts_with(output)
-  }
+test "the pieces of a long line count as one" {
+  text = "a\n" + "b".repeat(25) + "\n" + "c".repeat(each(11, 20))
+  expect tally_of(text, 10) == Tally { other_lines: 3 }
 }
 
 test "the end of a line that's longer than a block isn't a record of a named layout" {
@@ -324,11 +345,6 @@ test "the end of a line that's longer than a block isn't a record of a named lay
   text = concat(["7".repeat(each(200, 400)), record, record])
   expect unpacked(packed(text, 200, named_layout())) == text
   expect tally_of(text, 200, named_layout()).records == 1
-}
-
-test "the pieces of a long line count as one" {
-  text = "a\n" + "b".repeat(25) + "\n" + "c".repeat(each(11, 20))
-  expect tally_of(text, 10) == Tally { other_lines: 3 }
 }
 
 test "without a layout, the end of a long line still pairs, though it isn't a record" {
