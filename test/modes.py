@@ -4,31 +4,17 @@ import itertools
 import os
 import shutil
 import stat
-import subprocess
 from pathlib import Path
 
-LOG = b"a heading\n1,2,10.0.0.1,40001,10.0.0.2,443,1800,14000\n"
+from helpers import IS_ROOT, QUIET_SUCCESS, SMALL_LOG, rule, run, shell
+
+PACKED = run("pack", data=SMALL_LOG).stdout
+
+# Each command, with its input and its result.
+JOBS = (("pack", SMALL_LOG, PACKED), ("unpack", PACKED, SMALL_LOG))
 
 # Modes don't stop root unless it gives up its capabilities.
-IS_ROOT = os.geteuid() == 0
 OBEYING_MODES = "setpriv --bounding-set -all --inh-caps -all" if IS_ROOT else ""
-
-
-def shell(line, umask=0o022, prefix=""):
-    script = f'flowpack() {{ {prefix} "$PROGRAM" "$@"; }}; {line}'
-    subprocess.run(["sh", "-ec", script], stdin=subprocess.DEVNULL, umask=umask, check=True)
-
-
-def mode_of(path):
-    return stat.S_IMODE(os.stat(path).st_mode)
-
-
-Path("log").write_bytes(LOG)
-os.chmod("log", 0o600)
-shell("flowpack pack log -o log.fp")
-assert mode_of("log.fp") == 0o600, oct(mode_of("log.fp"))
-shell("flowpack unpack log.fp -o back")
-assert mode_of("back") == 0o600, oct(mode_of("back"))
 
 # Every way to give a command a regular file, and some ways to give it something else.
 FILES = (
@@ -63,6 +49,15 @@ OUTPUTS = (
 OLD_MODE = 0o664
 
 
+def expect_success(line, umask=0o022, prefix=""):
+    ending = shell(f"set -e; umask {umask:03o}; {line}", prefix)
+    assert ending == QUIET_SUCCESS, (line, ending)
+
+
+def mode_of(path):
+    return stat.S_IMODE(os.stat(path).st_mode)
+
+
 def set_up(given, mode):
     shutil.rmtree("work", ignore_errors=True)
     os.makedirs("work/deep")
@@ -75,11 +70,11 @@ def set_up(given, mode):
         os.symlink(to, f"work/{link}")
 
 
-def check(command, given, expected, source, output, mode, umask):
+def check_mode(command, given, expected, source, output, mode, umask):
     named, written = output
     set_up(given, mode)
     line = source.format(run=f"flowpack {command} -o {named}")
-    shell(f"cd work; {line}", umask)
+    expect_success(f"cd work; {line}", umask)
 
     is_private = source in FILES and not mode & stat.S_IROTH
     wanted = OLD_MODE if written == "old" else 0o600 if is_private else 0o666 & ~umask
@@ -87,8 +82,31 @@ def check(command, given, expected, source, output, mode, umask):
     assert (mode_of(result), result.read_bytes()) == (wanted, expected), (line, oct(mode), oct(umask))
 
 
-def check_written_in_place(command, given, expected):
-    """An output that isn't a file to replace gets the result, whether the input is private or not."""
+@rule("a private log stays private when it's packed, and when it's unpacked again")
+def _():
+    Path("log").write_bytes(SMALL_LOG)
+    os.chmod("log", 0o600)
+    expect_success("flowpack pack log -o log.fp")
+    assert mode_of("log.fp") == 0o600, oct(mode_of("log.fp"))
+    expect_success("flowpack unpack log.fp -o back")
+    assert mode_of("back") == 0o600, oct(mode_of("back"))
+
+
+@rule("a new file is private just when its input is a private file, and an old one keeps its mode")
+def _():
+    for job, source, output, mode in itertools.product(JOBS, FILES + STREAMS, OUTPUTS, (0o600, 0o644)):
+        check_mode(*job, source, output, mode, 0o022)
+
+
+@rule("a file is private if others may not read it, and the umask decides the usual mode")
+def _():
+    modes, umasks = (0o400, 0o640, 0o660, 0o773, 0o404, 0o604, 0o777), (0, 0o002, 0o027, 0o077)
+    for job, source, mode, umask in itertools.product(JOBS, (FILES[0], STREAMS[0]), modes, umasks):
+        check_mode(*job, source, OUTPUTS[0], mode, umask)
+
+
+@rule("an output that's written in place gets the result, whether the input is private or not")
+def _():
     lines = (
         "{run} >> old",
         "{run} -o /dev/stdout >> old",
@@ -98,43 +116,37 @@ def check_written_in_place(command, given, expected):
         "ln -s /dev/stdout screen; {run} -o screen >> old",
         "mkfifo pipe; cat pipe >> old & {run} -o pipe; wait",
     )
-    for line, mode in itertools.product(lines, (0o600, 0o644)):
+    for (command, given, expected), line, mode in itertools.product(JOBS, lines, (0o600, 0o644)):
         set_up(given, mode)
         before = os.stat("work/old")
-        shell("cd work; " + line.format(run=f"flowpack {command} in"))
+        expect_success("cd work; " + line.format(run=f"flowpack {command} in"))
         assert (mode_of("work/old"), Path("work/old").read_bytes()) == (OLD_MODE, expected), line
         assert os.path.samestat(before, os.stat("work/old")), line
-        shell(f"flowpack {command} work/in -o /dev/null")
+        expect_success(f"flowpack {command} work/in -o /dev/null")
 
 
-packed = Path("log.fp").read_bytes()
-for job in (("pack", LOG, packed), ("unpack", packed, LOG)):
-    for source, output, mode in itertools.product(FILES + STREAMS, OUTPUTS, (0o600, 0o644)):
-        check(*job, source, output, mode, 0o022)
-    modes = (0o400, 0o640, 0o660, 0o773, 0o404, 0o604, 0o777)
-    for source, mode, umask in itertools.product((FILES[0], STREAMS[0]), modes, (0, 0o002, 0o027, 0o077)):
-        check(*job, source, OUTPUTS[0], mode, umask)
-    check_written_in_place(*job)
-
-shell("flowpack sample -o made")
-assert mode_of("made") == 0o644
+@rule("a sample gets the usual mode")
+def _():
+    expect_success("flowpack sample -o made")
+    assert mode_of("made") == 0o644
 
 
 def left_in_folder(folder_mode, command, out, mode, umask):
     """Returns each file that a command leaves in a folder, which is another user's if it can be."""
-    set_up(packed, mode)
+    set_up(PACKED, mode)
     if IS_ROOT:
         os.chown("work/deep", 1234, 1234)
     os.chmod("work/deep", folder_mode)
-    shell(f"cd work; flowpack {command} -o {out}", umask, OBEYING_MODES)
+    expect_success(f"cd work; flowpack {command} -o {out}", umask, OBEYING_MODES)
     os.chmod("work/deep", 0o755)
     return {path.name: (mode_of(path), path.read_bytes()) for path in Path("work/deep").iterdir()}
 
 
-# Any folder that may be written gets just what an ordinary one does.
-commands = ("pack in", "pack in --delete", "pack < in", "unpack in", "sample")
-for case in itertools.product(commands, ("deep/new", "to-new"), (0o600, 0o644), (0o002, 0o027)):
-    ordinary = left_in_folder(0o777, *case)
-    assert "new" in ordinary, case
-    for folder_mode in (0o333, 0o1333, 0o1777) + ((0o733, 0o1733) if IS_ROOT else ()):
-        assert left_in_folder(folder_mode, *case) == ordinary, (oct(folder_mode), case)
+@rule("any folder that may be written gets just what an ordinary one does")
+def _():
+    commands = ("pack in", "pack in --delete", "pack < in", "unpack in", "sample")
+    for case in itertools.product(commands, ("deep/new", "to-new"), (0o600, 0o644), (0o002, 0o027)):
+        ordinary = left_in_folder(0o777, *case)
+        assert "new" in ordinary, case
+        for folder_mode in (0o333, 0o1333, 0o1777) + ((0o733, 0o1733) if IS_ROOT else ()):
+            assert left_in_folder(folder_mode, *case) == ordinary, (oct(folder_mode), case)

@@ -6,16 +6,11 @@ import socket
 import subprocess
 from pathlib import Path
 
-LOG = b"a heading\n1,2,10.0.0.1,40001,10.0.0.2,443,1800,14000\n"
-SAME_FILE = b"flowpack: the output would replace the input\n"
-TO_TERMINAL = b"flowpack: packed bytes don't belong on a terminal: use --out, or a pipe\n"
+from helpers import PROGRAM, QUIET_SUCCESS, SMALL_LOG, rule, run, shell
 
-
-def shell(line):
-    script = f'flowpack() {{ "$PROGRAM" "$@"; }}; {line}'
-    done = subprocess.run(["sh", "-c", script], stdin=subprocess.DEVNULL, capture_output=True)
-    return done.returncode, done.stderr
-
+PACKED = run("pack", data=SMALL_LOG).stdout
+SAME_FILE = (2, "flowpack: the output would replace the input\n")
+TO_TERMINAL = (2, "flowpack: packed bytes don't belong on a terminal: use --out, or a pipe\n")
 
 # Every way to give a command its input, and its output.
 INPUTS = (
@@ -29,53 +24,61 @@ INPUTS = (
 OUTPUTS = ("-o {file}", ">> {file}", "1<> {file}", "-o /dev/stdout >> {file}")
 
 
-def check_every_route(command, given, expected):
-    """However the two are connected, another file gets the result, and the input is left alone."""
-    for source, sink, name in itertools.product(INPUTS, OUTPUTS, ("in", "soft", "hard", "other")):
-        for old in ("in", "soft", "hard", "other"):
-            Path(old).unlink(missing_ok=True)
-        Path("in").write_bytes(given)
-        Path("other").write_bytes(b"")
-        os.symlink("in", "soft")
-        os.link("in", "hard")
+@rule("however they're connected, the output can be any file but the input")
+def _():
+    for command, given, expected in (("pack", SMALL_LOG, PACKED), ("unpack", PACKED, SMALL_LOG)):
+        for source, sink, name in itertools.product(INPUTS, OUTPUTS, ("in", "soft", "hard", "other")):
+            for old in ("in", "soft", "hard", "other"):
+                Path(old).unlink(missing_ok=True)
+            Path("in").write_bytes(given)
+            Path("other").write_bytes(b"")
+            os.symlink("in", "soft")
+            os.link("in", "hard")
 
-        line = source.format(run=f"flowpack {command}", file="in") + " " + sink.format(file=name)
-        wanted = ((0, b""), expected) if name == "other" else ((2, SAME_FILE), b"")
-        assert (shell(line), Path("other").read_bytes()) == wanted, line
-        assert Path("in").read_bytes() == given, line
+            line = source.format(run=f"flowpack {command}", file="in") + " " + sink.format(file=name)
+            wanted = (QUIET_SUCCESS, expected) if name == "other" else (SAME_FILE, b"")
+            assert (shell(line), Path("other").read_bytes()) == wanted, line
+            assert Path("in").read_bytes() == given, line
 
 
-packed = subprocess.check_output([os.environ["PROGRAM"], "pack"], input=LOG)
-check_every_route("pack", LOG, packed)
-check_every_route("unpack", packed, LOG)
+@rule("a log that has been partly read isn't replaced, which would lose its first line")
+def _():
+    Path("log").write_bytes(SMALL_LOG)
+    assert shell("(read -r heading; flowpack pack -o log) < log") == SAME_FILE
+    assert Path("log").read_bytes() == SMALL_LOG
 
-# A day can be added to a packed file.
-Path("monday").write_bytes(LOG)
-Path("tuesday").write_bytes(LOG.upper())
-assert shell("flowpack pack monday > month.fp && flowpack pack tuesday >> month.fp") == (0, b"")
-assert shell("flowpack unpack month.fp > month") == (0, b"")
-assert Path("month").read_bytes() == LOG + LOG.upper()
 
-# Replacing a log that has been partly read would lose its first line.
-Path("log").write_bytes(LOG)
-assert shell("(read -r heading; flowpack pack -o log) < log") == (2, SAME_FILE)
-assert Path("log").read_bytes() == LOG
+@rule("if the shell has emptied the log already, pack still says that it's the output")
+def _():
+    Path("log").write_bytes(SMALL_LOG)
+    assert shell("flowpack pack log > log") == SAME_FILE
 
-# If the output can't be opened, a redirected log is still unread.
-assert shell("(flowpack pack -o nowhere/log.fp || flowpack pack -o log.fp) < log")[0] == 0
-assert Path("log.fp").read_bytes() == packed
 
-# Here the shell has emptied the log already, so all that's left is to say so.
-assert shell("flowpack pack log > log") == (2, SAME_FILE)
+@rule("a socket or a device can be both ends, since what's written to it isn't what's read")
+def _():
+    assert shell("flowpack pack < /dev/null > /dev/null") == QUIET_SUCCESS
+    ours, theirs = socket.socketpair()
+    with ours, theirs:
+        ours.sendall(PACKED)
+        ours.shutdown(socket.SHUT_WR)
+        subprocess.run([PROGRAM, "unpack"], stdin=theirs, stdout=theirs, check=True)
+        assert ours.recv(1000) == SMALL_LOG
 
-# What's written to a socket or a device isn't what's read from it, so one can be both ends.
-assert shell("flowpack pack < /dev/null > /dev/null") == (0, b"")
-ours, theirs = socket.socketpair()
-with ours, theirs:
-    ours.sendall(packed)
-    ours.shutdown(socket.SHUT_WR)
-    subprocess.run([os.environ["PROGRAM"], "unpack"], stdin=theirs, stdout=theirs, check=True)
-    assert ours.recv(1000) == LOG
+
+@rule("a day can be added to a packed file")
+def _():
+    Path("monday").write_bytes(SMALL_LOG)
+    Path("tuesday").write_bytes(SMALL_LOG.upper())
+    assert shell("flowpack pack monday > month.fp && flowpack pack tuesday >> month.fp") == QUIET_SUCCESS
+    assert shell("flowpack unpack month.fp > month") == QUIET_SUCCESS
+    assert Path("month").read_bytes() == SMALL_LOG + SMALL_LOG.upper()
+
+
+@rule("if the output can't be opened, a redirected log is still unread")
+def _():
+    Path("log").write_bytes(SMALL_LOG)
+    assert shell("(flowpack pack -o nowhere/log.fp || flowpack pack -o log.fp) < log")[0] == 0
+    assert Path("log.fp").read_bytes() == PACKED
 
 
 def on_terminal(line):
@@ -91,10 +94,16 @@ def on_terminal(line):
     return done, shown.removesuffix(b"the end")
 
 
-Path("log").write_bytes(LOG)
-for option in ("", "-o /dev/stdout", "-o /dev/fd/1", "-o $terminal"):
-    assert on_terminal(f"flowpack pack log {option}") == ((2, TO_TERMINAL), b""), option
+@rule("pack won't write to standard output if that's a terminal, by any name")
+def _():
+    Path("log").write_bytes(SMALL_LOG)
+    for option in ("", "-o /dev/stdout", "-o /dev/fd/1", "-o $terminal"):
+        assert on_terminal(f"flowpack pack log {option}") == (TO_TERMINAL, b""), option
 
-assert on_terminal("flowpack pack log -o /dev/null") == ((0, b""), b"")
-assert on_terminal("flowpack pack log -o packed") == ((0, b""), b"")
-assert on_terminal("flowpack unpack packed") == ((0, b""), LOG.replace(b"\n", b"\r\n"))
+
+@rule("at a terminal, pack writes to any other output, and unpack shows the log")
+def _():
+    Path("log").write_bytes(SMALL_LOG)
+    assert on_terminal("flowpack pack log -o /dev/null") == (QUIET_SUCCESS, b"")
+    assert on_terminal("flowpack pack log -o packed") == (QUIET_SUCCESS, b"")
+    assert on_terminal("flowpack unpack packed") == (QUIET_SUCCESS, SMALL_LOG.replace(b"\n", b"\r\n"))
