@@ -5,141 +5,177 @@ import fcntl
 import itertools
 import os
 import subprocess
-import tempfile
 import time
 from pathlib import Path
 
-PROGRAM = os.environ["PROGRAM"]
-LOG = b"a heading\n1,2,10.0.0.1,40001,10.0.0.2,443,1800,14000\n"
-PACKED = subprocess.check_output([PROGRAM, "pack"], input=LOG)
+from helpers import IS_ROOT, PROGRAM, QUIET_SUCCESS, SMALL_LOG, enter_empty_folder, rule, run, shell
+
+PACKED = run("pack", data=SMALL_LOG).stdout
 KEPT = 'flowpack: "log" was packed, but not deleted: '
-TOP = os.getcwd()
 
 
 def start_afresh():
-    os.chdir(tempfile.mkdtemp(dir=TOP))
-    Path("log").write_bytes(LOG)
-
-
-def shell(line, prefix=""):
-    script = f'flowpack() {{ {prefix} "$PROGRAM" "$@"; }}; {line}'
-    done = subprocess.run(["sh", "-c", script], stdin=subprocess.DEVNULL, capture_output=True, text=True)
-    return done.returncode, done.stderr
+    enter_empty_folder()
+    Path("log").write_bytes(SMALL_LOG)
 
 
 def files():
     return {name: (os.lstat(name).st_mode, os.path.isfile(name) and Path(name).read_bytes()) for name in os.listdir()}
 
 
-# The option changes nothing but the log, whether the output is new or linked to.
-SET_UPS = ("true", "ln -s far out", "ln log twin")
-for set_up, mode, umask in itertools.product(SET_UPS, ("400", "600", "644"), ("022", "077")):
-    results = []
-    for ending in ("--delete", "&& rm -f log"):
+def is_packed_and_kept(out):
+    return (Path("log").read_bytes(), Path(out).read_bytes()) == (SMALL_LOG, PACKED)
+
+
+@rule("the option changes nothing but the log, whether the output is new or linked to")
+def _():
+    set_ups = ("true", "ln -s far out", "ln log twin")
+    for set_up, mode, umask in itertools.product(set_ups, ("400", "600", "644"), ("022", "077")):
+        results = []
+        for ending in ("--delete", "&& rm -f log"):
+            start_afresh()
+            line = f"{set_up}; chmod {mode} log; umask {umask}; flowpack pack log -o out {ending}"
+            assert shell(line) == QUIET_SUCCESS, line
+            results.append(files())
+        assert results[0] == results[1] and results[0]["out"][1] == PACKED, (set_up, mode, umask)
+
+
+@rule("the log is deleted however the command line names it")
+def _():
+    spellings = ("--delete -o out log", "--out=out --delete -- log", '"$PWD/log" -o out --delete', "here/log -o out --delete")
+    for arguments in spellings:
         start_afresh()
-        assert shell(f"{set_up}; chmod {mode} log; umask {umask}; flowpack pack log -o out {ending}") == (0, "")
-        results.append(files())
-    assert results[0] == results[1] and results[0]["out"][1] == PACKED, (set_up, mode, umask)
+        os.symlink(".", "here")
+        assert shell(f"flowpack pack {arguments}") == QUIET_SUCCESS, arguments
+        assert sorted(os.listdir()) == ["here", "out"], arguments
 
-for arguments in ("--delete -o out log", "--out=out --delete -- log", '"$PWD/log" -o out --delete', "here/log -o out --delete"):
+
+def start_with_odd_files():
     start_afresh()
-    os.symlink(".", "here")
-    assert shell(f"flowpack pack {arguments}") == (0, ""), arguments
-    assert sorted(os.listdir()) == ["here", "out"], arguments
+    assert shell("ln -s log soft; ln -s nowhere dangling; ln log hard; mkfifo pipe; mkdir folder") == QUIET_SUCCESS
+    return files()
 
-# What isn't a regular file is refused, and so is an output that's the log.
-start_afresh()
-assert shell("ln -s log soft; ln -s nowhere dangling; ln log hard; mkfifo pipe; mkdir folder") == (0, "")
-before = files()
-for name in ("soft", "dangling", "pipe", "folder", "/dev/null", "/dev/stdin"):
-    message = f"flowpack: --delete needs a regular file, and {name} isn't one\n"
-    code, said = shell(f"flowpack pack {name} -o out --delete < log")
-    assert (code, said.replace('"', ""), files()) == (2, message, before), (name, said)
 
-for arguments in ("log -o soft", "log -o hard", "log -o folder", "log -o /dev/full", "log/x -o out", "x -o hard"):
-    failure = shell(f"flowpack pack {arguments}")
-    assert failure[0] == 2 and shell(f"flowpack pack {arguments} --delete") == failure, arguments
-    assert files() == before, arguments
+@rule("an input that isn't a regular file is refused")
+def _():
+    before = start_with_odd_files()
+    for name in ("soft", "dangling", "pipe", "folder", "/dev/null", "/dev/stdin"):
+        message = f"flowpack: --delete needs a regular file, and {name} isn't one\n"
+        code, said = shell(f"flowpack pack {name} -o out --delete < log")
+        assert (code, said.replace('"', ""), files()) == (2, message, before), (name, said)
 
-# A regular file is never replaced, however it's reached.
-for set_up in (
-    "echo older > out",
-    ": > out",
-    "echo older > out; chmod 444 out",
-    "echo older > far; ln far out",
-    "echo older > far; ln -s far out",
-    ': > far; ln -s "$PWD/far" near; ln -s near out',
-):
-    for mode, redirection in itertools.product((0o600, 0o644), ("", "< out", "3>> out")):
+
+@rule("what a plain pack refuses, such as an output that's the log, is refused in the same words")
+def _():
+    before = start_with_odd_files()
+    for arguments in ("log -o soft", "log -o hard", "log -o folder", "log -o /dev/full", "log/x -o out", "x -o hard"):
+        failure = shell(f"flowpack pack {arguments}")
+        assert failure[0] == 2 and shell(f"flowpack pack {arguments} --delete") == failure, arguments
+        assert files() == before, arguments
+
+
+def refusal_to_replace(out):
+    return 2, f"flowpack: --delete won't replace {out}, which already exists\n"
+
+
+@rule("a regular file is never replaced, however it's reached")
+def _():
+    set_ups = (
+        "echo older > out",
+        ": > out",
+        "echo older > out; chmod 444 out",
+        "echo older > far; ln far out",
+        "echo older > far; ln -s far out",
+        ': > far; ln -s "$PWD/far" near; ln -s near out',
+    )
+    for set_up, mode, redirection in itertools.product(set_ups, (0o600, 0o644), ("", "< out", "3>> out")):
         start_afresh()
         os.chmod("log", mode)
-        assert shell(set_up) == (0, "")
+        assert shell(set_up) == QUIET_SUCCESS
         before = files()
-        refusal = (2, "flowpack: --delete won't replace out, which already exists\n")
-        assert (shell(f"flowpack pack log -o out --delete {redirection}"), files()) == (refusal, before), set_up
+        assert shell(f"flowpack pack log -o out --delete {redirection}") == refusal_to_replace("out"), set_up
+        assert files() == before, set_up
 
-# A slash after a file's name doesn't get past that, and a plain pack takes it for a missing folder.
-start_afresh()
-Path("out").write_bytes(b"older")
-os.chmod("log", 0o644)
-before = files()
-assert shell("flowpack pack log -o out/ --delete") == (2, "flowpack: --delete won't replace out/, which already exists\n")
-assert shell("flowpack pack log -o out/") == (2, 'flowpack: "out/": no such file or folder\n')
-assert files() == before
 
-# Of several logs that are packed to one file at once, one is in it and the rest stay.
-for _ in range(20):
+@rule("a file's name with a slash after it is refused, and a plain pack takes it for a missing folder")
+def _():
     start_afresh()
-    logs = {name: name.encode() + LOG * 5000 for name in "abcd"}
-    for name, text in logs.items():
-        Path(name).write_bytes(text)
-    runs = [subprocess.Popen([PROGRAM, "pack", name, "-o", "out", "--delete"], stderr=subprocess.DEVNULL) for name in logs]
-    codes = [run.wait() for run in runs]
-    assert sorted(codes) == [0, 2, 2, 2], codes
-    assert subprocess.check_output([PROGRAM, "unpack", "out"]) == logs.pop("abcd"[codes.index(0)])
-    assert {name: Path(name).read_bytes() for name in os.listdir() if name not in ("log", "out")} == logs
+    Path("out").write_bytes(b"older")
+    os.chmod("log", 0o644)
+    before = files()
+    assert shell("flowpack pack log -o out/ --delete") == refusal_to_replace("out/")
+    assert shell("flowpack pack log -o out/") == (2, 'flowpack: "out/": no such file or folder\n')
+    assert files() == before
 
-# An output that's written in place gets the packed bytes, and the log stays.
-for line in (
-    "{run} -o /dev/stdout > got",
-    "{run} -o /dev/fd/3 3> got",
-    "ln -s /dev/stdout screen; {run} -o screen >> got",
-    "mkfifo pipe; cat pipe > got & {run} -o pipe; code=$?; wait; exit $code",
-):
-    start_afresh()
+
+@rule("of several logs that are packed to one file at once, one is in it and the rest stay")
+def _():
+    for _ in range(20):
+        enter_empty_folder()
+        logs = {name: name.encode() + SMALL_LOG * 5000 for name in "abcd"}
+        for name, text in logs.items():
+            Path(name).write_bytes(text)
+        runs = [subprocess.Popen([PROGRAM, "pack", name, "-o", "out", "--delete"], stderr=subprocess.DEVNULL) for name in logs]
+        codes = [packing.wait() for packing in runs]
+        assert sorted(codes) == [0, 2, 2, 2], codes
+        assert run("unpack", "out").stdout == logs.pop("abcd"[codes.index(0)])
+        assert {name: Path(name).read_bytes() for name in os.listdir() if name != "out"} == logs
+
+
+@rule("an output that's written in place gets the packed bytes, and the log stays")
+def _():
     why = "--delete can't rely on an output that's a stream or a device, or has changed\n"
-    assert shell(line.format(run="flowpack pack log --delete")) == (2, KEPT + why), line
-    assert (Path("log").read_bytes(), Path("got").read_bytes()) == (LOG, PACKED), line
+    for line in (
+        "{run} -o /dev/stdout > got",
+        "{run} -o /dev/fd/3 3> got",
+        "ln -s /dev/stdout screen; {run} -o screen >> got",
+        "mkfifo pipe; cat pipe > got & {run} -o pipe; code=$?; wait; exit $code",
+    ):
+        start_afresh()
+        assert shell(line.format(run="flowpack pack log --delete")) == (2, KEPT + why), line
+        assert is_packed_and_kept("got"), line
 
-# Root may delete in any folder. src/deletion.tests has this case on a simulated disk.
-if os.geteuid() != 0:
+
+@rule("a log in a read-only folder is packed and kept")
+def _():
+    if IS_ROOT:
+        return  # Root may delete in any folder. src/deletion.tests has this case on a simulated disk.
     start_afresh()
     line = "chmod 555 .; flowpack pack log -o ../kept.fp --delete; code=$?; chmod 755 .; exit $code"
     assert shell(line) == (2, KEPT + "access is denied\n")
-    assert (Path("log").read_bytes(), Path("../kept.fp").read_bytes()) == (LOG, PACKED)
+    assert is_packed_and_kept("../kept.fp")
 
-# Without CAP_LEASE, root can't tell whether another user's log is open for writing.
-UNSURE = "it was written in the last ten minutes, and there's no telling if it's still open for writing\n"
-if os.geteuid() == 0:
+
+@rule("without CAP_LEASE, root keeps another user's log until it has been quiet for ten minutes")
+def _():
+    if not IS_ROOT:
+        return
+    without_lease = "setpriv --bounding-set -lease"
+    why = "it was written in the last ten minutes, and there's no telling if it's still open for writing\n"
     start_afresh()
     os.chown("log", 1234, 1234)
     with open("log", "ab"):
-        assert shell("flowpack pack log -o out --delete", "setpriv --bounding-set -lease") == (2, KEPT + UNSURE)
-    assert (Path("log").read_bytes(), Path("out").read_bytes()) == (LOG, PACKED)
+        assert shell("flowpack pack log -o out --delete", without_lease) == (2, KEPT + why)
+    assert is_packed_and_kept("out")
 
     os.utime("log", (time.time() - 601,) * 2)
-    assert shell("flowpack pack log -o later --delete", "setpriv --bounding-set -lease") == (0, "")
+    assert shell("flowpack pack log -o later --delete", without_lease) == QUIET_SUCCESS
     assert sorted(os.listdir()) == ["later", "out"]
 
-# A job that guards the log with flock(1) isn't taken for another run.
-start_afresh()
-with open("log") as guard:
-    fcntl.flock(guard, fcntl.LOCK_EX)
-    assert shell("flowpack pack log -o out --delete") == (0, "")
+
+@rule("a job that guards the log with flock(1) isn't taken for another run")
+def _():
+    start_afresh()
+    with open("log") as guard:
+        fcntl.flock(guard, fcntl.LOCK_EX)
+        assert shell("flowpack pack log -o out --delete") == QUIET_SUCCESS
 
 
-def pack_while(meddle):
-    """Holds pack between its save and its deletion, by having --stats write to a full pipe."""
+def meddle_before_deletion(meddle):
+    """Holds pack between its save and its deletion, by having --stats write to a full pipe.
+
+    Returns its exit code and the last line that it said.
+    """
     start_afresh()
     ours, theirs = os.pipe()
     os.set_blocking(theirs, False)
@@ -158,13 +194,16 @@ def pack_while(meddle):
     return packing.wait(), last_line
 
 
-for line, left in (("echo more >> log", LOG + b"more\n"), ("mv log log.1; echo next > log", b"next\n")):
-    assert pack_while(lambda: shell(line)) == (2, KEPT + "it changed while it was being packed"), line
-    assert Path("log").read_bytes() == left, line
+@rule("a log that grows or is replaced after the save is kept")
+def _():
+    for line, left in (("echo more >> log", SMALL_LOG + b"more\n"), ("mv log log.1; echo next > log", b"next\n")):
+        assert meddle_before_deletion(lambda: shell(line)) == (2, KEPT + "it changed while it was being packed"), line
+        assert Path("log").read_bytes() == left, line
 
 
-def run_again():
-    assert shell("flowpack pack log -o out --delete") == (2, "flowpack: log is locked, as by another pack --delete\n")
+@rule("a second run on a log is refused until the first has deleted it")
+def _():
+    def run_again():
+        assert shell("flowpack pack log -o out --delete") == (2, "flowpack: log is locked, as by another pack --delete\n")
 
-
-assert pack_while(run_again)[0] == 0 and os.listdir() == ["out"]
+    assert meddle_before_deletion(run_again)[0] == 0 and os.listdir() == ["out"]
