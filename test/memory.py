@@ -11,7 +11,13 @@ import subprocess
 import sys
 import threading
 
-PROGRAM = os.environ["PROGRAM"]
+from helpers import PROGRAM, rule, run
+
+if not os.path.exists("/proc/self/status"):
+    with open(os.environ["SKIP_FILE"], "w") as reason:
+        reason.write("it reads a running program's peak memory from /proc")
+    sys.exit(0)
+
 MB = 1 << 20
 MAX_PEAK = 64 * MB
 MAX_GROWTH = 2 * MB  # Keeping just two bytes for each record would be more.
@@ -103,10 +109,40 @@ def check(make_piece, *options, settled_at=WARM_UP, max_settling=0):
         assert after <= MAX_PEAK and after - before <= MAX_GROWTH
 
 
-def check_parts():
-    """Unpacking keeps nothing of the parts that it has passed, even empty ones."""
+@rule("memory stops growing in the usual layout, whatever the lines hold")
+def _():
+    for make_piece in (strangers, answered, one_line, noise):
+        check(make_piece)
+
+
+@rule("memory stops growing in a named layout, even if every column is always new")
+def _():
+    check(always_new, "--columns", FLOW + ",start,end,sent,received,other,other")
+
+
+@rule("memory stops growing with the widest lines")
+def _():
+    # These blocks take about 5,000 pieces to touch all of the heap that the first few have mapped.
+    # That adds 3 to 5 MB, and keeping an eighth of their text would add over 10.
+    check(widest, "--columns", FLOW + ",other" * 60, settled_at=6000, max_settling=10 * MB)
+
+
+@rule("files that are named on the command line aren't held whole")
+def _():
+    with open("log", "wb") as log:
+        for _ in range(MAX_PEAK // MB + 16):
+            log.write(hashlib.shake_256(b"noise").digest(MB))
+
+    for arguments in (["pack", "log", "-o", "packed"], ["unpack", "packed", "-o", "back"]):
+        _, status, usage = os.wait4(os.spawnv(os.P_NOWAIT, PROGRAM, [PROGRAM, *arguments]), 0)
+        assert status == 0 and usage.ru_maxrss * 1024 <= MAX_PEAK, (arguments, status, usage)
+    assert filecmp.cmp("log", "back", shallow=False)
+
+
+@rule("unpacking keeps nothing of the parts that it has passed, even empty ones")
+def _():
     logs = (b"", answered(1)[:2000], b"no line end")
-    parts = b"".join(subprocess.check_output([PROGRAM, "pack"], input=log) for log in logs)
+    parts = b"".join(run("pack", data=log).stdout for log in logs)
     with open("joined", "wb") as joined:
         unpack = subprocess.Popen([PROGRAM, "unpack"], stdin=subprocess.PIPE, stdout=joined)
     with unpack.stdin:
@@ -120,31 +156,3 @@ def check_parts():
         assert joined.read() == b"".join(logs) * 4 * ROUNDS
     print(f"parts: unpack took {before / MB:.1f} MB, and then {after / MB:.1f}")
     assert after <= MAX_PEAK and after - before <= MAX_GROWTH
-
-
-def check_files():
-    """Files that are named on the command line aren't held whole either."""
-    with open("log", "wb") as log:
-        for _ in range(MAX_PEAK // MB + 16):
-            log.write(hashlib.shake_256(b"noise").digest(MB))
-
-    for arguments in (["pack", "log", "-o", "packed"], ["unpack", "packed", "-o", "back"]):
-        _, status, usage = os.wait4(os.spawnv(os.P_NOWAIT, PROGRAM, [PROGRAM, *arguments]), 0)
-        assert status == 0 and usage.ru_maxrss * 1024 <= MAX_PEAK, (arguments, status, usage)
-    assert filecmp.cmp("log", "back", shallow=False)
-
-
-if not os.path.exists("/proc/self/status"):
-    with open(os.environ["SKIP_FILE"], "w") as reason:
-        reason.write("it reads a running program's peak memory from /proc")
-    sys.exit(0)
-
-for make_piece in (strangers, answered, one_line, noise):
-    check(make_piece)
-check(always_new, "--columns", FLOW + ",start,end,sent,received,other,other")
-
-# These blocks take about 5,000 pieces to touch all of the heap that the first few have mapped.
-# That adds 3 to 5 MB, and keeping an eighth of their text would add over 10.
-check(widest, "--columns", FLOW + ",other" * 60, settled_at=6000, max_settling=10 * MB)
-check_files()
-check_parts()

@@ -5,20 +5,16 @@ Each has to come back exactly, with the counts that a plain model of pairing giv
 """
 import collections
 import hashlib
-import os
 import random
 import resource
 import struct
-import subprocess
+
+from helpers import USUAL_COLUMNS, rule, run
 
 CAPACITY = 16384
+
+# The pinned logs are drawn from this in turn, so the rules that use it have to stay in their order.
 rng = random.Random(1)
-
-
-def run(arguments, data=b""):
-    done = subprocess.run([os.environ["PROGRAM"], *arguments], input=data, capture_output=True)
-    assert done.returncode == 0, done.stderr
-    return done
 
 
 def below(limit):
@@ -44,12 +40,23 @@ def plain_counts(records):
     return paired, forgotten
 
 
+def text_of(records, line_end="\n"):
+    return "".join(",".join(map(str, record)) + line_end for record in records).encode()
+
+
+def round_trip(text):
+    """Returns the packed bytes, having checked that they come back."""
+    packed = run("pack", data=text).stdout
+    assert run("unpack", data=packed).stdout == text
+    return packed
+
+
 def check(name, records, max_bytes_per_record, line_end="\n", options=()):
-    text = "".join(",".join(map(str, record)) + line_end for record in records).encode()
-    packed = run(["pack", "--stats", *options], text)
+    text = text_of(records, line_end)
+    packed = run("pack", "--stats", *options, data=text)
     stats = dict(line.split(": ") for line in packed.stderr.decode().splitlines())
     print(f"{name}: {stats['bytes per record']} bytes per record")
-    assert run(["unpack"], packed.stdout).stdout == text
+    assert run("unpack", data=packed.stdout).stdout == text
     assert int(stats["records"]) == len(records)
     assert (int(stats["paired replies"]), int(stats["forgotten requests"])) == plain_counts(records)
     assert len(packed.stdout) <= max_bytes_per_record * len(records)
@@ -99,6 +106,17 @@ def mixed():
     return b"".join(lines[:30_000]) + noise(5 << 19) + b"".join(lines[30_000:]) + lines[0].rstrip()
 
 
+def collected(records):
+    """Each form of a time, and each way to code another column, at precisions that change."""
+    for at, (start, end, *flow, sent, received) in enumerate(records):
+        clock = f"{at // 3600 % 24:02}:{at // 60 % 60:02}:{at % 60:02}"
+        fraction = f".{below(10**9):09}"[: 2 + at // 20_000]
+        start = [start, f"{start}{fraction}", f"2027-02-28T{clock}{fraction}Z", "-"][at // 50 % 4]
+        end = [f"{end}.50", f"2028-02-29 {clock}", f"2027-02-30 {clock}"][below(3)]
+        label = ["", f"port {flow[3]}", f"id-{below(5000):x}", "x" * below(70), str(at)][below(5)]
+        yield (start, end, *flow, [sent, "-", "007"][at // 7 % 3], received, 1 + received // 1400, label)
+
+
 def storage_of(packed):
     """Returns a letter for each block: c if it's coded, and s if it's stored as it is."""
     letters, at = "", 7
@@ -116,66 +134,65 @@ def pin(packed, expected):
     assert digest == expected, digest
 
 
-lines = run(["sample", "-n", "200000"]).stdout.decode().splitlines()
-sample = [tuple(f if "." in f else int(f) for f in line.split(",")) for line in lines]
-
-check("in order of their ends", sorted(sample, key=lambda record: record[1]), 3.8)
-check("one count for each direction", [(*record[:7], 0) for record in sample], 3.8)
-check("IPv6, with CR LF", [(*r[:2], ipv6(r[2]), r[3], ipv6(r[4]), *r[5:]) for r in sample], 3.8, "\r\n")
-
-flood = [(at, at, "10.0.0.1", 514, "10.0.0.2", 514, 90, 0) for at in range(100_000)]
-check("a flood on one flow, answered late", flood + [mirror(record) for record in flood], 0.2)
-
-for count in (CAPACITY, CAPACITY + 1):
-    burst = [(at, at, "10.0.0.1", 1024 + at, "10.0.0.2", 80, 40, 0) for at in range(count)]
-    check(f"{count} requests, and then their replies", burst + [mirror(r) for r in burst], 1)
-
-pin(
-    check("more than the tables hold", churn(), 10),
-    "e97bcea7a32d0098d6dfab42f606cec760827c8bb634f2a228c162b6a112404e",
-)
-
-text = mixed()
-packed = run(["pack"], text).stdout
-assert run(["unpack"], packed).stdout == text
-assert "csc" in storage_of(packed).replace("ss", "s"), storage_of(packed)
-pin(packed, "c273c858d3e015176398e8139b91926b90fd80dfbe374363783ae22215ce51d4")
+@rule("the sample packs as small in another order, with one-way counts or with IPv6")
+def _():
+    lines = run("sample", "-n", "200000").stdout.decode().splitlines()
+    sample = [tuple(f if "." in f else int(f) for f in line.split(",")) for line in lines]
+    check("in order of their ends", sorted(sample, key=lambda record: record[1]), 3.8)
+    check("one count for each direction", [(*record[:7], 0) for record in sample], 3.8)
+    check("IPv6, with CR LF", [(*r[:2], ipv6(r[2]), r[3], ipv6(r[4]), *r[5:]) for r in sample], 3.8, "\r\n")
 
 
-def collected(records):
-    """Each form of a time, and each way to code another column, at precisions that change."""
-    for at, (start, end, *flow, sent, received) in enumerate(records):
-        clock = f"{at // 3600 % 24:02}:{at // 60 % 60:02}:{at % 60:02}"
-        fraction = f".{below(10**9):09}"[: 2 + at // 20_000]
-        start = [start, f"{start}{fraction}", f"2027-02-28T{clock}{fraction}Z", "-"][at // 50 % 4]
-        end = [f"{end}.50", f"2028-02-29 {clock}", f"2027-02-30 {clock}"][below(3)]
-        label = ["", f"port {flow[3]}", f"id-{below(5000):x}", "x" * below(70), str(at)][below(5)]
-        yield (start, end, *flow, [sent, "-", "007"][at // 7 % 3], received, 1 + received // 1400, label)
+@rule("a flood on one flow takes next to no room, even if it's answered late")
+def _():
+    flood = [(at, at, "10.0.0.1", 514, "10.0.0.2", 514, 90, 0) for at in range(100_000)]
+    check("a flood on one flow, answered late", flood + [mirror(record) for record in flood], 0.2)
 
 
-columns = "start,end,source,source_port,destination,destination_port,sent,received,other,other"
-pin(
-    check("more than the tables hold, in a named layout", list(collected(churn())), 16, options=["--columns", columns]),
-    "3965e3c4d08a5e9b419e63527749a364de62130a92160c7c51fefa180a7a56e2",
-)
-
-for text in (rng.randbytes(3 << 20), b"x" * (3 << 20), b"\n" * (1 << 20)):
-    packed = run(["pack"], text).stdout
-    assert len(packed) <= len(text) + 12 * 5 + 7
-    assert run(["unpack"], packed).stdout == text
+@rule("a request is only forgotten once the table is full")
+def _():
+    for count in (CAPACITY, CAPACITY + 1):
+        burst = [(at, at, "10.0.0.1", 1024 + at, "10.0.0.2", 80, 40, 0) for at in range(count)]
+        check(f"{count} requests, and then their replies", burst + [mirror(r) for r in burst], 1)
 
 
-def seconds_to_pack(records):
-    text = "".join(",".join(map(str, record)) + "\n" for record in records).encode()
+@rule("a log that overfills every table packs to the same bytes as it always has")
+def _():
+    packed = check("more than the tables hold", churn(), 10)
+    pin(packed, "e97bcea7a32d0098d6dfab42f606cec760827c8bb634f2a228c162b6a112404e")
+
+
+@rule("a log with other lines and a stored block packs to the same bytes as it always has")
+def _():
+    packed = round_trip(mixed())
+    assert "csc" in storage_of(packed).replace("ss", "s"), storage_of(packed)
+    pin(packed, "c273c858d3e015176398e8139b91926b90fd80dfbe374363783ae22215ce51d4")
+
+
+@rule("a log in a named layout packs to the same bytes as it always has")
+def _():
+    options = ["--columns", USUAL_COLUMNS + ",other,other"]
+    packed = check("more than the tables hold, in a named layout", list(collected(churn())), 16, options=options)
+    pin(packed, "3965e3c4d08a5e9b419e63527749a364de62130a92160c7c51fefa180a7a56e2")
+
+
+@rule("what isn't a log at all comes back, and only grows by its headers")
+def _():
+    for text in (rng.randbytes(3 << 20), b"x" * (3 << 20), b"\n" * (1 << 20)):
+        assert len(round_trip(text)) <= len(text) + 12 * 5 + 7
+
+
+def seconds_to_pack_flood(source):
+    text = text_of((at, at, source, 40000, "2001:db8:1::53", 53, 70, 0) for at in range(300_000))
     before = resource.getrusage(resource.RUSAGE_CHILDREN).ru_utime
-    run(["pack"], text)
+    run("pack", data=text)
     return resource.getrusage(resource.RUSAGE_CHILDREN).ru_utime - before
 
 
-def flood_from(source):
-    return seconds_to_pack((at, at, source, 40000, "2001:db8:1::53", 53, 70, 0) for at in range(300_000))
+@rule("a stranger's choice of address doesn't slow packing down")
+def _():
+    usual = seconds_to_pack_flood("2001:db8:bad0:0:1:2:3:4")
 
-
-# A stranger can pick any address in their network. This one was picked to crowd a fixed hash.
-usual, picked = flood_from("2001:db8:bad0:0:1:2:3:4"), flood_from("2001:db8:bad0:0:6f05:0:3399:438c")
-assert picked < 10 * usual + 0.5, (usual, picked)
+    # A stranger can pick any address in their network. This one was picked to crowd a fixed hash.
+    picked = seconds_to_pack_flood("2001:db8:bad0:0:6f05:0:3399:438c")
+    assert picked < 10 * usual + 0.5, (usual, picked)

@@ -9,6 +9,8 @@ import struct
 import subprocess
 from pathlib import Path
 
+from helpers import rule, run
+
 PROJECT = Path(__file__).resolve().parent.parent
 RIGHT, WRONG = "as_long = start +%", "as_long = record.start +%"
 REFUSAL = b"flowpack: the output would not unpack, which is a bug in flowpack: keep the log\n"
@@ -19,47 +21,60 @@ WARNING = (
 
 
 def build_with_slip():
+    """Returns the faulty program's path."""
     shutil.copytree(PROJECT / "src", "faulty/src", ignore=shutil.ignore_patterns("*.tests"))
     shutil.copy(PROJECT / "package.stet", "faulty")
     habits = Path("faulty/src/habits.stet")
     assert habits.read_text().count(RIGHT) == 1, "the code has changed, so choose another slip"
     habits.write_text(habits.read_text().replace(RIGHT, WRONG))
     subprocess.run(["stet", "build", "src/main.stet", "--dev", "-o", "tmp/main"], cwd="faulty", check=True)
+    return os.path.abspath("faulty/tmp/main")
 
 
-def right(*arguments, data=b""):
-    return subprocess.check_output([os.environ["PROGRAM"], *arguments], input=data)
+FAULTY = build_with_slip()
+RECORDS = run("sample", "-n", "500", "--seed", "2").stdout
+BLOCK_OF_NOTES = b"# a note, only.\n" * (1 << 16)
+
+# Logs that meet the slip, each with how many blocks come before that.
+SLIPPING_LOGS = ((RECORDS, 0), (BLOCK_OF_NOTES + RECORDS + 2 * BLOCK_OF_NOTES, 1))
 
 
 def faulty(*arguments, data=b""):
-    done = subprocess.run(["faulty/tmp/main", *arguments], input=data, capture_output=True)
+    done = subprocess.run([FAULTY, *arguments], input=data, capture_output=True)
     return done.returncode, done.stderr, done.stdout
 
 
-build_with_slip()
-records = right("sample", "-n", "500", "--seed", "2")
-block_of_notes = b"# a note, only.\n" * (1 << 16)
+@rule("a log with no replies doesn't meet the slip, and packs as usual")
+def _():
+    assert faulty("pack", data=BLOCK_OF_NOTES) == (0, WARNING, run("pack", data=BLOCK_OF_NOTES).stdout)
 
-# A log with no replies doesn't meet the slip.
-assert faulty("pack", data=block_of_notes) == (0, WARNING, right("pack", data=block_of_notes))
 
-columns = "start,end,source,source_port,destination,destination_port,other,other"
-code, message, printed = faulty("pack", "--columns", columns, data=records)
-assert (code, message, printed) == (1, REFUSAL, right("pack", "--columns", columns)[:17])
+@rule("pack prints only the blocks before one that wouldn't unpack")
+def _():
+    for log, good_blocks in SLIPPING_LOGS:
+        packed, end = run("pack", data=log).stdout, 7
+        for _ in range(good_blocks):
+            end += 12 + struct.unpack_from("<I", packed, end + 4)[0]
+        code, message, printed = faulty("pack", "--stats", data=log)
+        assert (code, message) == (1, REFUSAL), (code, message)
+        assert printed == packed[:end]
 
-for good_blocks, log in ((0, records), (1, block_of_notes + records + 2 * block_of_notes)):
-    packed, end = right("pack", data=log), 7
-    for _ in range(good_blocks):
-        end += 12 + struct.unpack_from("<I", packed, end + 4)[0]
-    code, message, printed = faulty("pack", "--stats", data=log)
-    assert (code, message) == (1, REFUSAL), (code, message)
-    assert printed == packed[:end]
 
-    Path("log").write_bytes(log)
-    Path("old").write_bytes(b"older")
-    for name in ("old", "new"):
-        assert faulty("pack", "log", "-o", name) == (1, REFUSAL, b"")
-    assert faulty("pack", "log", "-o", "new", "--delete") == (1, REFUSAL, b"")
-    assert Path("log").read_bytes() == log
-    assert Path("old").read_bytes() == b"older"
-    assert sorted(os.listdir()) == ["faulty", "log", "old"]
+@rule("pack checks the blocks of a named layout too")
+def _():
+    columns = "start,end,source,source_port,destination,destination_port,other,other"
+    opening = run("pack", "--columns", columns).stdout[:17]
+    assert faulty("pack", "--columns", columns, data=RECORDS) == (1, REFUSAL, opening)
+
+
+@rule("if a block wouldn't unpack, no file is made, replaced or deleted")
+def _():
+    for log, _ in SLIPPING_LOGS:
+        Path("log").write_bytes(log)
+        Path("old").write_bytes(b"older")
+        for name in ("old", "new"):
+            assert faulty("pack", "log", "-o", name) == (1, REFUSAL, b"")
+        assert faulty("pack", "log", "-o", "new", "--delete") == (1, REFUSAL, b"")
+        assert Path("log").read_bytes() == log
+        assert Path("old").read_bytes() == b"older"
+        assert sorted(os.listdir()) == ["log", "old"]
