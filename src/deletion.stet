@@ -31,7 +31,7 @@ pub Kept is Shown {
 // A log to delete and its output, as they were before any of it was read.
 pub type Plan {
   log: Path,
-  marked: io.File,
+  marked: io.File,  // This is only held to keep its lock.
   seen: Metadata,
   pub readonly out: Path,
   old_out: Metadata?,
