@@ -200,7 +200,7 @@ simd fn LineModel.encode_named_line(
   EncodedLine { size, is_record: true }
 }
 
-simd fn LineModel.encode_other_line(edit self, edit encoder: Encoder, text: [u8]) -> EncodedLine {
+inline fn LineModel.encode_other_line(edit self, edit encoder: Encoder, text: [u8]) -> EncodedLine {
   claim succeeds and result.size <= text.size and (result.size > 0 or text.is_empty())
   claim @requests() == (old self).requests()
 
